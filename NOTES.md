@@ -1,0 +1,19 @@
+# Notes
+
+## Open questions
+SPEC.md is a brief, so these were decided here. The owner may want them otherwise.
+- **What is a threat?** A move after which the attacker could make a line at once, or could play a
+  fork, which is a move that leaves two squares to make a line on. Slower threats aren't followed.
+- **Does a line that's too long win?** Yes.
+- **How large can a game be?** A line is packed into a machine word and columns are named a to z, so
+  a board has at most 26 rows and 26 columns. The lookup table grows fourfold with each stone of the
+  winning length, so that is from 3 to 9.
+
+## Rules that must always hold
+1. A claimed win answers every legal defense, including a defender's own counter-threat, and takes
+   no more moves than it says.
+2. Finding no forcing win is never reported as a loss, and a search that was cut short is never
+   reported as having found that there's no chain of threats.
+3. The threat counts after taking back a move equal those before it.
+4. A neutral stone counts for both players, and no line crosses a hole or the edge of the board.
+5. If there's a winning chain of threats, a search with enough budget finds it.

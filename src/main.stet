@@ -1,0 +1,45 @@
+// forcewin [FILE]
+//
+// Reads a position from the named file, or from standard input, and draws it.
+import cli
+import io
+import system
+import ./puzzle { Puzzle }
+
+// Looks for a win by an unbroken chain of threats, in a game of making lines.
+data Options {
+  file: cli.File?,  // the position, which is otherwise read from standard input
+}
+
+Options is cli.Cli { file as "FILE" }
+
+table Exit      | code: u8 {
+  win           | 0
+  bad_input     | 2
+  output_failed | 4
+}
+
+fn read_puzzle(file: cli.File?) -> Puzzle {
+  input = io.reader_or_stdin(file?.path())
+  puzzle.parse(input.read_all().utf8_lossy())
+}
+
+fn complain(exit: Exit, message: Str) -> u8 {
+  io.report(exit.code, "forcewin: {system.unquoted_line(message)}")
+}
+
+fn main() -> u8 {
+  options = cli.read<Options>("forcewin") catch e { return cli.report(e) }
+  given = read_puzzle(options.file) catch e {
+    return complain(:bad_input, match e {
+      io.Error(reason) => "{reason}"
+      puzzle.BadPuzzle(bad) => bad.message()
+    })
+  }
+
+  io.with_stdout(add => add(given.diagram())) catch e {
+    return complain(:output_failed, "the output is incomplete: {e}")
+  }
+
+  Exit.win.code
+}

@@ -1,0 +1,100 @@
+// The game in its plainest form: a grid of squares, and what it takes to make a line.
+
+pub const max_side = 26
+
+// Rows are this far apart. The spare squares at the end of each row are holes, so no line can run
+// on into the next row.
+pub const stride = 32
+pub const square_count = max_side * stride
+
+pub type Side = Int where 1 <= it <= max_side
+
+// The number of stones in a winning line.
+pub type Length = Int where 3 <= it <= 9
+
+// The square at a given row and column, counted from 0 at the top left, is stride * row + column.
+pub type Square = Int where 0 <= it < square_count
+
+pub table Player | symbol: Str {
+  x              | "X"
+  o              | "O"
+}
+
+pub table Content | symbol: Str {
+  empty           | "."
+  x               | "X"
+  o               | "O"
+  neutral         | "*"
+  hole            | "#"
+}
+
+// A step is the distance from one square of a line to the next.
+pub table Direction | step: Int {
+  row               | 1
+  column            | stride
+  diagonal          | stride + 1
+  antidiagonal      | stride - 1
+}
+
+pub data Position { length: Length, width: Side, height: Side, squares: [Content; square_count] }
+
+pub fn Player.opponent(self) -> Player {
+  if self is :x { :o } else { :x }
+}
+
+pub fn Player.stone(self) -> Content {
+  if self is :x { :x } else { :o }
+}
+
+pub fn Content.counts_for(self, player: Player) -> Bool {
+  self == player.stone() or self is :neutral
+}
+
+pub fn square_at(row: Int, column: Int) -> Square { stride * row + column }
+
+// Returns a name such as c12, for the third column of the twelfth row.
+pub fn square_name(square: Square) -> Text {
+  "{Char('a' + u8(square % stride))}{square / stride + 1}"
+}
+
+// Everything beyond the board is a hole.
+pub fn Position.at(self, index: Int) -> Content {
+  if 0 <= index < square_count { @squares[index] } else { :hole }
+}
+
+pub fn Position.is_empty(self, index: Int) -> Bool { @at(index) is :empty }
+
+pub fn Position.after(self, player: Player, square: Square) -> Position {
+  var next = self
+  next.squares[square] = player.stone()
+  next
+}
+
+// Returns whether a stone of the player's on this square is part of a winning line.
+pub fn Position.makes_line(self, player: Player, square: Square) -> Bool {
+  for direction in Direction.all {
+    ahead = @run(player, square, direction.step)
+    behind = @run(player, square, -direction.step)
+    if behind + 1 + ahead >= @length { return true }
+  }
+
+  false
+}
+
+// Counts the player's stones that follow a square without a gap.
+fn Position.run(self, player: Player, square: Square, step: Int) -> Int {
+  var count = 0
+  while @at(square + (count + 1) * step).counts_for(player) { count += 1 }
+  count
+}
+
+// Returns a square of a line that's already on the board, if there is one.
+pub fn Position.finished_line(self) -> Square? {
+  for square in 0..square_count {
+    for player in Player.all {
+      if @squares[square].counts_for(player) and @makes_line(player, square) { return square }
+    }
+  }
+
+  none
+}

@@ -1,0 +1,46 @@
+test "settings, comments and spaces are read" {
+  puzzle = parse("\u{feff}// A comment: here\nlength: 3\r\nturn : o\n\nX . #\n*o. // two\n")
+  expect puzzle.position.length == 3 and puzzle.attacker == :o
+  expect puzzle.diagram() == "   a b c\n 1 X . #\n 2 * O .\n"
+}
+
+test "by default X is to play, and five in a line wins" {
+  puzzle = parse(".")
+  expect puzzle.position.length == 5 and puzzle.attacker == :x
+}
+
+test "each mistake is reported with its line" {
+  expect parse(".\nsize: 3") fails BadPuzzle { line_number: 2, problem: :unknown_setting }
+  expect parse(each("turn: X\nturn: X", "length: 4\nlength: 4")) fails BadPuzzle {
+    line_number: 2,
+    problem: :repeated_setting,
+  }
+
+  expect parse("length: {each("2", "10", "five", "")}") fails BadPuzzle {
+    line_number: 1,
+    problem: :bad_length,
+  }
+
+  expect parse("turn: *") fails BadPuzzle { line_number: 1, problem: :bad_turn }
+  expect parse("..\n.é") fails BadPuzzle { line_number: 2, problem: :unknown_symbol }
+  expect parse("..\n\n.") fails BadPuzzle { line_number: 3, problem: :uneven_rows }
+  expect parse("length: 4\n") fails BadPuzzle { line_number: none, problem: :no_board }
+}
+
+test "a board has at most 26 rows and columns" {
+  largest = parse("{".".repeat(26)}\n".repeat(26)).position
+  expect largest.width == 26 and largest.height == 26
+  expect parse(".".repeat(27)) fails BadPuzzle { line_number: 1, problem: :too_large }
+  expect parse(".\n".repeat(27)) fails BadPuzzle { line_number: 27, problem: :too_large }
+}
+
+test "a game that's over is refused, even if the line is all neutral" {
+  expect parse("length: 3\n...\n{each("XXX", "O*O", "***")}") fails BadPuzzle {
+    line_number: 3,
+    problem: :game_over,
+  }
+}
+
+test "any text is either read or refused" (text: Text) {
+  _ = parse(text) catch _ { return }
+}

@@ -41,6 +41,11 @@ pub fn Patterns.new(length: Length) -> Patterns {
   }
 }
 
+// Returns the places whose patterns can depend on this one.
+pub inline fn Patterns.within_reach(self, place: Place) -> u32 {
+  u32.wrap((((u64(2) << (2 * @reach)) - 1) << place) >> @reach)
+}
+
 // `friends` has a player's own and neutral stones, and `blocked` has all else that isn't empty.
 //
 // Nothing matters beyond the first blocked square on either side. So each half of the key is the

@@ -28,3 +28,9 @@ pub fn scattered(edit rng: random.Rng, length: Length, side: Side, count: Int) -
 
   board
 }
+
+// Returns the square that has a name such as c12.
+pub fn named(name: Str) -> Square {
+  row = name[1..].to_int() else panic("{name} isn't a square")
+  square_at(row - 1, name[0] - 'a')
+}

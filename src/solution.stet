@@ -1,0 +1,108 @@
+// A winning tree, and the check that it answers every legal defense. The check uses only the plain
+// rules in position.stet, and nothing of the search's.
+import ./position { Direction, Player, Position, Square, square_count }
+
+// What the attacker does about any defense that has no answer of its own.
+pub type Threat =
+  | line(Square)                  // makes a line here
+  | two_lines(Square, Square)     // makes a line on whichever of these is left
+  | fork(Square, Square, Square)  // plays on the first, and then makes a line on one of the others
+
+// The reply to a defense, and the index of the stage that the two moves lead to.
+pub data Answer { defense: Square, reply: Square, next: Size }
+
+// A position with the defender to move, from which the attacker needs at most `moves` more.
+pub data Stage { position: Position, threat: Threat, answers: List<Answer>, moves: Size }
+
+// Each stage leads only to earlier ones, and the first move leads to the last. There are none if
+// the first move makes a line. Branches that reach the same position share its stage.
+pub data Solution { first_move: Square, stages: List<Stage> }
+
+// Returns the most moves that the attacker can need, counting the one that makes the line.
+pub fn Solution.moves(self) -> Int {
+  if @stages.last() is some(root) { root.moves + 1 } else { 1 }
+}
+
+pub fn Threat.moves(self) -> Size {
+  if self is :fork(_, _, _) { 2 } else { 1 }
+}
+
+pub fn Solution.is_win(self, start: Position, attacker: Player) -> Bool {
+  if not start.is_empty(@first_move) { return false }
+  root = @stages.last() else return start.makes_line(attacker, @first_move)
+  for index, stage in @stages {
+    if not stage.holds(attacker, @stages[..index]) { return false }
+  }
+
+  root.position == start.after(attacker, @first_move)
+}
+
+fn Stage.holds(self, attacker: Player, earlier: [Stage]) -> Bool {
+  if @moves < @threat.moves() or not @threat.is_real(@position, attacker) { return false }
+  for answer in @answers {
+    if not @is_sound(answer, attacker, earlier) { return false }
+  }
+
+  for defense in 0..square_count {
+    if not @position.is_empty(defense) { continue }
+    if @position.makes_line(attacker.opponent(), defense) { return false }
+    if @answers.any(answer => answer.defense == defense) { continue }
+    if not @threat.survives(@position, attacker, defense) { return false }
+  }
+
+  true
+}
+
+fn Stage.is_sound(self, answer: Answer, attacker: Player, earlier: [Stage]) -> Bool {
+  next = earlier.get(answer.next) else return false
+  defended = @position.after(attacker.opponent(), answer.defense)
+  @position.is_empty(answer.defense)
+    and defended.is_empty(answer.reply)
+    and next.position == defended.after(attacker, answer.reply)
+    and next.moves < @moves
+}
+
+// Returns whether the threat would work if the defender didn't move.
+fn Threat.is_real(self, board: Position, attacker: Player) -> Bool {
+  match self {
+    :line(square) => can_finish(board, attacker, square)
+    :two_lines(a, b) => can_finish_twice(board, attacker, a, b)
+    :fork(square, a, b) =>
+      board.is_empty(square) and can_finish_twice(board.after(attacker, square), attacker, a, b)
+  }
+}
+
+// Returns whether a real threat still works after this defense. A fork is too slow if the defender
+// can make a line next.
+fn Threat.survives(self, board: Position, attacker: Player, defense: Square) -> Bool {
+  match self {
+    :line(square) => defense != square
+    :two_lines(_, _) => true
+    :fork(square, a, b) => defense != square
+      and defense != a
+      and defense != b
+      and counter_threat(board, attacker.opponent(), defense) is none
+  }
+}
+
+// Returns a square where the defender could make a line after this defense. It only looks at the
+// squares that could share a line with the defense.
+pub fn counter_threat(board: Position, defender: Player, defense: Square) -> Square? {
+  defended = board.after(defender, defense)
+  for direction in Direction.all {
+    for distance in 1 - board.length..board.length {
+      square = Square.of(defense + distance * direction.step) else continue
+      if can_finish(defended, defender, square) { return square }
+    }
+  }
+
+  none
+}
+
+fn can_finish(board: Position, player: Player, square: Square) -> Bool {
+  board.is_empty(square) and board.makes_line(player, square)
+}
+
+fn can_finish_twice(board: Position, player: Player, a: Square, b: Square) -> Bool {
+  a != b and can_finish(board, player, a) and can_finish(board, player, b)
+}

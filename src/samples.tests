@@ -4,8 +4,10 @@ import ./position { Content, Length, Position, Side, Square, square_at, square_c
 
 pub fn empty_squares(board: Position) -> List<Square> {
   var squares = List<Square>()
-  for square in 0..square_count {
-    if board.is_empty(square) { squares.push(square) }
+  for row in 0..board.height {
+    for square in square_at(row, 0)..=square_at(row, board.width - 1) {
+      if board.is_empty(square) { squares.push(square) }
+    }
   }
 
   squares

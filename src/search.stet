@@ -26,7 +26,7 @@ pub type Finding = proved(Int) | disproved | out_of_budget
 pub type Search {
   board: Board,
   attacker: Player,
-  table: Table,
+  pub readonly table: Table,
   budget: Int,
   pub readonly examined: Int = 0,
   moves: List<Square> = [],    // Scratch space for one position's moves.

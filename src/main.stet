@@ -1,21 +1,29 @@
-// forcewin [FILE]
+// forcewin [OPTIONS] [FILE]
 //
-// Reads a position from the named file, or from standard input, and draws it.
+// Reads a position from the named file, or from standard input, and prints a forcing win as an
+// exercise with its solution.
 import cli
 import io
 import system
 import ./puzzle { Puzzle }
+import ./report
+import ./solver
 
 // Looks for a win by an unbroken chain of threats, in a game of making lines.
 data Options {
-  file: cli.File?,  // the position, which is otherwise read from standard input
+  file: cli.File?,              // the position, which is otherwise read from standard input
+  budget: Budget = 10_000_000,  // examine at most N moves
 }
+
+type Budget = Int where it >= 0, "can't be negative"
 
 Options is cli.Cli { file as "FILE" }
 
 table Exit      | code: u8 {
   win           | 0
+  no_chain      | 1
   bad_input     | 2
+  undecided     | 3
   output_failed | 4
 }
 
@@ -37,9 +45,14 @@ fn main() -> u8 {
     })
   }
 
-  io.with_stdout(add => add(given.diagram())) catch e {
+  outcome = solver.solve(given, options.budget)
+  io.with_stdout(add => add(report.describe(given, outcome))) catch e {
     return complain(:output_failed, "the output is incomplete: {e}")
   }
 
-  Exit.win.code
+  match outcome.verdict {
+    :win(_) => Exit.win.code
+    :no_chain => Exit.no_chain.code
+    :undecided => Exit.undecided.code
+  }
 }

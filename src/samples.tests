@@ -1,12 +1,18 @@
 // Positions for the tests of other modules.
 import random
-import ./position { Content, Length, Position, Side, Square, square_at, square_count }
+import ./board { Board }
+import ./position { Content, Length, Player, Position, Side, Square, square_at, square_count }
+import ./puzzle { Puzzle }
+import ./threats
 
-pub fn empty_squares(board: Position) -> List<Square> {
+// X wins by playing e3.
+pub const double_three = "...#...\n...#...\n.X*....\n####X##\n####X##\n####.##\n####.##"
+
+pub fn empty_squares(plain: Position) -> List<Square> {
   var squares = List<Square>()
-  for row in 0..board.height {
-    for square in square_at(row, 0)..=square_at(row, board.width - 1) {
-      if board.is_empty(square) { squares.push(square) }
+  for row in 0..plain.height {
+    for square in square_at(row, 0)..=square_at(row, plain.width - 1) {
+      if plain.is_empty(square) { squares.push(square) }
     }
   }
 
@@ -15,24 +21,40 @@ pub fn empty_squares(board: Position) -> List<Square> {
 
 // Scatters up to `count` stones, neutral stones and holes, leaving out any that would end the game.
 pub fn scattered(edit rng: random.Rng, length: Length, side: Side, count: Int) -> Position {
-  var board = Position { length, width: side, height: side, squares: [Content.hole; square_count] }
+  var plain = Position { length, width: side, height: side, squares: [Content.hole; square_count] }
   for row in 0..side {
-    for column in 0..side { board.squares[square_at(row, column)] = :empty }
+    for column in 0..side { plain.squares[square_at(row, column)] = :empty }
   }
 
   kinds = [Content.x, :x, :x, :x, :o, :o, :o, :o, :neutral, :hole]
   for _ in 0..count {
     square = square_at(rng.below(side), rng.below(side))
-    if not board.makes_line(:x, square) and not board.makes_line(:o, square) {
-      board.squares[square] = kinds[rng.below(kinds.size)]
+    if not plain.makes_line(:x, square) and not plain.makes_line(:o, square) {
+      plain.squares[square] = kinds[rng.below(kinds.size)]
     }
   }
 
-  board
+  plain
 }
 
 // Returns the square that has a name such as c12.
 pub fn named(name: Str) -> Square {
   row = name[1..].to_int() else panic("{name} isn't a square")
   square_at(row - 1, name[0] - 'a')
+}
+
+// Adds many stones for the attacker, leaving out any that would make a threat.
+pub fn promising(edit rng: random.Rng, length: Length, side: Side, attacker: Player) -> Puzzle {
+  var plain = scattered(edit rng, length, side, side * side / 10), packed = Board.new(plain)
+  squares = empty_squares(plain)
+  for square in rng.sample(squares, squares.size * (length - 2) / 12) {
+    undo = packed.play(attacker, square)
+    if threats.main_threat(packed, attacker) is none and not plain.makes_line(attacker, square) {
+      plain = plain.after(attacker, square)
+    } else {
+      packed.take_back(undo)
+    }
+  }
+
+  Puzzle { position: plain, attacker }
 }

@@ -1,7 +1,7 @@
 import random
 import ./model { has_chain, has_threat }
 import ./puzzle
-import ./samples { scattered }
+import ./samples { double_three, scattered }
 
 const plenty = 1_000_000
 
@@ -9,8 +9,6 @@ fn finding(drawing: Str, max_moves: Int = 99, budget: Int = plenty) -> Finding {
   var search = Search.new(puzzle.parse(drawing).position, :x, budget)
   search.run(max_moves)
 }
-
-const double_three = "...#...\n...#...\n.X*....\n####X##\n####X##\n####.##\n####.##"
 
 test "a line takes one move, a fork two, and a double three three" {
   expect finding("XX*X.") == :proved(1)

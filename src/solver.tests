@@ -1,12 +1,9 @@
 import random
-import ./board { Board }
-import ./position { Length, Player }
+import ./position { Player }
 import ./puzzle as puzzles
-import ./samples { empty_squares, named, scattered }
-import ./threats
+import ./samples { double_three, named, promising }
 
 const plenty = 1_000_000
-const double_three = "...#...\n...#...\n.X*....\n####X##\n####X##\n####.##\n####.##"
 
 fn solution_of(drawing: Str) -> Solution {
   :win(found) = solve(puzzles.parse(drawing), plenty).verdict else panic("no win was found")
@@ -34,29 +31,13 @@ test "no chain and no budget are different verdicts" {
   expect solve(puzzles.parse(double_three), 0) == Outcome { verdict: :undecided, examined: 0 }
 }
 
-// Adds many stones for the attacker, leaving out any that would make a threat.
-fn promising(edit rng: random.Rng, length: Length, attacker: Player) -> Puzzle {
-  side = rng.between(length + 2, 26)
-  var plain = scattered(edit rng, length, side, side * side / 10), packed = Board.new(plain)
-  squares = empty_squares(plain)
-  for square in rng.sample(squares, squares.size * (length - 2) / 12) {
-    undo = packed.play(attacker, square)
-    if threats.main_threat(packed, attacker) is none and not plain.makes_line(attacker, square) {
-      plain = plain.after(attacker, square)
-    } else {
-      packed.take_back(undo)
-    }
-  }
-
-  Puzzle { position: plain, attacker }
-}
-
 test "wins for each length and player, on boards of many sizes, pass the check" {
   set_time_limit(120s)
   length = each(3..=9)
   var rng = random.new(length), wins = 0
   for round in 0..(if length <= 7 { 100 } else { 6 }) {
-    given = promising(edit rng, length, Player.all[round % 2])
+    side = rng.between(length + 2, 26)
+    given = promising(edit rng, length, side, Player.all[round % 2])
     if solve(given, 5000).verdict is :win(found) {
       expect found.is_win(given.position, given.attacker)
       wins += 1

@@ -18,10 +18,13 @@ expect_text() {
   grep -qF -- "$2" "$1" || { echo "expected '$2' in $1, but got: $(cat "$1")"; exit 1; }
 }
 
-printf 'X*.\n' > in
-printf '   a b c\n 1 X * .\n' > expected
+printf '.XX*..\n' > in
 expect_exit 0 "$PROGRAM" in
-diff expected out
+expect_text out '1. X e1, and wins at a1 or f1'
+
+printf '#XX*..\n' > in
+expect_exit 1 "$PROGRAM" < in
+expect_text out 'No forcing win found'
 
 expect_exit 2 "$PROGRAM" missing
 expect_text err 'no such file or folder'

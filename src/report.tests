@@ -1,0 +1,123 @@
+import random
+import ./position { Position }
+import ./puzzle as puzzles
+import ./samples { double_three, empty_squares, named, promising }
+
+fn report_on(drawing: Str, budget: Int = 1000) -> Text {
+  given = puzzles.parse(drawing)
+  describe(given, solver.solve(given, budget))
+}
+
+test "an exercise shows its board, and its solution answers blocks and counter-threats" {
+  expect report_on("{double_three}\n#######\n#OOO..#").starts_with("""
+    X to play and win in 4 moves. A line of 5 wins.
+
+       a b c d e f g
+     1 . . . # . . .
+     2 . . . # . . .
+     3 . X * . . . .
+     4 # # # # X # #
+     5 # # # # X # #
+     6 # # # # . # #
+     7 # # # # . # #
+     8 # # # # # # #
+     9 # O O O . . #
+
+    Solution
+    1. X e3, threatening a fork at e6
+      O e6: 2. X d3, and wins at a3 or f3
+      O e2: 2. X d3, and wins at a3 or f3
+      O e7: 2. X e2, and wins at e1 or e6
+      O e9, threatening f9: 2. X f9, threatening a fork at e6
+        O e6: 3. X d3, and wins at a3 or f3
+    """)
+}
+
+// O wins the second of these, whatever X does.
+test "no win is never called a loss, even if it is one" {
+  expect report_on(each("XX...", ".OOOO.")) == """
+    No forcing win found: X has no winning chain of threats. Examined 0 moves.
+    This says nothing about who wins, since only threats were searched.
+
+    """
+}
+
+test "a search that was cut short says so" {
+  expect report_on("{double_three}\n#######\n#OOO..#", budget: 1) == """
+    No forcing win found: the search stopped at its budget of 1 move.
+    X may still have one. To search further, raise --budget.
+
+    """
+}
+
+// A reader who has only the printed solution, and plays it against every legal defense.
+type Reader { lines: List<Str>, attacker: Player }
+
+// Returns whether the move on this line wins within `moves`.
+fn Reader.wins(self, board: Position, at: Int, moves: Int) -> Bool {
+  (_, some(rest)) = @lines[at].cut_text(". {@attacker.symbol} ") else return false
+  words = rest.words().list()
+  move = named(words[0].trim_suffix(","))
+  if moves < 1 or not board.is_empty(move) { return false }
+  if words[1] == "wins" { return board.makes_line(@attacker, move) }
+
+  attacked = board.after(@attacker, move)
+  defenses = empty_squares(attacked)
+  moves > 1 and defenses.size > 0 and defenses.all(defense => {
+    if attacked.makes_line(@attacker.opponent(), defense) { return false }
+    defended = attacked.after(@attacker.opponent(), defense)
+    if words[1..] is ["and", "wins", "at", a, "or", b] {
+      finish = named(if named(a) == defense { b } else { a })
+      return defended.is_empty(finish) and defended.makes_line(@attacker, finish)
+    }
+
+    @wins(defended, @line_for(at, square_name(defense)), moves - 1)
+  })
+}
+
+// Returns the line that answers a defense to the move on the line `at`.
+fn Reader.line_for(self, at: Int, defense: Str) -> Int {
+  var parent = at
+  if @lines[at].cut_text("as in ") is (_, some(label)) {
+    parent = @lines.find_where(line => line.ends_with(label)) else panic("{label} is missing")
+  }
+
+  for child in parent + 1..@lines.size {
+    if indent_of(@lines[child]) <= indent_of(@lines[parent]) { break }
+    if indent_of(@lines[child]) != indent_of(@lines[parent]) + 2 { continue }
+    name = @lines[child].words().list()[1].trim_suffix(",").trim_suffix(":")
+    if name == defense or name == "elsewhere" { return child }
+  }
+
+  panic("{defense} has no answer")
+}
+
+fn indent_of(line: Str) -> Int { line.size - line.trim_start().size }
+
+fn reader_wins(given: Puzzle, report: Str) -> Bool {
+  moves = report.words().list()[6].to_int() else return false
+  (_, some(printed)) = report.cut_text("Solution\n") else return false
+  Reader { lines: printed.lines(), attacker: given.attacker }.wins(given.position, 0, moves)
+}
+
+test "a reader can follow labels to the branches that were printed only once" {
+  drawing = double_three + "\n#######\n#OOO..#".repeat(2)
+  report = report_on(drawing)
+  expect report.contains("as in [4]") and reader_wins(puzzles.parse(drawing), report)
+  expect not reader_wins(puzzles.parse(drawing), report.replace("in 5 moves", "in 4 moves"))
+}
+
+test "each printed solution beats every legal defense" {
+  set_time_limit(120s)
+  var rng = random.new(7), long_wins = 0
+  for round in 0..150 {
+    given = promising(edit rng, 4 + round % 3, 7 + round % 3, Player.all[round % 2])
+    outcome = solver.solve(given, 2000)
+    if outcome.verdict is :win(found) {
+      expect reader_wins(given, describe(given, outcome))
+      long_wins += Int(found.moves() >= 4)
+    }
+  }
+
+  expect long_wins >= 20
+}

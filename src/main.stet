@@ -13,9 +13,11 @@ import ./solver
 data Options {
   file: cli.File?,              // the position, which is otherwise read from standard input
   budget: Budget = 10_000_000,  // examine at most N moves
+  within: Within?,              // only look for wins in at most N moves
 }
 
 type Budget = Int where it >= 0, "can't be negative"
+type Within = Int where it >= 1, "has to be at least 1"
 
 Options is cli.Cli { file as "FILE" }
 
@@ -45,8 +47,9 @@ fn main() -> u8 {
     })
   }
 
-  outcome = solver.solve(given, options.budget)
-  io.with_stdout(add => add(report.describe(given, outcome))) catch e {
+  limits = solver.Limits { budget: options.budget, within: options.within }
+  outcome = solver.solve(given, limits)
+  io.with_stdout(add => add(report.describe(given, limits, outcome))) catch e {
     return complain(:output_failed, "the output is incomplete: {e}")
   }
 

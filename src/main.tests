@@ -19,7 +19,7 @@ test "a position is read from a file or from standard input" with scenarios {
         Solution
         1. O c1 wins
 
-        Examined 0 moves.
+        No chain of threats is shorter. Examined 0 moves.
 
         """,
     }
@@ -36,6 +36,15 @@ test "each verdict has its own exit code" with scenarios {
   })
 }
 
+test "a win that's longer than --within isn't found, and the report names the limit"
+    with scenarios {
+  with_tool(() => {
+    expect run_command("harder --within 3").exit_code == 0
+    refused = run_command("harder --within 2")
+    expect refused.exit_code == 1 and refused.stdout.contains("that wins within 2 moves.")
+  })
+}
+
 test "bad input is refused with a reason" with scenarios {
   with_tool(() => {
     expect run_command("x")
@@ -45,5 +54,6 @@ test "bad input is refused with a reason" with scenarios {
     expect run_command("", input: ".\nturn: Z")
       == CommandResult { exit_code: 2, stderr: "forcewin: line 2: the turn has to be X or O\n" }
     expect run_command("easy --budget=-1").exit_code == 2
+    expect run_command("easy --within 0").exit_code == 2
   })
 }

@@ -2,17 +2,22 @@
 import ./position { Player, Square, square_name }
 import ./puzzle { Puzzle }
 import ./solution { Answer, Solution, Stage, Threat, counter_threat }
-import ./solver { Outcome }
+import ./solver { Limits, Outcome, Win }
 
-pub fn describe(puzzle: Puzzle, outcome: Outcome) -> Text {
+pub fn describe(puzzle: Puzzle, limits: Limits, outcome: Outcome) -> Text {
   attacker = puzzle.attacker.symbol
-  examined =
-    "{outcome.examined.with_commas()} {if outcome.examined == 1 { "move" } else { "moves" }}"
+  examined = move_count(outcome.examined)
+  within = if limits.within is some(moves) { " within {move_count(moves)}" } else { "" }
   match outcome.verdict {
-    :win(found) => "{exercise(puzzle, found)}\n{tree(puzzle, found)}\nExamined {examined}.\n"
+    :win(win) => """
+      {exercise(puzzle, win.solution)}
+      {tree(puzzle, win.solution)}
+      {shortness(win)} Examined {examined}.
+
+      """
     :no_chain => """
-      No forcing win found: {attacker} has no winning chain of threats. Examined {examined}.
-      This says nothing about who wins, since only threats were searched.
+      No forcing win found: {attacker} has no chain of threats that wins{within}.
+      This says nothing about who wins, since only threats were searched. Examined {examined}.
 
       """
     :undecided => """
@@ -23,8 +28,20 @@ pub fn describe(puzzle: Puzzle, outcome: Outcome) -> Text {
   }
 }
 
+fn shortness(win: Win) -> Str {
+  if win.is_shortest {
+    "No chain of threats is shorter."
+  } else {
+    "The budget ran out, so there may be a shorter chain."
+  }
+}
+
+fn move_count(count: Int) -> Text {
+  if count == 1 { "1 move" } else { "{count.with_commas()} moves" }
+}
+
 fn exercise(puzzle: Puzzle, found: Solution) -> Text {
-  goal = "{puzzle.attacker.symbol} to play and win in {found.moves().with_noun("move", "moves")}."
+  goal = "{puzzle.attacker.symbol} to play and win in {move_count(found.moves())}."
   "{goal} A line of {puzzle.position.length} wins.\n\n{puzzle.diagram()}"
 }
 

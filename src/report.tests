@@ -5,7 +5,7 @@ import ./samples { double_three, empty_squares, named, promising }
 
 fn report_on(drawing: Str, budget: Int = 1000) -> Text {
   given = puzzles.parse(drawing)
-  describe(given, solver.solve(given, budget))
+  describe(given, Limits { budget }, solver.solve(given, Limits { budget }))
 }
 
 test "an exercise shows its board, and its solution answers blocks and counter-threats" {
@@ -36,8 +36,8 @@ test "an exercise shows its board, and its solution answers blocks and counter-t
 // O wins the second of these, whatever X does.
 test "no win is never called a loss, even if it is one" {
   expect report_on(each("XX...", ".OOOO.")) == """
-    No forcing win found: X has no winning chain of threats. Examined 0 moves.
-    This says nothing about who wins, since only threats were searched.
+    No forcing win found: X has no chain of threats that wins.
+    This says nothing about who wins, since only threats were searched. Examined 0 moves.
 
     """
 }
@@ -112,10 +112,11 @@ test "each printed solution beats every legal defense" {
   var rng = random.new(7), long_wins = 0
   for round in 0..150 {
     given = promising(edit rng, 4 + round % 3, 7 + round % 3, Player.all[round % 2])
-    outcome = solver.solve(given, 2000)
-    if outcome.verdict is :win(found) {
-      expect reader_wins(given, describe(given, outcome))
-      long_wins += Int(found.moves() >= 4)
+    limits = Limits { budget: 2000 }
+    outcome = solver.solve(given, limits)
+    if outcome.verdict is :win(win) {
+      expect reader_wins(given, describe(given, limits, outcome))
+      long_wins += Int(win.solution.moves() >= 4)
     }
   }
 

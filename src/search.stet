@@ -28,6 +28,7 @@ pub type Search {
   attacker: Player,
   pub readonly table: Table,
   budget: Int,
+  max_moves: Int = Int.max_value(),
   pub readonly examined: Int = 0,
   moves: List<Square> = [],    // Scratch space for one position's moves.
   children: List<Child> = [],  // The children of each position on the current path.
@@ -38,10 +39,12 @@ pub fn Search.new(start: Position, attacker: Player, budget: Int) -> Search {
   Search { board: Board.new(start), attacker, table: Table.new(), budget }
 }
 
-// Looks for a win in at most this many of the attacker's moves.
+// Looks for a win in at most this many of the attacker's moves. A later run builds on an earlier
+// one's work, so it can't allow more moves, or it would trust disproofs that no longer hold.
 pub fn Search.run(edit self, max_moves: Int) -> Finding {
-  require max_moves >= 1
+  require 1 <= max_moves <= @max_moves
 
+  @max_moves = max_moves
   root = Node { key: start_key, mover: @attacker, moves_left: max_moves }
   value = @explore(root, Costs { to_succeed: impossible, to_refute: impossible })
   if value.costs.to_succeed == 0 { return :proved(value.win_moves) }
@@ -186,9 +189,14 @@ inline fn Search.as_seen_by(self, mover: Player, proof: Int, disproof: Int) -> C
   }
 }
 
+// A win from an earlier run doesn't count if it's too long for this one.
 inline fn Search.recall(self, node: Node) -> Value? {
   entry = try @table.get(node.key)
-  Value { costs: @as_seen_by(node.mover, entry.proof, entry.disproof), win_moves: entry.win_moves }
+  if entry.proof == 0 and entry.win_moves > node.moves_left { return none }
+  Value {
+    costs: @as_seen_by(node.mover, entry.proof, entry.disproof),
+    win_moves: if entry.proof == 0 { entry.win_moves } else { 0 },
+  }
 }
 
 inline fn Search.remember(edit self, node: Node, value: Value) {

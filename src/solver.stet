@@ -7,22 +7,45 @@ import ./tree
 
 // There's no case for a loss. A search that only follows threats can't show one.
 pub type Verdict =
-  | win(Solution)
+  | win(Win)
   | no_chain   // Every chain of threats was tried.
   | undecided  // The budget ran out first.
 
+// `is_shortest` is false if the budget ran out before every shorter chain had been ruled out.
+pub data Win { solution: Solution, is_shortest: Bool }
+
+// `budget` is how many moves the search may play, and `within` is how many the attacker may take.
+pub data Limits { budget: Int, within: Int? = none }
+
 pub data Outcome { verdict: Verdict, examined: Int }
 
-// The search may play `budget` moves.
-pub fn solve(puzzle: Puzzle, budget: Int) -> Outcome {
-  var search = Search.new(puzzle.position, puzzle.attacker, budget)
-  verdict: Verdict = match search.run(square_count) {
-    :proved(_) => :win(checked_solution(search, puzzle))
+pub fn solve(puzzle: Puzzle, limits: Limits) -> Outcome {
+  var search = Search.new(puzzle.position, puzzle.attacker, limits.budget)
+  verdict: Verdict = match search.run(limits.within else square_count) {
+    :proved(moves) => {
+      is_shortest = shorten(edit search, moves)
+      :win(Win { solution: checked_solution(search, puzzle), is_shortest })
+    }
     :disproved => :no_chain
     :out_of_budget => :undecided
   }
 
   Outcome { verdict, examined: search.examined }
+}
+
+// The first win that's found tends to wander, which makes a poor exercise. This looks for shorter
+// ones, and returns whether it got to the shortest.
+fn shorten(edit search: Search, first_length: Int) -> Bool {
+  var length = first_length
+  while length > 1 {
+    match search.run(length - 1) {
+      :proved(shorter) => length = shorter
+      :disproved => break
+      :out_of_budget => return false
+    }
+  }
+
+  true
 }
 
 fn checked_solution(search: Search, puzzle: Puzzle) -> Solution {

@@ -1,13 +1,14 @@
 import random
+import ./model { has_chain }
 import ./position { Player }
 import ./puzzle as puzzles
 import ./samples { double_three, named, promising }
 
-const plenty = 1_000_000
+const plenty = Limits { budget: 1_000_000 }
 
 fn solution_of(drawing: Str) -> Solution {
-  :win(found) = solve(puzzles.parse(drawing), plenty).verdict else panic("no win was found")
-  found
+  :win(win) = solve(puzzles.parse(drawing), plenty).verdict else panic("no win was found")
+  win.solution
 }
 
 test "a win in one has no stages" {
@@ -28,7 +29,8 @@ test "counter-threats in any order share their stages" {
 
 test "no chain and no budget are different verdicts" {
   expect solve(puzzles.parse("XX..."), plenty).verdict == :no_chain
-  expect solve(puzzles.parse(double_three), 0) == Outcome { verdict: :undecided, examined: 0 }
+  expect solve(puzzles.parse(double_three), Limits { budget: 0 })
+    == Outcome { verdict: :undecided, examined: 0 }
 }
 
 test "wins for each length and player, on boards of many sizes, pass the check" {
@@ -38,11 +40,54 @@ test "wins for each length and player, on boards of many sizes, pass the check" 
   for round in 0..(if length <= 7 { 100 } else { 6 }) {
     side = rng.between(length + 2, 26)
     given = promising(edit rng, length, side, Player.all[round % 2])
-    if solve(given, 5000).verdict is :win(found) {
-      expect found.is_win(given.position, given.attacker)
+    if solve(given, Limits { budget: 5000 }).verdict is :win(win) {
+      expect win.solution.is_win(given.position, given.attacker)
       wins += 1
     }
   }
 
   expect wins >= 3
+}
+
+test "the plain version finds no chain that's shorter than the one returned" {
+  set_time_limit(120s)
+  var rng = random.new(2), long_wins = 0
+  for _ in 0..60 {
+    given = promising(edit rng, 4, 5, :x)
+    :win(win) = solve(given, plenty).verdict else continue
+    moves = win.solution.moves()
+    expect win.is_shortest and (moves == 1 or not has_chain(given.position, moves - 1))
+    long_wins += Int(moves >= 4)
+  }
+
+  expect long_wins >= 5
+}
+
+// Each run after the first starts from a table that was filled under a looser limit.
+test "shortening agrees with a fresh search, and keeps its win wherever the budget runs out" {
+  set_time_limit(120s)
+  var rng = random.new(3), improved = 0
+  for _ in 0..150 {
+    given = promising(edit rng, 5, 9, :x)
+    full = solve(given, Limits { budget: 5000 })
+    :win(best) = full.verdict else continue
+    if best.is_shortest and best.solution.moves() > 1 {
+      expect solve(given, Limits { ..plenty, within: best.solution.moves() - 1 }).verdict
+        == :no_chain
+    }
+
+    var has_won = false
+    for budget in 0..full.examined by full.examined / 10 + 1 {
+      verdict = solve(given, Limits { budget }).verdict
+      if verdict is :win(early) {
+        expect not early.is_shortest and early.solution.moves() >= best.solution.moves()
+        improved += Int(early.solution.moves() > best.solution.moves())
+        has_won = true
+      } else {
+        expect verdict == :undecided and not has_won
+      }
+    }
+  }
+
+  expect improved >= 10
 }

@@ -53,10 +53,13 @@ pub inline fn Table.get(self, key: Key) -> Entry? {
   if slot.key == key { unpack(slot.packed) } else { none }
 }
 
+// An entry with no win keeps the one that was there, since it's the answer if no shorter one is
+// found.
 pub fn Table.put(edit self, key: Key, entry: Entry) {
   edit slot = @slots[find_slot(@slots, key)]
   @size += Int(slot.key == unused)
-  slot = Slot { key, packed: entry.pack() }
+  win_moves = if entry.win_moves > 0 { entry.win_moves } else { unpack(slot.packed).win_moves }
+  slot = Slot { key, packed: Entry { ..entry, win_moves }.pack() }
   if @size > @slots.size / 4 * 3 { @grow() }
 }
 

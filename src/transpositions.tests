@@ -26,3 +26,10 @@ test "keys that collide in the last slot wrap around to the first" {
   for key in keys { table.put(key, unpack(0)) }
   expect table.slots[0].key == keys[1] and keys.all(key => table.get(key) is not none)
 }
+
+test "a win is kept until a new one replaces it" {
+  var table = Table.new()
+  table.put(start_key, Entry { proof: 0, disproof: impossible, win_moves: 7 })
+  table.put(start_key, Entry { proof: impossible, disproof: 0, win_moves: 0 })
+  expect table.get(start_key) == Entry { proof: impossible, disproof: 0, win_moves: 7 }
+}

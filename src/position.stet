@@ -72,17 +72,28 @@ pub fn Position.after(self, player: Player, square: Square) -> Position {
 
 // Returns whether a stone of the player's on this square is part of a winning line.
 pub fn Position.makes_line(self, player: Player, square: Square) -> Bool {
-  for direction in Direction.all {
-    ahead = @run(player, square, direction.step)
-    behind = @run(player, square, -direction.step)
-    if behind + 1 + ahead >= @length { return true }
+  claim result == is_line(self, player, square)
+
+  Direction.all.any(direction => @makes_line_along(player, square, direction.step))
+}
+
+fn Position.makes_line_along(self, player: Player, square: Square, step: Int) -> Bool {
+  claim result == is_line_along(self, player, square, step)
+
+  ahead = @run(player, square, step)
+  behind = @run(player, square, -step)
+  prove if behind + 1 + ahead >= @length {
+    is_full(self, player, square, step, max(-behind, 1 - @length))
   }
 
-  false
+  behind + 1 + ahead >= @length
 }
 
 // Counts the player's stones that follow a square without a gap.
 fn Position.run(self, player: Player, square: Square, step: Int) -> Int {
+  claim result >= 0 and not is_friend(self, player, square, step, result + 1)
+  claim every distance in 1..=result { is_friend(self, player, square, step, distance) }
+
   var count = 0
   while @at(square + (count + 1) * step).counts_for(player) { count += 1 }
   count
@@ -97,4 +108,36 @@ pub fn Position.finished_line(self) -> Square? {
   }
 
   none
+}
+
+// The rule of the game: some `length` squares in a row include this one, and each of the others has
+// the player's own stone or a neutral one.
+pub spec fn is_line(board: Position, player: Player, square: Int) -> Bool {
+  any direction in Direction.all { is_line_along(board, player, square, direction.step) }
+}
+
+pub spec fn is_line_along(board: Position, player: Player, square: Int, step: Int) -> Bool {
+  any first in 1 - board.length..=0 { is_full(board, player, square, step, first) }
+}
+
+pub spec fn is_full(board: Position, player: Player, square: Int, step: Int, first: Int) -> Bool {
+  every distance in first..first + board.length {
+    distance == 0 or is_friend(board, player, square, step, distance)
+  }
+}
+
+pub spec fn is_friend(
+  board: Position,
+  player: Player,
+  from: Int,
+  step: Int,
+  distance: Int,
+) -> Bool {
+  index = from + distance * step
+  0 <= index < square_count and match board.squares[index] {
+    :x => player is :x
+    :o => player is :o
+    :neutral => true
+    :empty | :hole => false
+  }
 }

@@ -1,5 +1,6 @@
 // A winning tree, and the check that it answers every legal defense. The check uses only the plain
 // rules in position.stet, and nothing of the search's.
+import ./game { can_force_win, has_no_defense, has_no_line_square, is_winning_move, wins_at }
 import ./position { Direction, Player, Position, Square, square_count }
 
 // What the attacker does about any defense that has no answer of its own.
@@ -28,38 +29,75 @@ pub fn Threat.moves(self) -> Size {
 }
 
 pub fn Solution.is_win(self, start: Position, attacker: Player) -> Bool {
+  claim if result { is_winning_move(start, attacker, @first_move, @moves()) }
+  claim if result {
+    every stage in @stages { stage.is_won(attacker) }
+  }
+
   if not start.is_empty(@first_move) { return false }
   root = @stages.last() else return start.makes_line(attacker, @first_move)
   for index, stage in @stages {
+    invariant every earlier in @stages[..index] { earlier.is_won(attacker) }
+
     if not stage.holds(attacker, @stages[..index]) { return false }
   }
 
   root.position == start.after(attacker, @first_move)
 }
 
+pub spec fn Stage.is_won(self, attacker: Player) -> Bool {
+  has_no_defense(@position, attacker, @moves)
+}
+
 fn Stage.holds(self, attacker: Player, earlier: [Stage]) -> Bool {
+  proved require every stage in earlier { stage.is_won(attacker) }
+  claim if result { @is_won(attacker) }
+
   if @moves < @threat.moves() or not @threat.is_real(@position, attacker) { return false }
-  for answer in @answers {
+  if has_line_square(@position, attacker.opponent()) { return false }
+  for index, answer in @answers {
+    invariant every done in @answers[..index] { loses(@position, attacker, done.defense, @moves) }
+
     if not @is_sound(answer, attacker, earlier) { return false }
   }
 
   for defense in 0..square_count {
+    invariant every done in 0..defense {
+      if @position.is_empty(done) { loses(@position, attacker, done, @moves) }
+    }
+
     if not @position.is_empty(defense) { continue }
-    if @position.makes_line(attacker.opponent(), defense) { return false }
     if @answers.any(answer => answer.defense == defense) { continue }
     if not @threat.survives(@position, attacker, defense) { return false }
+    proof game.more_moves_win(
+      @position.after(attacker.opponent(), defense),
+      attacker,
+      @threat.moves(),
+      @moves,
+    )
   }
 
   true
 }
 
 fn Stage.is_sound(self, answer: Answer, attacker: Player, earlier: [Stage]) -> Bool {
+  proved require every stage in earlier { stage.is_won(attacker) }
+  claim if result { loses(@position, attacker, answer.defense, @moves) }
+
   next = earlier.get(answer.next) else return false
   defended = @position.after(attacker.opponent(), answer.defense)
-  @position.is_empty(answer.defense)
-    and defended.is_empty(answer.reply)
-    and next.position == defended.after(attacker, answer.reply)
-    and next.moves < @moves
+  if not @position.is_empty(answer.defense) or not defended.is_empty(answer.reply) { return false }
+  if next.position != defended.after(attacker, answer.reply) or next.moves >= @moves {
+    return false
+  }
+
+  proof game.more_moves_help(next.position, attacker, next.moves, @moves - 1)
+  prove is_winning_move(defended, attacker, answer.reply, @moves)
+  true
+}
+
+spec fn loses(board: Position, attacker: Player, defense: Square, moves: Int) -> Bool {
+  can_force_win(board.after(attacker.opponent(), defense), attacker, moves)
 }
 
 // Returns whether the threat would work if the defender didn't move.
@@ -75,6 +113,18 @@ fn Threat.is_real(self, board: Position, attacker: Player) -> Bool {
 // Returns whether a real threat still works after this defense. A fork is too slow if the defender
 // can make a line next.
 fn Threat.survives(self, board: Position, attacker: Player, defense: Square) -> Bool {
+  proved require @is_real(board, attacker), board.is_empty(defense)
+  proved require has_no_line_square(board, attacker.opponent())
+  claim if result { loses(board, attacker, defense, @moves()) } by {
+    if result {
+      match self {
+        :line(square) => game.unblocked_line_wins(board, attacker, square, defense)
+        :two_lines(a, b) => game.two_lines_win(board, attacker, a, b)
+        :fork(square, a, b) => game.unblocked_fork_wins(board, attacker, square, a, b, defense)
+      }
+    }
+  }
+
   match self {
     :line(square) => defense != square
     :two_lines(_, _) => true
@@ -88,6 +138,10 @@ fn Threat.survives(self, board: Position, attacker: Player, defense: Square) -> 
 // Returns a square where the defender could make a line after this defense. It only looks at the
 // squares that could share a line with the defense.
 pub fn counter_threat(board: Position, defender: Player, defense: Square) -> Square? {
+  claim if result is none and has_no_line_square(board, defender) {
+    has_no_line_square(board.after(defender, defense), defender)
+  }
+
   defended = board.after(defender, defense)
   for direction in Direction.all {
     for distance in 1 - board.length..board.length {
@@ -96,7 +150,25 @@ pub fn counter_threat(board: Position, defender: Player, defense: Square) -> Squ
     }
   }
 
+  prove every square: Square {
+    if not wins_at(board, defender, square) { not wins_at(defended, defender, square) }
+  } by {
+    if wins_at(defended, defender, square) {
+      game.new_lines_are_near(board, defender, defense, square)
+    }
+  }
+
   none
+}
+
+fn has_line_square(board: Position, player: Player) -> Bool {
+  claim result == not has_no_line_square(board, player)
+
+  for square in 0..square_count {
+    if can_finish(board, player, square) { return true }
+  }
+
+  false
 }
 
 fn can_finish(board: Position, player: Player, square: Square) -> Bool {

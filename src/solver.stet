@@ -1,4 +1,5 @@
 // Runs the search, and lets no win out until its tree has been checked.
+import ./game { is_winning_move }
 import ./position { square_count }
 import ./puzzle { Puzzle }
 import ./search { Search }
@@ -20,6 +21,11 @@ pub data Limits { budget: Int, within: Int? = none }
 pub data Outcome { verdict: Verdict, examined: Int }
 
 pub fn solve(puzzle: Puzzle, limits: Limits) -> Outcome {
+  claim if result.verdict is :win(win) {
+    is_winning_move(puzzle.position, puzzle.attacker, win.solution.first_move, win.solution.moves())
+      and every stage in win.solution.stages { stage.is_won(puzzle.attacker) }
+  }
+
   var search = Search.new(puzzle.position, puzzle.attacker, limits.budget)
   verdict: Verdict = match search.run(limits.within else square_count) {
     :proved(moves) => {
@@ -49,6 +55,8 @@ fn shorten(edit search: Search, first_length: Int) -> Bool {
 }
 
 fn checked_solution(search: Search, puzzle: Puzzle) -> Solution {
+  claim result.is_win(puzzle.position, puzzle.attacker)
+
   found = tree.read_solution(search.table, puzzle.position, puzzle.attacker)
   if not found.is_win(puzzle.position, puzzle.attacker) {
     panic("the search's winning tree leaves a defense unanswered")

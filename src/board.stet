@@ -69,6 +69,18 @@ pub fn Board.take_back(edit self, undo: Undo) {
   @views[1].restore(undo.square, undo.views[1])
 }
 
+// Nothing calls this. It's here for its claim, which is proved for every board and move.
+pub fn take_back_undoes_play(before: Board, player: Player, square: Square) -> Bool {
+  claim result
+
+  var board = copy before
+  undo = board.play(player, square)
+  board.take_back(undo)
+  board == before
+    and board.counts(:x) == before.counts(:x)
+    and board.counts(:o) == before.counts(:o)
+}
+
 pub inline fn Board.counts(self, player: Player) -> Counts { @views[Int(player)].summary.counts }
 
 pub inline fn Board.count(self, player: Player, shape: Shape) -> Int {

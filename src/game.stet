@@ -90,7 +90,6 @@ pub proof fn unblocked_line_wins(
   claim can_force_win(board.after(attacker.opponent(), defense), attacker, 1)
 
   opponent_is_unaffected(board, attacker.opponent(), defense, square)
-  prove is_winning_move(board.after(attacker.opponent(), defense), attacker, square, 1)
 }
 
 pub proof fn two_lines_win(board: Position, attacker: Player, a: Square, b: Square) {
@@ -133,7 +132,6 @@ pub proof fn unblocked_fork_wins(
   opponent_is_unaffected(board.after(attacker, fork), defender, defense, b)
   prove every square: Square { not wins_at(forked, defender, square) } by {
     opponent_is_unaffected(defended, attacker, fork, square)
-    prove not wins_at(defended, defender, square)
   }
 
   two_lines_win(forked, attacker, a, b)

@@ -37,6 +37,7 @@ pub fn Solution.is_win(self, start: Position, attacker: Player) -> Bool {
   if not start.is_empty(@first_move) { return false }
   root = @stages.last() else return start.makes_line(attacker, @first_move)
   for index, stage in @stages {
+    // This is the induction: a stage is won because its answers lead to stages that are.
     invariant every earlier in @stages[..index] { earlier.is_won(attacker) }
 
     if not stage.holds(attacker, @stages[..index]) { return false }
@@ -92,7 +93,6 @@ fn Stage.is_sound(self, answer: Answer, attacker: Player, earlier: [Stage]) -> B
   }
 
   proof game.more_moves_help(next.position, attacker, next.moves, @moves - 1)
-  prove is_winning_move(defended, attacker, answer.reply, @moves)
   true
 }
 

@@ -14,6 +14,7 @@ data Options {
   file: cli.File?,              // the position, which is otherwise read from standard input
   budget: Budget = 10_000_000,  // examine at most N moves
   within: Within?,              // only look for wins in at most N moves
+  hide_solution: Bool,          // print a win as just the exercise, to hand out
 }
 
 type Budget = Int where it >= 0, "can't be negative"
@@ -49,7 +50,13 @@ fn main() -> u8 {
 
   limits = solver.Limits { budget: options.budget, within: options.within }
   outcome = solver.solve(given, limits)
-  io.with_stdout(add => add(report.describe(given, limits, outcome))) catch e {
+  text = if options.hide_solution and outcome.verdict is :win(win) {
+    report.exercise(given, win.solution)
+  } else {
+    report.describe(given, limits, outcome)
+  }
+
+  io.with_stdout(add => add(text)) catch e {
     return complain(:output_failed, "the output is incomplete: {e}")
   }
 

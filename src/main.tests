@@ -28,6 +28,14 @@ test "a position is read from a file or from standard input" with scenarios {
   })
 }
 
+test "--hide-solution prints only the exercise, but still says why there's none" with scenarios {
+  with_tool(() => {
+    expect run_command("easy --hide-solution").stdout
+      == "O to play and win in 1 move. A line of 3 wins.\n\n   a b c\n 1 O * .\n"
+    expect run_command("harder --hide-solution --within 1") == run_command("harder --within 1")
+  })
+}
+
 test "each verdict has its own exit code" with scenarios {
   with_tool(() => {
     expect run_command("harder").exit_code == 0

@@ -40,7 +40,8 @@ fn move_count(count: Int) -> Text {
   if count == 1 { "1 move" } else { "{count.with_commas()} moves" }
 }
 
-fn exercise(puzzle: Puzzle, found: Solution) -> Text {
+// Returns the task and the board, with nothing that gives the answer away.
+pub fn exercise(puzzle: Puzzle, found: Solution) -> Text {
   goal = "{puzzle.attacker.symbol} to play and win in {move_count(found.moves())}."
   "{goal} A line of {puzzle.position.length} wins.\n\n{puzzle.diagram()}"
 }

@@ -1,0 +1,27 @@
+#!/bin/sh
+# Runs the built program, $PROGRAM, on the largest board, the longest line and a very wide tree.
+set -eu
+examples=$(dirname "$0")/../examples
+
+"$PROGRAM" "$examples/large.txt" > out
+grep -q '^X to play and win in ' out
+grep -q 'Examined [0-9]*,[0-9]*,[0-9]* moves' out
+
+# Nine in a row, with a fork that reaches the last square.
+{
+  echo 'length: 9'
+  for _ in $(seq 25); do echo '..........................'; done
+  echo '..................XXX*XXX.'
+} > longest
+"$PROGRAM" longest > out
+grep -q '^1\. X r26, and wins at q26 or z26$' out
+
+# A double three wins in 3 moves, and each of O's 8 counter-threats delays that by one. They can come
+# in any order and on either square, which is only manageable if branches share their stages.
+{
+  printf '%s\n' '...#...' '...#...' '.X*....' '####X##' '####X##' '####.##' '####.##'
+  for _ in $(seq 8); do printf '%s\n' '#######' '#OOO..#'; done
+} > wide
+"$PROGRAM" wide > out
+grep -q '^X to play and win in 11 moves' out
+grep -q '^No chain of threats is shorter' out

@@ -17,3 +17,14 @@ SPEC.md is a brief, so these were decided here. The owner may want them otherwis
 3. The threat counts after taking back a move equal those before it.
 4. A neutral stone counts for both players, and no line crosses a hole or the edge of the board.
 5. If there's a winning chain of threats, a search with enough budget finds it.
+
+## Other rules
+- A position that already has a winning line, even one of only neutral stones, is refused.
+- Players can't pass, and a full board is a win for nobody. The numbers of X's and O's needn't match.
+- An attacker who has to block a counter-threat keeps the chain only if a threat of their own is on
+  the board after the block.
+- A win's length counts the attacker's moves against the longest defense, including forced blocks and
+  the move that makes the line. Only the whole win is shortened, so a side branch may not be the
+  quickest.
+- In a drawing, spaces and blank lines are ignored, x and o may be in lower case, and `//` begins a
+  comment.

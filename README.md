@@ -1,3 +1,96 @@
 # forcewin
-Looks for a win by an unbroken chain of threats, in a game of making lines. So far it reads a
-position and draws it.
+Finds forcing wins in invented games of making lines, and prints each as an exercise with every
+defense answered. A board can have holes, and neutral stones that count for both players.
+
+    stet build -o forcewin
+    ./forcewin examples/first.txt
+
+That file is
+
+    // X wins in five moves, through O's counter-threats.
+    length: 5
+    turn: X
+
+    . . O . . . .
+    X . . . . X .
+    . . . X X O O
+    * O . . X X .
+    . O . . . O X
+    . X . . . O .
+    . O . X . . #
+
+`.` is an empty square, `*` a neutral stone and `#` a hole. `length` is how many in a line win, from 3
+to 9, and a board is at most 26 by 26. Both settings may be left out, and then are as above. It prints
+
+    X to play and win in 5 moves. A line of 5 wins.
+
+       a b c d e f g
+     1 . . O . . . .
+     2 X . . . . X .
+     3 . . . X X O O
+     4 * O . . X X .
+     5 . O . . . O X
+     6 . X . . . O .
+     7 . O . X . . #
+
+    Solution
+    1. X d4, threatening c5
+      O c5: 2. X c4, threatening g4
+        O g4: 3. X e6, threatening a fork at d5
+          O d5, threatening e5: 4. X e5, and wins at e2 or e7
+          O d6: 4. X e5, and wins at e2 or e7
+          O b3: 4. X e5, and wins at e2 or e7
+          O e5, threatening d5: 4. X d5, and wins at d6 or b3
+          O elsewhere: 4. X d5, and wins at d6 or b3
+        O elsewhere: 3. X g4 wins
+      O elsewhere: 2. X c5 wins
+
+    No chain of threats is shorter. Examined 387 moves.
+
+Each of the attacker's moves leaves a threat: to make a line, or to play a *fork*, which leaves two
+squares to make one on. Each indented line is a defense and its answer. Where branches reach the same
+position, it's written out once with a label such as `[1]`, and the others say `as in [1]`.
+
+| Option | What it does |
+|-|-|
+| `--within N` | Only looks for wins in at most N of the attacker's moves |
+| `--budget N` | Examines at most N moves, 10,000,000 by default. What's left after a win goes to finding a shorter one |
+| `--hide-solution` | Prints just the task and the board, to hand out |
+
+With no file, it reads standard input. It exits with 0 for a win, 1 if no chain of threats wins, 2 for
+bad input, 3 if the budget ran out first, and 4 if the output couldn't be written.
+
+It examines one to two million moves a second. The default budget takes about 9 seconds and 400 MB on
+examples/large.txt, and memory grows with the budget. A solution triples in size with each separate
+counter-threat that the defender can throw in: 8 of them make 3 MB of text, and 12 make 400 MB and need
+3 GB of memory.
+
+## What's proved
+- A move makes a line exactly when it fills a run of `length` squares with its player's own and
+  neutral stones. That the board is read with holes all around it, so that no run crosses an edge, is
+  only tested.
+- Every winning tree is checked as it's found, and the program panics rather than print one that fails.
+  That check is proved: if a tree passes, its first move wins within the stated number of moves against
+  every legal defense, counter-threats included, and every later position in it is won too.
+- Taking back a move restores the packed board, and so the threat counts, exactly.
+
+## What's only tested
+- That the printed text matches the checked tree. A test reads printed solutions, and plays them against
+  every legal defense.
+- That no chain is missed, and that none is shorter when it says so. The search is compared with a
+  brute-force one on small boards. It tells positions apart by a 63-bit hash, so a collision could hide
+  a win, though that's very unlikely.
+- That finding no win is never called a loss, and that a spent budget is never called a finished search.
+- That the lookup table and the threat counts are right, by comparing them with plain versions.
+
+## How it works
+| File in src/ | What it has |
+|-|-|
+| position.stet, puzzle.stet | The plain rules, and the input format |
+| patterns.stet | The table that classifies a square of a packed line |
+| board.stet | The packed lines, of which a move updates four |
+| threats.stet | The attacks and defenses that are worth trying |
+| search.stet, transpositions.stet | Depth-first proof-number search, and its hash table |
+| tree.stet, solver.stet | Reading out the winning tree, and shortening the win |
+| solution.stet, game.stet | The check of a tree, and the meaning of a forced win that it's proved against |
+| report.stet, main.stet | The output and the command line |

@@ -1,6 +1,5 @@
 // The board that's searched. Each row, column and diagonal is packed into words, beside the squares
 // on it where a stone would make each shape. A move only updates the four lines that it touches.
-import arrays
 import ./patterns { Nearby, Pattern, Patterns, Place, Shape, max_reach, shape_count }
 import ./position { Direction, Player, Position, Square, square_count, stride }
 
@@ -169,7 +168,8 @@ inline fn View.add_block(edit self, patterns: Patterns, square: Square) {
 // Looks up some places of a line again, and brings the summary up to date.
 inline fn View.classify(edit self, patterns: Patterns, index: LineIndex, stale: u32) {
   line = @lines[index]
-  var makes = arrays.map(line.makes, places => places & ~stale)
+  var makes = copy line.makes
+  for edit places in makes { places &= ~stale }
   each_bit(stale & ~u32.wrap((line.friends | line.blocked) >> max_reach), place => {
     shapes = u32(patterns.look_up(line.friends, line.blocked, place).shapes)
     for shape in 0..shape_count { makes[shape] |= ((shapes >> shape) & 1) << place }

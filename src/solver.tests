@@ -1,8 +1,9 @@
 import random
 import ./model { has_chain }
+import ./plain/solver as plain
 import ./position { Player }
 import ./puzzle as puzzles
-import ./samples { double_three, named, promising }
+import ./samples { double_three, named, promising, scattered }
 
 const plenty = Limits { budget: 1_000_000 }
 
@@ -90,4 +91,30 @@ test "shortening agrees with a fresh search, and keeps its win wherever the budg
   }
 
   expect improved >= 10
+}
+
+const examples = embed "../examples/"
+
+test "the examples have the same outcome as in the plain solver" {
+  set_time_limit(120s)
+  (_, bytes) = examples[each(0..examples.size)]
+  given = puzzles.parse(bytes.utf8_lossy())
+  expect solve(given, Limits { budget: 20_000 }) == plain.solve(given, Limits { budget: 20_000 })
+}
+
+test "generated positions have the same outcome as in the plain solver" (seed: u32) {
+  set_time_limit(120s)
+  var rng = random.new(seed)
+  length = rng.between(3, 7)
+  side = rng.between(length, 26)
+  attacker = Player.all[rng.below(2)]
+  given = if rng.below(2) == 0 {
+    promising(edit rng, length, side, attacker)
+  } else {
+    Puzzle { position: scattered(edit rng, length, side, rng.below(side * side)), attacker }
+  }
+
+  within: Int? = if rng.below(3) == 0 { rng.between(1, 8) } else { none }
+  limits = Limits { budget: rng.below(2000), within }
+  expect solve(given, limits) == plain.solve(given, limits)
 }

@@ -1,0 +1,68 @@
+// Reads a winning tree out of the table of a search that has proved a win.
+import ./board { Board }
+import /src/position { Player, Position, Square, square_count }
+import /src/solution { Answer, Solution, Stage }
+import ./threats
+import ./transpositions { Key, Table, key_after, start_key }
+
+type Builder {
+  table: read Table,
+  attacker: Player,
+  board: Board,
+  stages: List<Stage> = [],
+  stage_by_key: Map<Key, Size> = Map(),
+}
+
+pub fn read_solution(table: Table, start: Position, attacker: Player) -> Solution {
+  var builder = Builder { table, attacker, board: Board.new(start) }
+  first_move = builder.best_attack(start_key)
+  if not start.makes_line(attacker, first_move) {
+    _ = builder.stage_after(start_key, start, first_move)
+  }
+
+  Solution { first_move, stages: take builder.stages }
+}
+
+// Returns the move that leads to the shortest known win.
+fn Builder.best_attack(self, key: Key) -> Square {
+  var moves = List<Square>()
+  if threats.attacks(@board, @attacker, square_count, edit moves) is :won(_) { return moves[0] }
+  moves.retain(move => @win_moves_after(key, move) > 0)
+  moves.min_by(move => @win_moves_after(key, move)) else panic("a won position has a winning move")
+}
+
+fn Builder.win_moves_after(self, key: Key, attack: Square) -> Int {
+  @table.get(key_after(key, @attacker, attack))?.win_moves else 0
+}
+
+// Returns the index of the stage that an attack leads to, and adds that stage if it's new.
+fn Builder.stage_after(edit self, before_key: Key, before: Position, attack: Square) -> Size {
+  key = key_after(before_key, @attacker, attack)
+  if @stage_by_key.get(key) is some(index) { return index }
+
+  undo = @board.play(@attacker, attack)
+  attacked = before.after(@attacker, attack)
+  (threat, defenses) =
+    threats.main_threat(@board, @attacker) else panic("a winning attack leaves a threat")
+  var answers = List<Answer>(), moves = threat.moves()
+  for defense in defenses {
+    answer = @answer(key, attacked, defense)
+    moves = max(moves, @stages[answer.next].moves + 1)
+    answers.push(answer)
+  }
+
+  @board.take_back(undo)
+  @stage_by_key[key] = @stages.size
+  @stages.push(Stage { position: attacked, threat, answers, moves })
+  @stages.size - 1
+}
+
+fn Builder.answer(edit self, before_key: Key, before: Position, defense: Square) -> Answer {
+  defender = @attacker.opponent()
+  key = key_after(before_key, defender, defense)
+  undo = @board.play(defender, defense)
+  reply = @best_attack(key)
+  next = @stage_after(key, before.after(defender, defense), reply)
+  @board.take_back(undo)
+  Answer { defense, reply, next }
+}

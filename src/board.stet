@@ -1,227 +1,156 @@
-// The board that's searched. Each row, column and diagonal is packed into words, beside the squares
-// on it where a stone would make each shape. A move only updates the four lines that it touches.
-import ./patterns { Nearby, Pattern, Patterns, Place, Shape, max_reach, shape_count }
-import ./position { Direction, Player, Position, Square, square_count, stride }
+// The board that's searched. Each row, column and diagonal is packed into a word, and a move only
+// looks up the four that it touches.
+import masks
+import ./lines {
+  Catalog, Chance, Line, LineIndex, Reading, Role, Tally, each_bit, line_count, line_through,
+  packed_stone, place_of, square_on,
+}
+import ./patterns { max_reach }
+import ./position { Direction, Player, Position, Square }
 
-// Each direction has `stride` lines. A diagonal that leaves by one side carries on from the other,
-// after the holes that pad each row, so two short diagonals share a word.
-const line_count = 4 * stride
-type LineIndex = Int where 0 <= it < line_count
+pub type Board { catalog: Catalog, pub readonly state: State }
 
-// One line, as one player sees it. Bit p of `makes[Int(shape)]` is set if place p is empty, and the
-// player's stone there would make that shape.
-data Line { friends: u64, blocked: u64, makes: [u32; shape_count] }
-
-// For each shape, the number of ways that a player can make it. A square counts once for each
-// direction.
-pub type Counts = [i32; shape_count]
-
-// `lines_with` has a bit for each line where the shape can be made.
-data Summary { counts: Counts, lines_with: [[u64; 2]; shape_count] }
-
-// All of the lines, as one player sees them.
-data View { lines: [Line; line_count], summary: Summary }
-
-pub type Board { patterns: Patterns, views: [View; 2] }
+// All that a move changes. `chances` repeats that field of each line, so that vectors can scan it.
+pub data State { lines: [Line; line_count], chances: [u8; line_count], tally: Tally }
 
 // What a move overwrote.
-pub type Undo { square: Square, views: [SavedView; 2] }
-data SavedView { lines: [Line; 4], summary: Summary }
+pub type Undo { square: Square, lines: [Line; 4], tally: Tally }
 
-const no_squares = Line { friends: 0, blocked: u64.max_value(), makes: [0; shape_count] }
+// A set of squares on the four lines through a center, with 16 bits for each direction.
+pub type Star = u64
 
-pub fn Board.new(start: Position) -> Board {
-  patterns = Patterns.new(start.length)
-  Board { views: [View.new(patterns, start, :x), View.new(patterns, start, :o)], patterns }
-}
-
-fn View.new(patterns: Patterns, start: Position, player: Player) -> View {
-  var view = View {
-    lines: [no_squares; line_count],
-    summary: Summary { counts: [0; shape_count], lines_with: [[0; 2]; shape_count] },
+pub fn Board.new(start: Position, attacker: Player) -> Board {
+  var catalog = Catalog.new(start, attacker)
+  var state = State { lines: [lines.unused; line_count], chances: [0; line_count], tally: 0 }
+  for index in 0..line_count {
+    line = catalog.look_up(lines.packed_start(index))
+    state.set(index, line)
+    state.tally = state.tally +% catalog.tallies[line.reading]
   }
 
-  for square, content in start.squares {
-    for direction in Direction.all {
-      edit line = view.lines[line_through(square, direction)]
-      bit = packed_bit(place_of(square, direction))
-      if content.counts_for(player) { line.friends |= bit }
-      if content.counts_for(player) or content is :empty { line.blocked &= ~bit }
-    }
-  }
-
-  for index in 0..line_count { view.classify(patterns, index, u32.max_value()) }
-  view
+  Board { catalog, state }
 }
 
 // The square has to be empty.
-pub fn Board.play(edit self, player: Player, square: Square) -> Undo {
-  undo = Undo { square, views: [@views[0].save(square), @views[1].save(square)] }
-  @views[Int(player)].add_friend(@patterns, square)
-  @views[Int(player.opponent())].add_block(@patterns, square)
+pub inline fn Board.play(edit self, role: Role, square: Square) -> Undo {
+  undo = @state.save(square)
+  var tally = @state.tally
+  for direction in Direction.all {
+    index = line_through(square, direction)
+    before = undo.lines[Int(direction)]
+    line = @catalog.look_up(before.packed | packed_stone(role, place_of(square, direction)))
+    tally = tally -% @catalog.tallies[before.reading] +% @catalog.tallies[line.reading]
+    @state.set(index, line)
+  }
+
+  @state.tally = tally
   undo
 }
 
 // Moves have to be taken back in the reverse of the order that they were played in.
-pub fn Board.take_back(edit self, undo: Undo) {
-  @views[0].restore(undo.square, undo.views[0])
-  @views[1].restore(undo.square, undo.views[1])
-}
-
-// Nothing calls this. It's here for its claim, which is proved for every board and move.
-pub fn take_back_undoes_play(before: Board, player: Player, square: Square) -> Bool {
-  claim result
-
-  var board = copy before
-  undo = board.play(player, square)
-  board.take_back(undo)
-  board == before
-    and board.counts(:x) == before.counts(:x)
-    and board.counts(:o) == before.counts(:o)
-}
-
-pub inline fn Board.counts(self, player: Player) -> Counts { @views[Int(player)].summary.counts }
-
-pub inline fn Board.count(self, player: Player, shape: Shape) -> Int {
-  @views[Int(player)].summary.counts[Int(shape)]
-}
-
-// Returns whether the player's stone on this square would make the shape in this direction.
-pub inline fn Board.makes(
-  self,
-  player: Player,
-  shape: Shape,
-  square: Square,
-  direction: Direction,
-) -> Bool {
-  places = @views[Int(player)].lines[line_through(square, direction)].makes[Int(shape)]
-  (places >> place_of(square, direction)) & 1 == 1
-}
-
-pub inline fn Board.pattern(self, player: Player, square: Square, direction: Direction) -> Pattern {
-  line = @views[Int(player)].lines[line_through(square, direction)]
-  @patterns.look_up(line.friends, line.blocked, place_of(square, direction))
-}
-
-// Visits each square where the player can make the shape, once for each direction that it has.
-pub inline fn Board.each_square(self, player: Player, shape: Shape, visit: fn(Square, Direction)) {
-  view = @views[Int(player)]
-  for half in 0..2 {
-    each_bit(view.summary.lines_with[Int(shape)][half], bit => {
-      index = 64 * half + bit
-      each_bit(view.lines[index].makes[Int(shape)], place => {
-        visit(square_on(index, place), Direction.all[index / stride])
-      })
-    })
+pub inline fn Board.take_back(edit self, undo: Undo) {
+  for direction in Direction.all {
+    @state.set(line_through(undo.square, direction), undo.lines[Int(direction)])
   }
+
+  @state.tally = undo.tally
 }
 
-// Visits the squares of a set that came from looking up `center` in this direction.
-pub inline fn each_nearby(center: Square, direction: Direction, set: Nearby, visit: fn(Square)) {
-  each_bit(set, bit => visit(center + (bit - max_reach) * direction.step))
-}
-
-inline fn View.save(self, square: Square) -> SavedView {
-  SavedView {
+inline fn State.save(self, square: Square) -> Undo {
+  Undo {
+    square,
     lines: [
       @lines[line_through(square, :row)],
       @lines[line_through(square, :column)],
       @lines[line_through(square, :diagonal)],
       @lines[line_through(square, :antidiagonal)],
     ],
-    summary: @summary,
+    tally: @tally,
   }
 }
 
-inline fn View.restore(edit self, square: Square, saved: SavedView) {
-  @lines[line_through(square, :row)] = saved.lines[0]
-  @lines[line_through(square, :column)] = saved.lines[1]
-  @lines[line_through(square, :diagonal)] = saved.lines[2]
-  @lines[line_through(square, :antidiagonal)] = saved.lines[3]
-  @summary = saved.summary
+inline fn State.set(edit self, index: LineIndex, line: Line) {
+  @lines[index] = line
+  @chances[index] = line.chances
 }
 
-inline fn View.add_friend(edit self, patterns: Patterns, square: Square) {
+// Nothing calls this. It's here for its claim, which is about every board and move.
+pub fn take_back_undoes_play(before: Board, role: Role, square: Square) -> Bool {
+  claim result
+
+  var board = copy before
+  undo = board.play(role, square)
+  board.take_back(undo)
+  board.state.lines == before.state.lines and board.state.tally == before.state.tally
+}
+
+// Returns the number of ways to make a line or a four. A square counts once for each direction.
+pub inline fn Board.count(self, chance: Chance) -> Int { lines.count_in(@state.tally, chance) }
+
+// Returns the square where a line can be made, if the two players have one way to do so in all.
+pub inline fn Board.only_finish(self) -> Square { lines.only_finish(@state.tally) }
+
+// Visits each square that has the chance, once for each direction that it has it in.
+pub inline fn Board.each_square(self, chance: Chance, visit: fn(Square)) {
+  var low = @lines_with(chance, 0), high = @lines_with(chance, 64)
+  while low | high != 0 {
+    // One loop over both halves has one exit to mispredict, and not two.
+    is_high = u64(low == 0)
+    index = low.trailing_zeros() + Int(is_high) * high.trailing_zeros()
+    (low, high) = (low & (low -% 1), high & (high -% is_high))
+    each_bit(@reading(index).places[Int(chance)], place => visit(square_on(index, place)))
+  }
+}
+
+inline fn Board.lines_with(self, chance: Chance, first: LineIndex) -> u64 {
+  masks.bitmask_x64(k => @state.chances[first + k] & (1 << Int(chance)) != 0)
+}
+
+// Returns the squares where the attacker could make a line after playing on this one.
+pub inline fn Board.finishes_after(self, square: Square) -> Star {
+  @star(square, (reading, place) => reading.finishes[place])
+}
+
+// Returns the other squares where a second stone of the attacker's would add to those.
+pub inline fn Board.helpers_of(self, square: Square) -> Star {
+  @star(square, (reading, place) => reading.helpers[place])
+}
+
+inline fn Board.star(self, square: Square, arm: fn(Reading, Int) -> u16) -> Star {
+  var star: Star = 0
   for direction in Direction.all {
-    index = line_through(square, direction)
-    place = place_of(square, direction)
-    @lines[index].friends |= packed_bit(place)
-    @classify(patterns, index, patterns.within_reach(place))
+    reading = @reading(line_through(square, direction))
+    star |= u64(arm(reading, place_of(square, direction))) << (16 * Int(direction))
   }
+
+  star
 }
 
-inline fn View.add_block(edit self, patterns: Patterns, square: Square) {
+// Returns the number of threats that an attacker's stone here would make or prepare.
+pub inline fn Board.merit(self, square: Square) -> Int {
+  var merit = 0
   for direction in Direction.all {
-    index = line_through(square, direction)
-    place = place_of(square, direction)
-    edit line = @lines[index]
-    line.blocked |= packed_bit(place)
-
-    // A block can only spoil shapes, so places that had none needn't be looked up.
-    var had_shape: u32 = 0
-    for places in line.makes { had_shape |= places }
-    stale = had_shape & patterns.within_reach(place)
-    if stale != 0 { @classify(patterns, index, stale) }
-  }
-}
-
-// Looks up some places of a line again, and brings the summary up to date.
-inline fn View.classify(edit self, patterns: Patterns, index: LineIndex, stale: u32) {
-  line = @lines[index]
-  var makes = copy line.makes
-  for edit places in makes { places &= ~stale }
-  each_bit(stale & ~u32.wrap((line.friends | line.blocked) >> max_reach), place => {
-    shapes = u32(patterns.look_up(line.friends, line.blocked, place).shapes)
-    for shape in 0..shape_count { makes[shape] |= ((shapes >> shape) & 1) << place }
-  })
-
-  for shape in 0..shape_count {
-    had = line.makes[shape]
-    if makes[shape] == had { continue }
-    @summary.counts[shape] += i32(makes[shape].count_ones() - had.count_ones())
-    is_flipped = (makes[shape] == 0) != (had == 0)
-    @summary.lines_with[shape][index / 64] ^= u64(is_flipped) << (index % 64)
+    merit += @reading(line_through(square, direction)).merits[place_of(square, direction)]
   }
 
-  @lines[index].makes = makes
+  merit
 }
 
-inline fn line_through(square: Square, direction: Direction) -> LineIndex {
-  row = square / stride
-  column = square % stride
-  match direction {
-    :row => row
-    :column => stride + column
-    :diagonal => 2 * stride + (column + stride - row) % stride
-    :antidiagonal => 3 * stride + (column + row) % stride
-  }
+inline fn Board.reading(self, index: LineIndex) -> read Reading {
+  @catalog.readings[@state.lines[index].reading]
 }
 
-inline fn place_of(square: Square, direction: Direction) -> Place {
-  if direction is :row { square % stride } else { square / stride }
-}
+// Returns the square that one bit of a Star stands for.
+pub inline fn star_square(center: Square, bit: Int) -> Square { center + star_offsets[bit] }
 
-inline fn square_on(index: LineIndex, place: Int) -> Square { squares_by_line[index][place] }
+const star_offsets = list_star_offsets()
 
-const squares_by_line = invert_lines()
-
-fn invert_lines() -> [[u16; stride]; line_count] {
-  var squares = [[u16(0); stride]; line_count]
-  for square in 0..square_count {
-    for direction in Direction.all {
-      squares[line_through(square, direction)][place_of(square, direction)] = u16(square)
-    }
+fn list_star_offsets() -> [i16; 64] {
+  var offsets = [i16(0); 64]
+  for bit in 0..64 {
+    distance = bit % 16 - max_reach + Int(bit % 16 >= max_reach)
+    offsets[bit] = i16(distance * Direction.all[bit / 16].step)
   }
 
-  squares
-}
-
-inline fn packed_bit(place: Place) -> u64 { 1 << (place + max_reach) }
-
-inline fn each_bit(bits: u64, visit: fn(Int)) {
-  var remaining = bits
-  while remaining != 0 {
-    visit(remaining.trailing_zeros())
-    remaining &= remaining - 1
-  }
+  offsets
 }

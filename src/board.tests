@@ -1,20 +1,28 @@
 import random
+import ./plain/board as plain_board
 import ./position { Length, Side, square_name }
 import ./puzzle
 import ./samples { empty_squares, scattered }
 
-fn squares_making(board: Board, player: Player, shape: Shape) -> List<Square> {
+fn Board.squares_with(self, chance: Chance) -> List<Square> {
   var squares = List<Square>()
-  board.each_square(player, shape, (square, _) => squares.push_unique(square))
+  @each_square(chance, square => squares.push_unique(square))
   squares.sorted()
 }
 
+fn Board.counts(self) -> List<Int> { Chance.all[..4].map(chance => @count(chance)) }
+
+// Returns all that the search can learn from a board, without the ids that its catalog chose.
+fn Board.meaning(self) -> (List<Reading>, [u8; line_count], Tally) {
+  (List.filled_by(line_count, index => copy @reading(index)), @state.chances, @state.tally)
+}
+
 test "a neutral stone adds to both players' counts, and a move to one's and against the other's" {
-  var board = Board.new(puzzle.parse("length: 4\n..**..").position)
-  expect board.counts(:x) == [0, 4, 2, 0] and board.counts(:o) == [0, 4, 2, 0]
-  _ = board.play(:x, 1)
-  expect squares_making(board, :x, :line).map(square => square_name(square)) == ["a1", "e1"]
-  expect board.counts(:o) == [0, 2, 0, 0]
+  var board = Board.new(puzzle.parse("length: 4\n..**..").position, :x)
+  expect board.counts() == [0, 4, 0, 4]
+  _ = board.play(:attacker, 1)
+  expect board.squares_with(:attacker_line).map(square => square_name(square)) == ["a1", "e1"]
+  expect board.count(:defender_line) == 0 and board.count(:defender_four) == 2
 }
 
 test "two diagonals that share a word don't make a line together" {
@@ -23,7 +31,7 @@ test "two diagonals that share a word don't make a line together" {
     start.squares[square] = :x
   }
 
-  expect squares_making(Board.new(start), :x, :line) == [position.square_at(2, 23)]
+  expect Board.new(start, :x).squares_with(:attacker_line) == [position.square_at(2, 23)]
 }
 
 type ShortLength = Length where it <= 7
@@ -32,21 +40,28 @@ test "after each move of a game, the board is the same as one built afresh" (
   seed: u32,
   length: ShortLength,
   side: Side,
+  attacker: Player,
 ) {
   var rng = random.new(seed)
   var plain = scattered(edit rng, length, side, rng.below(side * side))
-  var board = Board.new(plain)
+  var board = Board.new(plain, attacker)
+  defender = attacker.opponent()
   for _ in 0..8 {
     square = rng.choice(empty_squares(plain)) else break
-    player = Player.all[rng.below(2)]
-    _ = board.play(player, square)
-    plain = plain.after(player, square)
-    for viewer in Player.all {
-      expect board.views[Int(viewer)] == View.new(board.patterns, plain, viewer)
-      expect squares_making(board, viewer, :line)
-        == empty_squares(plain).filter(each => plain.makes_line(viewer, each))
+    role = Role.all[rng.below(2)]
+    _ = board.play(role, square)
+    plain = plain.after(if role is :attacker { attacker } else { defender }, square)
+    expect board.meaning() == Board.new(plain, attacker).meaning()
+    for (chance, player) in [(Chance.attacker_line, attacker), (Chance.defender_line, defender)] {
+      expect board.squares_with(chance)
+        == empty_squares(plain).filter(each => plain.makes_line(player, each))
     }
   }
+
+  model = plain_board.Board.new(plain)
+  expect board.counts() == [attacker, defender].flat_map(
+    player => List.filled_by(2, shape => Int(model.counts(player)[shape]))
+  )
 }
 
 test "the threat counts after taking back each move of a game equal those before it" (
@@ -56,18 +71,18 @@ test "the threat counts after taking back each move of a game equal those before
 ) {
   var rng = random.new(seed)
   start = scattered(edit rng, length, side, side)
-  var board = Board.new(start), squares = empty_squares(start)
-  var history = List<(Undo, Counts, Counts)>()
+  var board = Board.new(start, :x), squares = empty_squares(start)
+  var history = List<(Undo, List<Int>)>()
   rng.shuffle(edit squares)
   for turn, square in squares {
-    (x_counts, o_counts) = (board.counts(:x), board.counts(:o))
-    history.push((board.play(Player.all[turn % 2], square), x_counts, o_counts))
+    counts = board.counts()
+    history.push((board.play(Role.all[turn % 2], square), counts))
   }
 
-  for (undo, x_counts, o_counts) in reverse history {
+  for (undo, counts) in reverse history {
     board.take_back(undo)
-    expect board.counts(:x) == x_counts and board.counts(:o) == o_counts
+    expect board.counts() == counts
   }
 
-  expect board.views == Board.new(start).views
+  expect board.meaning() == Board.new(start, :x).meaning()
 }

@@ -45,11 +45,12 @@ pub fn named(name: Str) -> Square {
 
 // Adds many stones for the attacker, leaving out any that would make a threat.
 pub fn promising(edit rng: random.Rng, length: Length, side: Side, attacker: Player) -> Puzzle {
-  var plain = scattered(edit rng, length, side, side * side / 10), packed = Board.new(plain)
+  var plain = scattered(edit rng, length, side, side * side / 10)
+  var packed = Board.new(plain, attacker)
   squares = empty_squares(plain)
   for square in rng.sample(squares, squares.size * (length - 2) / 12) {
-    undo = packed.play(attacker, square)
-    if threats.main_threat(packed, attacker) is none and not plain.makes_line(attacker, square) {
+    undo = packed.play(:attacker, square)
+    if threats.main_threat(packed) is none and not plain.makes_line(attacker, square) {
       plain = plain.after(attacker, square)
     } else {
       packed.take_back(undo)

@@ -4,7 +4,7 @@
 // rule one out. The search always goes on with the move that looks cheapest for the player whose
 // turn it is, and stays below that move until another one looks cheaper.
 import ./board { Board }
-import ./position { Direction, Player, Position, Square }
+import ./position { Player, Position, Square }
 import ./threats { Outlook }
 import ./transpositions { Entry, Key, Table, impossible, key_after, start_key }
 
@@ -36,7 +36,7 @@ pub type Search {
 
 // The search may play `budget` moves in all.
 pub fn Search.new(start: Position, attacker: Player, budget: Int) -> Search {
-  Search { board: Board.new(start), attacker, table: Table.new(), budget }
+  Search { board: Board.new(start, attacker), attacker, table: Table.new(), budget }
 }
 
 // Looks for a win in at most this many of the attacker's moves. A later run builds on an earlier
@@ -81,7 +81,7 @@ fn Search.explore_children(edit self, node: Node, first: Int, limits: Costs) -> 
 
     child = @children[first + choice.index]
     @examined += 1
-    undo = @board.play(node.mover, child.square)
+    undo = @board.play(if node.mover == @attacker { :attacker } else { :defender }, child.square)
     value = @explore(@after(node, child.square), choice.child_limits(child.value.costs, limits))
     @board.take_back(undo)
     @children[first + choice.index].value = value
@@ -121,9 +121,9 @@ inline fn Choice.child_limits(self, child: Costs, limits: Costs) -> Costs {
 inline fn Search.list_moves(edit self, node: Node) -> Outlook {
   @moves.clear()
   if node.mover == @attacker {
-    threats.attacks(@board, @attacker, node.moves_left, edit @moves)
+    threats.attacks(@board, node.moves_left, edit @moves)
   } else {
-    threats.defenses(@board, @attacker, node.moves_left, edit @moves)
+    threats.defenses(@board, node.moves_left, edit @moves)
   }
 }
 
@@ -139,13 +139,7 @@ inline fn Search.add_children(edit self, node: Node) {
 // cheaper for each threat that it makes or prepares. The weights were tuned on random positions.
 inline fn Search.guess(self, node: Node, square: Square) -> Costs {
   if node.mover != @attacker { return Costs { to_succeed: 3, to_refute: 1 } }
-  var merit = 0
-  for direction in Direction.all {
-    pattern = @board.pattern(@attacker, square, direction)
-    merit += Int(pattern.has(:four)) + Int(pattern.has(:open_three)) + Int(pattern.helpers != 0)
-  }
-
-  Costs { to_succeed: 1, to_refute: max(10 - 2 * merit, 1) }
+  Costs { to_succeed: 1, to_refute: max(10 - 2 * @board.merit(square), 1) }
 }
 
 inline fn Search.after(self, node: Node, square: Square) -> Node {
@@ -166,7 +160,7 @@ inline fn Search.value_of(self, node: Node, costs: Costs, children: [Child]) -> 
     }
   } else if node.mover != @attacker and costs.to_refute == 0 {
     // A defense that wasn't listed may hold out for as long as a fork takes.
-    win_moves = if @board.count(@attacker, :line) > 0 { 1 } else { 2 }
+    win_moves = if @board.count(:attacker_line) > 0 { 1 } else { 2 }
     for child in children { win_moves = max(win_moves, child.value.win_moves) }
   }
 

@@ -2,8 +2,9 @@
 //
 // The attacker has a threat if, given another move, they could make a line or play a fork. A fork
 // is a move that leaves two squares to make a line on.
-import ./board { Board, each_nearby }
-import ./position { Direction, Player, Square, max_side, stride }
+import ./board { Board, Star, star_square }
+import ./lines { Chance, each_bit }
+import ./position { Square, max_side, stride }
 import ./solution { Threat }
 
 // How a position stands for the attacker. `won` has the number of the attacker's moves that it
@@ -15,21 +16,16 @@ pub type Finishes = no_square | one(Square) | two(Square, Square)
 
 // It's the attacker's turn, and they have `moves_left`. If the outlook is open, this adds every
 // move that could keep up the chain, and if it's won, the move that wins.
-pub fn attacks(
-  board: Board,
-  attacker: Player,
-  moves_left: Int,
-  edit moves: List<Square>,
-) -> Outlook {
+pub simd fn attacks(board: Board, moves_left: Int, edit moves: List<Square>) -> Outlook {
   require moves_left >= 1
 
-  if finishes(board, attacker) is :one(square) | :two(square, _) {
+  if finishes(board, :attacker_line) is :one(square) | :two(square, _) {
     moves.push(square)
     return :won(1)
   }
 
   if moves_left == 1 { return :broken }
-  match finishes(board, attacker.opponent()) {
+  match finishes(board, :defender_line) {
     :two(_, _) => return :broken
     :one(block) => {
       moves.push(block)
@@ -38,29 +34,23 @@ pub fn attacks(
     :no_square => {}
   }
 
-  if any_fork(board, attacker) is some(fork) {
+  if any_fork(board) is some(fork) {
     moves.push(fork)
     return :won(2)
   }
 
   if moves_left == 2 { return :broken }
-  add_new_threats(board, attacker, edit moves)
+  add_new_threats(board, edit moves)
   :open
 }
 
 // It's the defender's turn. If the outlook is open, this adds every move that doesn't simply lose
 // to a threat that's already on the board.
-pub fn defenses(
-  board: Board,
-  attacker: Player,
-  moves_left: Int,
-  edit moves: List<Square>,
-) -> Outlook {
+pub simd fn defenses(board: Board, moves_left: Int, edit moves: List<Square>) -> Outlook {
   require moves_left >= 1
 
-  defender = attacker.opponent()
-  if board.count(defender, :line) > 0 { return :broken }
-  outlook = finishes(board, attacker)
+  if board.count(:defender_line) > 0 { return :broken }
+  outlook = finishes(board, :attacker_line)
   if outlook is :two(_, _) { return :won(1) }
   if moves_left == 1 { return :broken }
   if outlook is :one(block) {
@@ -69,8 +59,8 @@ pub fn defenses(
   }
 
   first = moves.size
-  if not add_fork_stoppers(board, attacker, edit moves) { return :broken }
-  board.each_square(defender, :four, (square, _) => {
+  if not add_fork_stoppers(board, edit moves) { return :broken }
+  board.each_square(:defender_four, square => {
     if not moves[first..].has(square) { moves.push(square) }
   })
 
@@ -78,28 +68,28 @@ pub fn defenses(
 }
 
 // Returns the attacker's quickest threat, and the moves that a solution has to answer beside it.
-pub fn main_threat(board: Board, attacker: Player) -> (Threat, List<Square>)? {
-  match finishes(board, attacker) {
+pub fn main_threat(board: Board) -> (Threat, List<Square>)? {
+  match finishes(board, :attacker_line) {
     :two(a, b) => return (:two_lines(a, b), [])
     :one(square) => return (:line(square), [square])
     :no_square => {}
   }
 
-  fork = try any_fork(board, attacker)
-  var to_answer: List<Square> = [fork]
-  each_finish_after(board, attacker, fork, square => {
-    if to_answer.size < 3 { to_answer.push(square) }
-  })
-
-  threat = Threat.fork(fork, to_answer[1], to_answer[2])
-  board.each_square(attacker.opponent(), :four, (square, _) => to_answer.push_unique(square))
-  (threat, to_answer)
+  fork = try any_fork(board)
+  (first, second) = first_two(fork, board.finishes_after(fork))
+  var to_answer: List<Square> = [fork, first, second]
+  board.each_square(:defender_four, square => to_answer.push_unique(square))
+  (Threat.fork(fork, first, second), to_answer)
 }
 
-inline fn finishes(board: Board, player: Player) -> Finishes {
+inline fn finishes(board: Board, chance: Chance) -> Finishes {
   var found = Finishes.no_square
-  if board.count(player, :line) == 0 { return found }
-  board.each_square(player, :line, (square, _) => {
+  if board.count(chance) == 0 { return found }
+  if board.count(:attacker_line) + board.count(:defender_line) == 1 {
+    return :one(board.only_finish())
+  }
+
+  board.each_square(chance, square => {
     if found is :no_square { found = :one(square) }
     if found is :one(first) and first != square { found = :two(first, square) }
   })
@@ -107,48 +97,40 @@ inline fn finishes(board: Board, player: Player) -> Finishes {
   found
 }
 
-// Visits each of the player's forks, some of them more than once.
-inline fn each_fork(board: Board, player: Player, visit: fn(Square)) {
-  if board.count(player, :four) == 0 { return }
-  board.each_square(player, :four, (square, direction) => {
-    var fours = Int(board.makes(player, :open_four, square, direction))
-    for other in Direction.all { fours += Int(board.makes(player, :four, square, other)) }
-    if fours >= 2 { visit(square) }
+// Visits each of the attacker's forks, some of them more than once, with the squares that it
+// leaves.
+inline fn each_fork(board: Board, visit: fn(Square, Star)) {
+  board.each_square(:attacker_four, square => {
+    left = board.finishes_after(square)
+    if left.count_ones() >= 2 { visit(square, left) }
   })
 }
 
-fn any_fork(board: Board, player: Player) -> Square? {
+inline fn any_fork(board: Board) -> Square? {
   var found: Square? = none
-  each_fork(board, player, fork => found = fork)
+  each_fork(board, (fork, _) => found = fork)
   found
 }
 
-inline fn each_finish_after(board: Board, player: Player, move: Square, visit: fn(Square)) {
-  for direction in Direction.all {
-    if board.makes(player, :four, move, direction) {
-      each_nearby(move, direction, board.pattern(player, move, direction).finishes, visit)
-    }
-  }
+inline fn first_two(center: Square, star: Star) -> (Square, Square) {
+  rest = star & (star - 1)
+  (star_square(center, star.trailing_zeros()), star_square(center, rest.trailing_zeros()))
 }
 
 // Adds the squares that stop all of the attacker's forks, and returns false if there's no fork. A
 // fork is stopped on its own square, or on one that it leaves, if it leaves only two.
-fn add_fork_stoppers(board: Board, attacker: Player, edit moves: List<Square>) -> Bool {
+inline fn add_fork_stoppers(board: Board, edit moves: List<Square>) -> Bool {
   var common: [Square; 3] = [0; 3], common_count = 0, has_fork = false
-  each_fork(board, attacker, fork => {
-    var stoppers = [fork; 3], finish_count = 0
-    each_finish_after(board, attacker, fork, square => {
-      finish_count += 1
-      if finish_count <= 2 { stoppers[finish_count] = square }
-    })
-
-    stopper_count = if finish_count == 2 { 3 } else { 1 }
+  each_fork(board, (fork, left) => {
+    is_pair = left.count_ones() == 2
+    (a, b) = if is_pair { first_two(fork, left) } else { (fork, fork) }
     if not has_fork {
-      (common, common_count, has_fork) = (copy stoppers, stopper_count, true)
+      (common, common_count, has_fork) = ([fork, a, b], if is_pair { 3 } else { 1 }, true)
+      return
     }
 
     for index in reverse 0..common_count {
-      if stoppers[..stopper_count].has(common[index]) { continue }
+      if (common[index] == fork) | (common[index] == a) | (common[index] == b) { continue }
       common_count -= 1
       common[index] = common[common_count]
     }
@@ -160,18 +142,17 @@ fn add_fork_stoppers(board: Board, attacker: Player, edit moves: List<Square>) -
 
 // Adds each move that makes a threat, in a position where the attacker has none. It's a four, an
 // open three, or a move that turns a square that made only one four into a fork.
-fn add_new_threats(board: Board, attacker: Player, edit moves: List<Square>) {
+inline fn add_new_threats(board: Board, edit moves: List<Square>) {
   var found = SquareSet {}
-  board.each_square(attacker, :four, (four, _) => {
+  board.each_square(:attacker_four, four => {
     if found.add(four) { moves.push(four) }
-    for direction in Direction.all {
-      each_nearby(four, direction, board.pattern(attacker, four, direction).helpers, square => {
-        if found.add(square) { moves.push(square) }
-      })
-    }
+    each_bit(board.helpers_of(four), bit => {
+      square = star_square(four, bit)
+      if found.add(square) { moves.push(square) }
+    })
   })
 
-  board.each_square(attacker, :open_three, (square, _) => {
+  board.each_square(:attacker_open_three, square => {
     if found.add(square) { moves.push(square) }
   })
 }

@@ -10,13 +10,13 @@ fn names(squares: [Square]) -> Text { squares.sorted().map(each => square_name(e
 
 fn attacks_in(drawing: Str, moves_left: Int = plenty) -> (Outlook, Text) {
   var moves = List<Square>()
-  outlook = attacks(Board.new(puzzle.parse(drawing).position), :x, moves_left, edit moves)
+  outlook = attacks(Board.new(puzzle.parse(drawing).position, :x), moves_left, edit moves)
   (outlook, names(moves))
 }
 
 fn defenses_in(drawing: Str, moves_left: Int = plenty) -> (Outlook, Text) {
   var moves = List<Square>()
-  outlook = defenses(Board.new(puzzle.parse(drawing).position), :x, moves_left, edit moves)
+  outlook = defenses(Board.new(puzzle.parse(drawing).position, :x), moves_left, edit moves)
   (outlook, names(moves))
 }
 
@@ -52,7 +52,7 @@ fn quiet_position(edit rng: random.Rng) -> Position {
 test "the attacks are exactly the moves that make a threat" (seed: u32) {
   var rng = random.new(seed), moves = List<Square>()
   plain = quiet_position(edit rng)
-  outlook = attacks(Board.new(plain), :x, plenty, edit moves)
+  outlook = attacks(Board.new(plain, :x), plenty, edit moves)
   if has_fork(plain, :x) {
     expect outlook == :won(2) and line_squares(plain.after(:x, moves[0]), :x).size >= 2
   } else {
@@ -66,7 +66,7 @@ test "the defenses are exactly the moves that stop every fork or make a counter-
 ) {
   var rng = random.new(seed), moves = List<Square>()
   plain = quiet_position(edit rng)
-  outlook = defenses(Board.new(plain), :x, plenty, edit moves)
+  outlook = defenses(Board.new(plain, :x), plenty, edit moves)
   if not has_fork(plain, :x) {
     expect outlook == :broken
     return

@@ -14,7 +14,7 @@ type Builder {
 }
 
 pub fn read_solution(table: Table, start: Position, attacker: Player) -> Solution {
-  var builder = Builder { table, attacker, board: Board.new(start) }
+  var builder = Builder { table, attacker, board: Board.new(start, attacker) }
   first_move = builder.best_attack(start_key)
   if not start.makes_line(attacker, first_move) {
     _ = builder.stage_after(start_key, start, first_move)
@@ -26,7 +26,7 @@ pub fn read_solution(table: Table, start: Position, attacker: Player) -> Solutio
 // Returns the move that leads to the shortest known win.
 fn Builder.best_attack(self, key: Key) -> Square {
   var moves = List<Square>()
-  if threats.attacks(@board, @attacker, square_count, edit moves) is :won(_) { return moves[0] }
+  if threats.attacks(@board, square_count, edit moves) is :won(_) { return moves[0] }
   moves.retain(move => @win_moves_after(key, move) > 0)
   moves.min_by(move => @win_moves_after(key, move)) else panic("a won position has a winning move")
 }
@@ -40,10 +40,9 @@ fn Builder.stage_after(edit self, before_key: Key, before: Position, attack: Squ
   key = key_after(before_key, @attacker, attack)
   if @stage_by_key.get(key) is some(index) { return index }
 
-  undo = @board.play(@attacker, attack)
+  undo = @board.play(:attacker, attack)
   attacked = before.after(@attacker, attack)
-  (threat, defenses) =
-    threats.main_threat(@board, @attacker) else panic("a winning attack leaves a threat")
+  (threat, defenses) = threats.main_threat(@board) else panic("a winning attack leaves a threat")
   var answers = List<Answer>(), moves = threat.moves()
   for defense in defenses {
     answer = @answer(key, attacked, defense)
@@ -60,7 +59,7 @@ fn Builder.stage_after(edit self, before_key: Key, before: Position, attack: Squ
 fn Builder.answer(edit self, before_key: Key, before: Position, defense: Square) -> Answer {
   defender = @attacker.opponent()
   key = key_after(before_key, defender, defense)
-  undo = @board.play(defender, defense)
+  undo = @board.play(:defender, defense)
   reply = @best_attack(key)
   next = @stage_after(key, before.after(defender, defense), reply)
   @board.take_back(undo)

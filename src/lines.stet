@@ -1,0 +1,281 @@
+// Packed rows, columns and diagonals, and the table that classifies a whole one in a single lookup.
+//
+// A search of millions of moves meets only some thousands of different lines. So each is classified
+// square by square the first time that it comes up, and is only looked up after that.
+import hint
+import ./patterns { Nearby, Pattern, Patterns, Place, max_reach }
+import ./position { Direction, Player, Position, Square, max_side, square_count, stride }
+
+pub type Role = attacker | defender
+
+// What a stone on an empty square would make, and whose stone it is.
+pub type Chance =
+  | attacker_line
+  | attacker_four
+  | defender_line
+  | defender_four
+  | attacker_open_three
+
+// Each direction has `stride` lines. A diagonal that leaves by one side carries on from the other,
+// after the holes that pad each row, so two short diagonals share a word.
+pub const line_count = 4 * stride
+pub type LineIndex = Int where 0 <= it < line_count
+
+// The stones that have been added to a line since the start. From the lowest bit, it has the
+// attacker's, the defender's, the line's index and a 1, so it's never 0.
+pub type Packed = u64
+
+// Bit Int(chance) of `chances` is set if the line has that chance anywhere.
+pub data Line { packed: Packed, reading: u32, chances: u8 }
+
+// What a line offers at each place. Lines that offer the same share a reading.
+pub data Reading {
+  merits: [u8; stride] = [0; stride],     // How many threats an attacker's stone makes or prepares.
+  places: [u32; 5] = [0; 5],              // For each chance, a bit for each place that has it.
+  finishes: [u16; stride] = [0; stride],  // The attacker's Pattern, less the bit for the center.
+  helpers: [u16; stride] = [0; stride],   // Likewise.
+}
+
+// A line's share of the board's threat counts. From the lowest bit, it has the counts of the first
+// four chances, and then the wrapping sum of the squares where either player can make a line.
+pub type Tally = u64
+
+const counted_chances = 4
+const count_bits = 12  // A square counts once for each direction, and 4 * 26 * 26 fits.
+
+// One player's view of a line, as `Patterns.look_up` takes it.
+data View { friends: u64 = 0, blocked: u64 = u64.max_value() }
+
+pub type Catalog {
+  patterns: Patterns,
+  starts: [[View; 2]; line_count],
+
+  // A hash table with open addressing, of which at least half is unused.
+  slots: List<Line> = List.filled(512, unused),
+  shift: Shift = 64 - 9,
+  size: Size = 0,
+
+  pub readonly readings: List<Reading> = [Reading {}],
+  pub readonly tallies: List<Tally> = [0],  // One for each reading.
+  reading_by_fingerprint: Map<u64, u32> = Map(),
+}
+
+type Shift = Int where 0 <= it < 64
+
+pub const unused = Line { packed: 0, reading: 0, chances: 0 }
+
+pub fn Catalog.new(start: Position, attacker: Player) -> Catalog {
+  var starts = [[View {}; 2]; line_count]
+  for square, content in start.squares {
+    if content is :hole { continue }
+    for role, player in [attacker, attacker.opponent()] {
+      is_friend = content.counts_for(player)
+      if not is_friend and content is not :empty { continue }
+      for direction in Direction.all {
+        edit view = starts[line_through(square, direction)][role]
+        bit = u64(1) << (place_of(square, direction) + max_reach)
+        view.blocked &= ~bit
+        if is_friend { view.friends |= bit }
+      }
+    }
+  }
+
+  Catalog { patterns: Patterns.new(start.length), starts }
+}
+
+pub fn packed_start(index: LineIndex) -> Packed { u64(line_count + index) << (2 * max_side) }
+
+pub inline fn packed_stone(role: Role, place: Place) -> Packed {
+  u64(1) << (Int(role) * max_side + place)
+}
+
+pub inline fn Catalog.look_up(edit self, packed: Packed) -> Line {
+  home = @home_slot(packed)
+  if @slots[home].packed != packed { @bring_home(packed) }
+  @slots[@home_slot(packed)]
+}
+
+inline fn Catalog.home_slot(self, packed: Packed) -> Int {
+  Int((packed *% 0x9e37_79b9_7f4a_7c15) >> @shift)
+}
+
+// Moves a line into the first slot that it's looked for in, and classifies it if it's new. The
+// lines that are in use are then nearly always found without a second probe.
+fn Catalog.bring_home(edit self, packed: Packed) {
+  hint.no_inline()
+  if @size >= @slots.size / 2 { @grow() }
+  slot = @find_slot(packed)
+  if @slots[slot].packed != packed {
+    line = @classify(packed)
+    @slots[slot] = line
+    @size += 1
+  }
+
+  @slots.swap(slot, @home_slot(packed))
+}
+
+// Returns the slot that holds the line, or else the unused one where it belongs.
+fn Catalog.find_slot(self, packed: Packed) -> Int {
+  var slot = @home_slot(packed)
+  while @slots[slot].packed != packed and @slots[slot] != unused {
+    slot = (slot + 1) & (@slots.size - 1)
+  }
+
+  slot
+}
+
+fn Catalog.grow(edit self) {
+  smaller = replace(edit @slots, List.filled(2 * @slots.size, unused))
+  @shift -= 1
+  for line in smaller {
+    if line != unused { @slots[@find_slot(line.packed)] = line }
+  }
+}
+
+fn Catalog.classify(edit self, packed: Packed) -> Line {
+  index = Int(packed >> (2 * max_side)) - line_count
+  attacks = (packed & ((1 << max_side) - 1)) << max_reach
+  defenses = ((packed >> max_side) & ((1 << max_side) - 1)) << max_reach
+  attacker = @starts[index][Int(Role.attacker)].with_stones(attacks, defenses)
+  defender = @starts[index][Int(Role.defender)].with_stones(defenses, attacks)
+
+  var reading = Reading {}, fingerprint: u64 = 0
+  each_bit(u32.wrap(~(attacker.friends | attacker.blocked) >> max_reach), place => {
+    own = @patterns.look_up(attacker.friends, attacker.blocked, place)
+    other = @patterns.look_up(defender.friends, defender.blocked, place)
+    if own.shapes != 0 or own.helpers != 0 or other.has(:line) or other.has(:four) {
+      reading.add(place, own, other)
+      fingerprint = fingerprint +% reading.fingerprint(index, place)
+    }
+  })
+
+  if fingerprint == 0 { return Line { packed, reading: 0, chances: 0 } }
+  id = @reading_by_fingerprint.get_or_insert(fingerprint, u32(@readings.size))
+  if id == @readings.size {
+    @tallies.push(reading.tally(index))
+    @readings.push(reading)
+  }
+
+  var chances: u8 = 0
+  for chance, places in reading.places { chances |= u8(places != 0) << chance }
+  Line { packed, reading: id, chances }
+}
+
+fn View.with_stones(self, own: u64, other: u64) -> View {
+  View { friends: @friends | own, blocked: @blocked | other }
+}
+
+// Takes the patterns that the attacker's stone and the defender's would make on a place.
+fn Reading.add(edit self, place: Place, own: Pattern, other: Pattern) {
+  for chance in Chance.all {
+    is_there = match chance {
+      :attacker_line => own.has(:line)
+      :attacker_four => own.has(:four)
+      :defender_line => other.has(:line)
+      :defender_four => other.has(:four)
+      :attacker_open_three => own.has(:open_three)
+    }
+
+    @places[Int(chance)] |= u32(is_there) << place
+  }
+
+  @merits[place] = u8(own.has(:four)) + u8(own.has(:open_three)) + u8(own.helpers != 0)
+  @finishes[place] = without_center(own.finishes)
+  @helpers[place] = without_center(own.helpers)
+}
+
+fn without_center(set: Nearby) -> u16 {
+  u16((set & ((1 << max_reach) - 1)) | ((set >> (max_reach + 1)) << max_reach))
+}
+
+// Returns a hash of all that one place offers.
+fn Reading.fingerprint(self, index: LineIndex, place: Place) -> u64 {
+  var bits = u64(index * stride + place)
+  for places in @places { bits = (bits << 1) | u64((places >> place) & 1) }
+  scramble((bits << 32) | (u64(@finishes[place]) << 16) | u64(@helpers[place]))
+}
+
+// This is the finisher of SplitMix64.
+fn scramble(bits: u64) -> u64 {
+  once = (bits ^ (bits >> 30)) *% 0xbf58_476d_1ce4_e5b9
+  twice = (once ^ (once >> 27)) *% 0x94d0_49bb_1331_11eb
+  twice ^ (twice >> 31)
+}
+
+fn Reading.tally(self, index: LineIndex) -> Tally {
+  var tally: Tally = 0
+  for chance in 0..counted_chances {
+    tally |= u64(@places[chance].count_ones()) << (count_bits * chance)
+  }
+
+  for chance in [Chance.attacker_line, :defender_line] {
+    each_bit(@places[Int(chance)], place => {
+      tally = tally +% (u64(square_on(index, place)) << (count_bits * counted_chances))
+    })
+  }
+
+  tally
+}
+
+pub inline fn count_in(tally: Tally, chance: Chance) -> Int {
+  require Int(chance) < counted_chances
+
+  Int((tally >> (count_bits * Int(chance))) & ((1 << count_bits) - 1))
+}
+
+// Returns the square where a line can be made, if the tally counts just one such chance.
+pub inline fn only_finish(tally: Tally) -> Square { Int(tally >> (count_bits * counted_chances)) }
+
+pub inline fn line_through(square: Square, direction: Direction) -> LineIndex {
+  lines_by_square[square][Int(direction)]
+}
+
+pub inline fn place_of(square: Square, direction: Direction) -> Place {
+  if direction is :row { square % stride } else { square / stride }
+}
+
+pub inline fn square_on(index: LineIndex, place: Int) -> Square { squares_by_line[index][place] }
+
+type SmallIndex = u8 where it < line_count
+pub type SmallSquare = u16 where it < square_count
+
+const lines_by_square = list_lines()
+const squares_by_line = invert_lines()
+
+fn list_lines() -> [[SmallIndex; 4]; square_count] {
+  var lines: [[SmallIndex; 4]; square_count] = [[0; 4]; square_count]
+  for square in 0..square_count {
+    (row, column) = (square / stride, square % stride)
+    for direction in Direction.all {
+      number = match direction {
+        :row => row
+        :column => column
+        :diagonal => (column + stride - row) % stride
+        :antidiagonal => (column + row) % stride
+      }
+
+      lines[square][Int(direction)] = u8(Int(direction) * stride + number)
+    }
+  }
+
+  lines
+}
+
+fn invert_lines() -> [[SmallSquare; stride]; line_count] {
+  var squares: [[SmallSquare; stride]; line_count] = [[0; stride]; line_count]
+  for square in 0..square_count {
+    for direction in Direction.all {
+      squares[line_through(square, direction)][place_of(square, direction)] = u16(square)
+    }
+  }
+
+  squares
+}
+
+pub inline fn each_bit(bits: u64, visit: fn(Int)) {
+  var remaining = bits
+  while remaining != 0 {
+    visit(remaining.trailing_zeros())
+    remaining &= remaining - 1
+  }
+}

@@ -2,8 +2,8 @@
 // looks up the four that it touches.
 import masks
 import ./lines {
-  Catalog, Chance, Line, LineIndex, Reading, Role, Tally, each_bit, line_count, line_through,
-  packed_stone, place_of, square_on,
+  Catalog, Chance, Line, LineIndex, Part, Reading, Role, Tally, each_bit, line_count, line_through,
+  minus, packed_stone, place_of, plus, square_on,
 }
 import ./patterns { max_reach }
 import ./position { Direction, Player, Position, Square }
@@ -19,13 +19,21 @@ pub type Undo { square: Square, lines: [Line; 4], tally: Tally }
 // A set of squares on the four lines through a center, with 16 bits for each direction.
 pub type Star = u64
 
+// Its fingerprints aren't 0, since that marks an unused slot in a Memo.
+const empty_tally: Tally = [0, 1, 1, 1]
+
 pub fn Board.new(start: Position, attacker: Player) -> Board {
   var catalog = Catalog.new(start, attacker)
-  var state = State { lines: [lines.unused; line_count], chances: [0; line_count], tally: 0 }
+  var state = State {
+    lines: [lines.unused; line_count],
+    chances: [0; line_count],
+    tally: empty_tally,
+  }
+
   for index in 0..line_count {
     line = catalog.look_up(lines.packed_start(index))
     state.set(index, line)
-    state.tally = state.tally +% catalog.tallies[line.reading]
+    state.tally = plus(state.tally, catalog.tallies[line.reading])
   }
 
   Board { catalog, state }
@@ -39,7 +47,7 @@ pub inline fn Board.play(edit self, role: Role, square: Square) -> Undo {
     index = line_through(square, direction)
     before = undo.lines[Int(direction)]
     line = @catalog.look_up(before.packed | packed_stone(role, place_of(square, direction)))
-    tally = tally -% @catalog.tallies[before.reading] +% @catalog.tallies[line.reading]
+    tally = plus(minus(tally, @catalog.tallies[before.reading]), @catalog.tallies[line.reading])
     @state.set(index, line)
   }
 
@@ -90,6 +98,8 @@ pub inline fn Board.count(self, chance: Chance) -> Int { lines.count_in(@state.t
 // Returns the square where a line can be made, if the two players have one way to do so in all.
 pub inline fn Board.only_finish(self) -> Square { lines.only_finish(@state.tally) }
 
+pub inline fn Board.fingerprint(self, part: Part) -> u64 { @state.tally[Int(part)] }
+
 // Visits each square that has the chance, once for each direction that it has it in.
 pub inline fn Board.each_square(self, chance: Chance, visit: fn(Square)) {
   var low = @lines_with(chance, 0), high = @lines_with(chance, 64)
@@ -126,14 +136,14 @@ inline fn Board.star(self, square: Square, arm: fn(Reading, Int) -> u16) -> Star
   star
 }
 
-// Returns the number of threats that an attacker's stone here would make or prepare.
-pub inline fn Board.merit(self, square: Square) -> Int {
-  var merit = 0
+// Returns the Worth of an attacker's stone on this square.
+pub inline fn Board.worth(self, square: Square) -> Int {
+  var worth = 0
   for direction in Direction.all {
-    merit += @reading(line_through(square, direction)).merits[place_of(square, direction)]
+    worth += @reading(line_through(square, direction)).worths[place_of(square, direction)]
   }
 
-  merit
+  worth
 }
 
 inline fn Board.reading(self, index: LineIndex) -> read Reading {

@@ -28,17 +28,29 @@ pub type Packed = u64
 // Bit Int(chance) of `chances` is set if the line has that chance anywhere.
 pub data Line { packed: Packed, reading: u32, chances: u8 }
 
+// An attack's merit, which is how many threats it makes or prepares, plus `finish_worth` for each
+// of the first two squares that it leaves to make a line on. Its four directions add up to a Worth
+// too.
+pub type Worth = u8
+
+pub const finish_worth = 16
+
 // What a line offers at each place. Lines that offer the same share a reading.
 pub data Reading {
-  merits: [u8; stride] = [0; stride],     // How many threats an attacker's stone makes or prepares.
+  worths: [Worth; stride] = [0; stride],
   places: [u32; 5] = [0; 5],              // For each chance, a bit for each place that has it.
   finishes: [u16; stride] = [0; stride],  // The attacker's Pattern, less the bit for the center.
   helpers: [u16; stride] = [0; stride],   // Likewise.
 }
 
-// A line's share of the board's threat counts. From the lowest bit, it has the counts of the first
-// four chances, and then the wrapping sum of the squares where either player can make a line.
-pub type Tally = u64
+// A line's share of the board's totals, which are kept by wrapping sums. It has a word for each
+// Part.
+pub type Tally = [u64; 4]
+
+// From the lowest bit, `counts` has the counts of the first four chances, and then the sum of the
+// squares where either player can make a line. The others are fingerprints: hashes of all that
+// decides the attacker's forks, the defender's counter-threats and the attacker's new threats.
+pub type Part = counts | forks | counter_threats | new_threats
 
 const counted_chances = 4
 const count_bits = 12  // A square counts once for each direction, and 4 * 26 * 26 fits.
@@ -56,8 +68,8 @@ pub type Catalog {
   size: Size = 0,
 
   pub readonly readings: List<Reading> = [Reading {}],
-  pub readonly tallies: List<Tally> = [0],  // One for each reading.
-  reading_by_fingerprint: Map<u64, u32> = Map(),
+  pub readonly tallies: List<Tally> = [[0; 4]],  // One for each reading.
+  reading_by_tally: Map<Tally, u32> = Map(),
 }
 
 type Shift = Int where 0 <= it < 64
@@ -139,20 +151,20 @@ fn Catalog.classify(edit self, packed: Packed) -> Line {
   attacker = @starts[index][Int(Role.attacker)].with_stones(attacks, defenses)
   defender = @starts[index][Int(Role.defender)].with_stones(defenses, attacks)
 
-  var reading = Reading {}, fingerprint: u64 = 0
+  var reading = Reading {}, tally: Tally = [0; 4]
   each_bit(u32.wrap(~(attacker.friends | attacker.blocked) >> max_reach), place => {
     own = @patterns.look_up(attacker.friends, attacker.blocked, place)
     other = @patterns.look_up(defender.friends, defender.blocked, place)
     if own.shapes != 0 or own.helpers != 0 or other.has(:line) or other.has(:four) {
       reading.add(place, own, other)
-      fingerprint = fingerprint +% reading.fingerprint(index, place)
+      tally = plus(tally, reading.tally(index, place))
     }
   })
 
-  if fingerprint == 0 { return Line { packed, reading: 0, chances: 0 } }
-  id = @reading_by_fingerprint.get_or_insert(fingerprint, u32(@readings.size))
+  if tally == [0; 4] { return Line { packed, reading: 0, chances: 0 } }
+  id = @reading_by_tally.get_or_insert(tally, u32(@readings.size))
   if id == @readings.size {
-    @tallies.push(reading.tally(index))
+    @tallies.push(tally)
     @readings.push(reading)
   }
 
@@ -179,7 +191,8 @@ fn Reading.add(edit self, place: Place, own: Pattern, other: Pattern) {
     @places[Int(chance)] |= u32(is_there) << place
   }
 
-  @merits[place] = u8(own.has(:four)) + u8(own.has(:open_three)) + u8(own.helpers != 0)
+  merit = u8(own.has(:four)) + u8(own.has(:open_three)) + u8(own.helpers != 0)
+  @worths[place] = merit + finish_worth * (u8(own.has(:four)) + u8(own.has(:open_four)))
   @finishes[place] = without_center(own.finishes)
   @helpers[place] = without_center(own.helpers)
 }
@@ -188,11 +201,36 @@ fn without_center(set: Nearby) -> u16 {
   u16((set & ((1 << max_reach) - 1)) | ((set >> (max_reach + 1)) << max_reach))
 }
 
-// Returns a hash of all that one place offers.
-fn Reading.fingerprint(self, index: LineIndex, place: Place) -> u64 {
-  var bits = u64(index * stride + place)
-  for places in @places { bits = (bits << 1) | u64((places >> place) & 1) }
-  scramble((bits << 32) | (u64(@finishes[place]) << 16) | u64(@helpers[place]))
+// Returns one place's share of the totals.
+fn Reading.tally(self, index: LineIndex, place: Place) -> Tally {
+  var chances: u64 = 0, counts: u64 = 0
+  for chance, places in @places {
+    is_there = u64((places >> place) & 1)
+    chances |= is_there << chance
+    if chance < counted_chances { counts |= is_there << (count_bits * chance) }
+  }
+
+  if chances & line_chances != 0 {
+    finishes = (chances & line_chances).count_ones() * square_on(index, place)
+    counts |= u64(finishes) << (count_bits * counted_chances)
+  }
+
+  site = u64(index * stride + place)
+  fours = u64(@finishes[place])
+  threats = (((fours << 16) | @helpers[place]) << 8) | (chances & ~defender_chances)
+  [
+    counts,
+    fingerprint(site, fours),
+    fingerprint(site, chances & defender_chances),
+    fingerprint(site, threats),
+  ]
+}
+
+const line_chances: u64 = (1 << Int(Chance.attacker_line)) | (1 << Int(Chance.defender_line))
+const defender_chances: u64 = (1 << Int(Chance.defender_line)) | (1 << Int(Chance.defender_four))
+
+fn fingerprint(site: u64, features: u64) -> u64 {
+  if features == 0 { 0 } else { scramble((features << 12) | site) }
 }
 
 // This is the finisher of SplitMix64.
@@ -202,29 +240,28 @@ fn scramble(bits: u64) -> u64 {
   twice ^ (twice >> 31)
 }
 
-fn Reading.tally(self, index: LineIndex) -> Tally {
-  var tally: Tally = 0
-  for chance in 0..counted_chances {
-    tally |= u64(@places[chance].count_ones()) << (count_bits * chance)
-  }
+pub inline fn plus(a: Tally, b: Tally) -> Tally {
+  var sum = a
+  for k in 0..4 { sum[k] = a[k] +% b[k] }
+  sum
+}
 
-  for chance in [Chance.attacker_line, :defender_line] {
-    each_bit(@places[Int(chance)], place => {
-      tally = tally +% (u64(square_on(index, place)) << (count_bits * counted_chances))
-    })
-  }
-
-  tally
+pub inline fn minus(a: Tally, b: Tally) -> Tally {
+  var difference = a
+  for k in 0..4 { difference[k] = a[k] -% b[k] }
+  difference
 }
 
 pub inline fn count_in(tally: Tally, chance: Chance) -> Int {
   require Int(chance) < counted_chances
 
-  Int((tally >> (count_bits * Int(chance))) & ((1 << count_bits) - 1))
+  Int((tally[Int(Part.counts)] >> (count_bits * Int(chance))) & ((1 << count_bits) - 1))
 }
 
 // Returns the square where a line can be made, if the tally counts just one such chance.
-pub inline fn only_finish(tally: Tally) -> Square { Int(tally >> (count_bits * counted_chances)) }
+pub inline fn only_finish(tally: Tally) -> Square {
+  Int(tally[Int(Part.counts)] >> (count_bits * counted_chances))
+}
 
 pub inline fn line_through(square: Square, direction: Direction) -> LineIndex {
   lines_by_square[square][Int(direction)]

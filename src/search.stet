@@ -5,7 +5,7 @@
 // turn it is, and stays below that move until another one looks cheaper.
 import ./board { Board }
 import ./position { Player, Position, Square }
-import ./threats { Outlook }
+import ./threats { Lister, Outlook, merit_of, square_of }
 import ./transpositions { Entry, Key, Table, impossible, key_after, start_key }
 
 // The two numbers, as the player who is about to move sees them.
@@ -30,7 +30,7 @@ pub type Search {
   budget: Int,
   max_moves: Int = Int.max_value(),
   pub readonly examined: Int = 0,
-  moves: List<Square> = [],    // Scratch space for one position's moves.
+  lister: Lister = Lister.new(),
   children: List<Child> = [],  // The children of each position on the current path.
 }
 
@@ -119,27 +119,31 @@ inline fn Choice.child_limits(self, child: Costs, limits: Costs) -> Costs {
 }
 
 inline fn Search.list_moves(edit self, node: Node) -> Outlook {
-  @moves.clear()
   if node.mover == @attacker {
-    threats.attacks(@board, node.moves_left, edit @moves)
+    @lister.attacks(@board, node.moves_left)
   } else {
-    threats.defenses(@board, node.moves_left, edit @moves)
+    @lister.defenses(@board, node.moves_left)
   }
 }
 
 inline fn Search.add_children(edit self, node: Node) {
-  for square in @moves { @table.prefetch(key_after(node.key, node.mover, square)) }
-  for square in @moves {
-    value = @recall(@after(node, square)) else Value { costs: @guess(node, square), win_moves: 0 }
+  for move in @lister.moves() {
+    @table.prefetch(key_after(node.key, node.mover, square_of(move)))
+  }
+
+  for move in @lister.moves() {
+    square = square_of(move)
+    value = @recall(@after(node, square))
+      else Value { costs: @guess(node, merit_of(move)), win_moves: 0 }
     @children.push(Child { square, value })
   }
 }
 
 // Returns the first costs for the position after a move that hasn't been tried. An attack looks
 // cheaper for each threat that it makes or prepares. The weights were tuned on random positions.
-inline fn Search.guess(self, node: Node, square: Square) -> Costs {
+inline fn Search.guess(self, node: Node, merit: Int) -> Costs {
   if node.mover != @attacker { return Costs { to_succeed: 3, to_refute: 1 } }
-  Costs { to_succeed: 1, to_refute: max(10 - 2 * @board.merit(square), 1) }
+  Costs { to_succeed: 1, to_refute: max(10 - 2 * merit, 1) }
 }
 
 inline fn Search.after(self, node: Node, square: Square) -> Node {

@@ -2,9 +2,11 @@
 //
 // The attacker has a threat if, given another move, they could make a line or play a fork. A fork
 // is a move that leaves two squares to make a line on.
+import hint
 import ./board { Board, Star, star_square }
-import ./lines { Chance, each_bit }
-import ./position { Square, max_side, stride }
+import ./lines { Chance, each_bit, finish_worth }
+import ./memo { Memo, Move, Slot }
+import ./position { Square, max_side, square_count }
 import ./solution { Threat }
 
 // How a position stands for the attacker. `won` has the number of the attacker's moves that it
@@ -12,59 +14,108 @@ import ./solution { Threat }
 pub type Outlook = won(Int) | broken | open
 
 // Up to two of the squares where a player can make a line.
-pub type Finishes = no_square | one(Square) | two(Square, Square)
+type Finishes = no_square | one(Square) | two(Square, Square)
 
-// It's the attacker's turn, and they have `moves_left`. If the outlook is open, this adds every
-// move that could keep up the chain, and if it's won, the move that wins.
-pub simd fn attacks(board: Board, moves_left: Int, edit moves: List<Square>) -> Outlook {
-  require moves_left >= 1
+const square_bits = 10
 
-  if finishes(board, :attacker_line) is :one(square) | :two(square, _) {
-    moves.push(square)
-    return :won(1)
-  }
+pub inline fn square_of(move: Move) -> Int { move & ((1 << square_bits) - 1) }
+pub inline fn merit_of(move: Move) -> Int { move >> square_bits }
 
-  if moves_left == 1 { return :broken }
-  match finishes(board, :defender_line) {
-    :two(_, _) => return :broken
-    :one(block) => {
-      moves.push(block)
-      return :open
-    }
-    :no_square => {}
-  }
+// Longer lists than these are worked out each time. The first makes a slot of 64 bytes.
+const kept_threats = 27
+const kept_counters = 32
 
-  if any_fork(board) is some(fork) {
-    moves.push(fork)
-    return :won(2)
-  }
-
-  if moves_left == 2 { return :broken }
-  add_new_threats(board, edit moves)
-  :open
+// Lists the moves of one position at a time. Most positions have the same threats as a recent one,
+// though their stones differ, so each part of a list is cached by the fingerprint that decides it.
+pub type Lister {
+  list: [Move; max_side * max_side + 3] = [0; max_side * max_side + 3],
+  pub readonly count: Size = 0,
+  pub readonly best_merit: Size = 0,  // Of the attacks, if they're open.
+  is_listed: [Bool; square_count] = [false; square_count],  // All false between calls.
+  new_threats: Memo<kept_threats> = Memo.new(2048),  // A note is the best merit, or `fork_note`.
+  stoppers: Memo<3> = Memo.new(16_384),  // A note is 0 or `fork_note`.
+  counters: Memo<kept_counters> = Memo.new(1024),
 }
 
-// It's the defender's turn. If the outlook is open, this adds every move that doesn't simply lose
-// to a threat that's already on the board.
-pub simd fn defenses(board: Board, moves_left: Int, edit moves: List<Square>) -> Outlook {
-  require moves_left >= 1
+const fork_note = 255
 
-  if board.count(:defender_line) > 0 { return :broken }
-  outlook = finishes(board, :attacker_line)
-  if outlook is :two(_, _) { return :won(1) }
-  if moves_left == 1 { return :broken }
-  if outlook is :one(block) {
-    moves.push(block)
+pub fn Lister.new() -> Lister { Lister {} }
+
+pub inline fn Lister.moves(self) -> [Move] { @list[..@count] }
+
+// It's the attacker's turn, and they have `moves_left`. If the outlook is open, this lists every
+// move that could keep up the chain.
+pub inline fn Lister.attacks(edit self, board: Board, moves_left: Int) -> Outlook {
+  if board.count(:attacker_line) > 0 { return :won(1) }
+  if moves_left <= 1 { return :broken }
+  if board.count(:defender_line) > 0 {
+    :one(block) = finishes(board, :defender_line) else return :broken
+    @best_merit = board.worth(block) % finish_worth
+    (@list[0], @count) = (u16(block | (@best_merit << square_bits)), 1)
     return :open
   }
 
-  first = moves.size
-  if not add_fork_stoppers(board, edit moves) { return :broken }
-  board.each_square(:defender_four, square => {
-    if not moves[first..].has(square) { moves.push(square) }
-  })
+  if moves_left == 2 {
+    return if @fork_stoppers(board).note == fork_note { :won(2) } else { :broken }
+  }
 
-  if moves.size == first { :won(2) } else { :open }
+  slot = @new_threats.slot(board.fingerprint(:new_threats))
+  if slot.key == board.fingerprint(:new_threats) {
+    @list[..kept_threats].copy_from(slot.moves)
+    (@count, @best_merit) = (slot.count, slot.note)
+  } else {
+    @list_new_threats(board)
+  }
+
+  if @best_merit == fork_note { :won(2) } else { :open }
+}
+
+// It's the defender's turn. If the outlook is open, this lists every move that doesn't simply lose
+// to a threat that's already on the board.
+pub inline fn Lister.defenses(edit self, board: Board, moves_left: Int) -> Outlook {
+  if board.count(:defender_line) > 0 { return :broken }
+  if board.count(:attacker_line) > 0 {
+    :one(block) = finishes(board, :attacker_line) else return :won(1)
+    (@list[0], @count) = (u16(block), 1)
+    return if moves_left <= 1 { :broken } else { :open }
+  }
+
+  if moves_left <= 1 { return :broken }
+  stoppers = @fork_stoppers(board)
+  if stoppers.note != fork_note { return :broken }
+  @list[..3].copy_from(stoppers.moves)
+  @count = stoppers.count
+
+  counters = @counters.slot(board.fingerprint(:counter_threats))
+  if counters.key != board.fingerprint(:counter_threats) {
+    @add_counter_threats(board, stoppers.moves)
+  } else if overlaps(counters.moves, stoppers.moves) {
+    for move in counters.moves[..counters.count] {
+      @list[@count] = move
+      @count += Int(not is_among(move, stoppers.moves))
+    }
+  } else {
+    @list[@count..@count + kept_counters].copy_from(counters.moves)
+    @count += counters.count
+  }
+
+  if @count == 0 { :won(2) } else { :open }
+}
+
+inline fn overlaps(counters: [Move; kept_counters], stoppers: [Move; 3]) -> Bool {
+  var found: u16 = 0
+  for k in 0..kept_counters { found |= u16(is_among(counters[k], stoppers)) }
+  found != 0
+}
+
+inline fn is_among(move: Move, three: [Move; 3]) -> Bool {
+  (move == three[0]) | (move == three[1]) | (move == three[2])
+}
+
+// Returns the move that makes a line or else a fork, if the attacker has one and needn't block.
+pub fn quick_win(board: Board) -> Square? {
+  if finishes(board, :attacker_line) is :one(square) | :two(square, _) { return square }
+  if board.count(:defender_line) > 0 { none } else { any_fork(board) }
 }
 
 // Returns the attacker's quickest threat, and the moves that a solution has to answer beside it.
@@ -83,12 +134,15 @@ pub fn main_threat(board: Board) -> (Threat, List<Square>)? {
 }
 
 inline fn finishes(board: Board, chance: Chance) -> Finishes {
-  var found = Finishes.no_square
-  if board.count(chance) == 0 { return found }
-  if board.count(:attacker_line) + board.count(:defender_line) == 1 {
+  if board.count(chance) == 1 and board.count(:attacker_line) + board.count(:defender_line) == 1 {
     return :one(board.only_finish())
   }
 
+  scan_finishes(board, chance)
+}
+
+simd fn scan_finishes(board: Board, chance: Chance) -> Finishes {
+  var found = Finishes.no_square
   board.each_square(chance, square => {
     if found is :no_square { found = :one(square) }
     if found is :one(first) and first != square { found = :two(first, square) }
@@ -106,7 +160,7 @@ inline fn each_fork(board: Board, visit: fn(Square, Star)) {
   })
 }
 
-inline fn any_fork(board: Board) -> Square? {
+fn any_fork(board: Board) -> Square? {
   var found: Square? = none
   each_fork(board, (fork, _) => found = fork)
   found
@@ -117,53 +171,101 @@ inline fn first_two(center: Square, star: Star) -> (Square, Square) {
   (star_square(center, star.trailing_zeros()), star_square(center, rest.trailing_zeros()))
 }
 
-// Adds the squares that stop all of the attacker's forks, and returns false if there's no fork. A
-// fork is stopped on its own square, or on one that it leaves, if it leaves only two.
-inline fn add_fork_stoppers(board: Board, edit moves: List<Square>) -> Bool {
-  var common: [Square; 3] = [0; 3], common_count = 0, has_fork = false
+inline fn Lister.fork_stoppers(edit self, board: Board) -> Slot<3> {
+  key = board.fingerprint(:forks)
+  if @stoppers.slot(key).key != key { @find_stoppers(board) }
+  @stoppers.slot(key)
+}
+
+// Fills the places of a slot of stoppers that aren't in use.
+const no_move: Move = u16.max_value()
+
+// Finds the squares that stop all of the attacker's forks. A fork is stopped on its own square, or
+// on one that it leaves, if it leaves only two.
+simd fn Lister.find_stoppers(edit self, board: Board) {
+  hint.no_inline()
+  var common = Slot { key: board.fingerprint(:forks), moves: [no_move; 3] }
   each_fork(board, (fork, left) => {
     is_pair = left.count_ones() == 2
-    (a, b) = if is_pair { first_two(fork, left) } else { (fork, fork) }
-    if not has_fork {
-      (common, common_count, has_fork) = ([fork, a, b], if is_pair { 3 } else { 1 }, true)
+    (a, b) = first_two(fork, left)
+    stoppers = if is_pair { [u16(fork), u16(a), u16(b)] } else { [u16(fork), no_move, no_move] }
+    if common.note != fork_note {
+      (common.moves, common.count, common.note) = (stoppers, if is_pair { 3 } else { 1 }, fork_note)
       return
     }
 
-    for index in reverse 0..common_count {
-      if (common[index] == fork) | (common[index] == a) | (common[index] == b) { continue }
-      common_count -= 1
-      common[index] = common[common_count]
+    for index in reverse 0..Int(common.count) {
+      if is_among(common.moves[index], stoppers) { continue }
+      common.count -= 1
+      common.moves[index] = common.moves[common.count]
+      common.moves[common.count] = no_move
     }
   })
 
-  for square in common[..common_count] { moves.push(square) }
-  has_fork
+  @stoppers.put(common)
 }
 
-// Adds each move that makes a threat, in a position where the attacker has none. It's a four, an
-// open three, or a move that turns a square that made only one four into a fork.
-inline fn add_new_threats(board: Board, edit moves: List<Square>) {
-  var found = SquareSet {}
+// Adds each of the defender's fours that isn't one of the stoppers, which are listed already.
+simd fn Lister.add_counter_threats(edit self, board: Board, stoppers: [Move; 3]) {
+  hint.no_inline()
+  first = @count
+  board.each_square(:defender_four, square => @add(square))
+  found = @count - first
+  if found <= kept_counters {
+    var slot = Slot {
+      key: board.fingerprint(:counter_threats),
+      count: u8(found),
+      moves: [no_move - 1; kept_counters],
+    }
+
+    slot.moves[..found].copy_from(@list[first..@count])
+    @counters.put(slot)
+  }
+
+  @count = first
+  for index in first..first + found {
+    move = @list[index]
+    @is_listed[move] = false
+    @list[@count] = move
+    @count += Int(not is_among(move, stoppers))
+  }
+}
+
+// Lists each move that makes a threat, unless the attacker has a fork already. It's a four, an open
+// three, or a move that turns a square that made only one four into a fork.
+simd fn Lister.list_new_threats(edit self, board: Board) {
+  hint.no_inline()
+  @count = 0
   board.each_square(:attacker_four, four => {
-    if found.add(four) { moves.push(four) }
-    each_bit(board.helpers_of(four), bit => {
-      square = star_square(four, bit)
-      if found.add(square) { moves.push(square) }
-    })
+    @add(four)
+    each_bit(board.helpers_of(four), bit => @add(star_square(four, bit)))
   })
 
-  board.each_square(:attacker_open_three, square => {
-    if found.add(square) { moves.push(square) }
-  })
+  board.each_square(:attacker_open_three, square => @add(square))
+  var best_merit = 0, best_worth = 0
+  for edit move in @list[..@count] {
+    @is_listed[move] = false
+    worth = board.worth(move)
+    (best_merit, best_worth) = (max(best_merit, worth % finish_worth), max(best_worth, worth))
+    move |= u16((worth % finish_worth) << square_bits)
+  }
+
+  @best_merit = if best_worth >= 2 * finish_worth { fork_note } else { best_merit }
+  if @count <= kept_threats {
+    var slot: Slot<kept_threats> = Slot {
+      key: board.fingerprint(:new_threats),
+      count: u8(@count),
+      note: u8(@best_merit),
+    }
+
+    slot.moves.copy_from(@list[..kept_threats])
+    @new_threats.put(slot)
+  }
 }
 
-type SquareSet { rows: [u32; max_side] = [0; max_side] }
-
-// Returns whether the square is new.
-inline fn SquareSet.add(edit self, square: Square) -> Bool {
-  edit row = @rows[square / stride]
-  bit = u32(1) << (square % stride)
-  is_new = row & bit == 0
-  row |= bit
-  is_new
+// Lists a square if it's new, without a branch.
+inline fn Lister.add(edit self, square: Square) {
+  @list[@count] = u16(square)
+  @count += Int(not @is_listed[square])
+  @is_listed[square] = true
 }

@@ -1,22 +1,42 @@
 import random
 import ./model { has_fork, has_threat, line_squares }
-import ./position { Position, square_name }
+import ./plain/board as plain_board
+import ./plain/threats as plain_threats
+import ./position { Player, Position, square_name }
 import ./puzzle
-import ./samples { empty_squares, scattered }
+import ./samples { empty_squares, promising, scattered }
 
 const plenty = 99
 
 fn names(squares: [Square]) -> Text { squares.sorted().map(each => square_name(each)).join(" ") }
 
+fn Lister.squares(self) -> List<Square> { @moves().map(move => square_of(move)) }
+
+// Returns the outlook, and the moves to try or else the one that wins.
+fn attacks_on(plain: Position, moves_left: Int) -> (Outlook, List<Square>) {
+  var lister = Lister.new()
+  board = Board.new(plain, :x)
+  outlook = lister.attacks(board, moves_left)
+  match outlook {
+    :open => (outlook, lister.squares())
+    :won(_) => (outlook, [quick_win(board) else panic("a won position has a winning move")])
+    :broken => (outlook, [])
+  }
+}
+
+fn defenses_on(plain: Position, moves_left: Int) -> (Outlook, List<Square>) {
+  var lister = Lister.new()
+  outlook = lister.defenses(Board.new(plain, :x), moves_left)
+  (outlook, if outlook is :open { lister.squares() } else { [] })
+}
+
 fn attacks_in(drawing: Str, moves_left: Int = plenty) -> (Outlook, Text) {
-  var moves = List<Square>()
-  outlook = attacks(Board.new(puzzle.parse(drawing).position, :x), moves_left, edit moves)
+  (outlook, moves) = attacks_on(puzzle.parse(drawing).position, moves_left)
   (outlook, names(moves))
 }
 
 fn defenses_in(drawing: Str, moves_left: Int = plenty) -> (Outlook, Text) {
-  var moves = List<Square>()
-  outlook = defenses(Board.new(puzzle.parse(drawing).position, :x), moves_left, edit moves)
+  (outlook, moves) = defenses_on(puzzle.parse(drawing).position, moves_left)
   (outlook, names(moves))
 }
 
@@ -50,9 +70,9 @@ fn quiet_position(edit rng: random.Rng) -> Position {
 }
 
 test "the attacks are exactly the moves that make a threat" (seed: u32) {
-  var rng = random.new(seed), moves = List<Square>()
+  var rng = random.new(seed)
   plain = quiet_position(edit rng)
-  outlook = attacks(Board.new(plain, :x), plenty, edit moves)
+  (outlook, moves) = attacks_on(plain, plenty)
   if has_fork(plain, :x) {
     expect outlook == :won(2) and line_squares(plain.after(:x, moves[0]), :x).size >= 2
   } else {
@@ -64,9 +84,9 @@ test "the attacks are exactly the moves that make a threat" (seed: u32) {
 test "the defenses are exactly the moves that stop every fork or make a counter-threat" (
   seed: u32,
 ) {
-  var rng = random.new(seed), moves = List<Square>()
+  var rng = random.new(seed)
   plain = quiet_position(edit rng)
-  outlook = defenses(Board.new(plain, :x), plenty, edit moves)
+  (outlook, moves) = defenses_on(plain, plenty)
   if not has_fork(plain, :x) {
     expect outlook == :broken
     return
@@ -79,4 +99,31 @@ test "the defenses are exactly the moves that stop every fork or make a counter-
 
   expect moves.sorted() == expected
   expect outlook == if expected.is_empty() { :won(2) } else { :open }
+}
+
+// Large boards of short lines have lists that are too long to be cached.
+test "a list is in the plain version's order, whether it's cached or not" (seed: u32) {
+  var rng = random.new(seed), lister = Lister.new(), expected = List<Square>()
+  start = promising(edit rng, rng.between(4, 6), rng.between(7, 26), :x).position
+  var board = Board.new(start, :x), model = plain_board.Board.new(start)
+  squares = empty_squares(start)
+  for square in rng.sample(squares, min(squares.size, 40)) {
+    player = Player.all[rng.below(2)]
+    undo = board.play(if player is :x { :attacker } else { :defender }, square)
+    model_undo = model.play(player, square)
+    for moves_left in [9, 9, 2, 1] {
+      expected.clear()
+      outlook = plain_threats.attacks(model, :x, moves_left, edit expected)
+      expect "{lister.attacks(board, moves_left)}" == "{outlook}"
+      if outlook is :open { expect lister.squares() == expected }
+
+      expected.clear()
+      reply = plain_threats.defenses(model, :x, moves_left, edit expected)
+      expect "{lister.defenses(board, moves_left)}" == "{reply}"
+      if reply is :open { expect lister.squares() == expected }
+    }
+
+    board.take_back(undo)
+    model.take_back(model_undo)
+  }
 }

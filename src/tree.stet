@@ -2,13 +2,14 @@
 import ./board { Board }
 import ./position { Player, Position, Square, square_count }
 import ./solution { Answer, Solution, Stage }
-import ./threats
+import ./threats { Lister, square_of }
 import ./transpositions { Key, Table, key_after, start_key }
 
 type Builder {
   table: read Table,
   attacker: Player,
   board: Board,
+  lister: Lister = Lister.new(),
   stages: List<Stage> = [],
   stage_by_key: Map<Key, Size> = Map(),
 }
@@ -24,9 +25,10 @@ pub fn read_solution(table: Table, start: Position, attacker: Player) -> Solutio
 }
 
 // Returns the move that leads to the shortest known win.
-fn Builder.best_attack(self, key: Key) -> Square {
-  var moves = List<Square>()
-  if threats.attacks(@board, square_count, edit moves) is :won(_) { return moves[0] }
+fn Builder.best_attack(edit self, key: Key) -> Square {
+  if threats.quick_win(@board) is some(square) { return square }
+  _ = @lister.attacks(@board, square_count)
+  var moves: List<Square> = @lister.moves().map(move => square_of(move))
   moves.retain(move => @win_moves_after(key, move) > 0)
   moves.min_by(move => @win_moves_after(key, move)) else panic("a won position has a winning move")
 }

@@ -8,6 +8,10 @@ import ./position { Direction, Player, Position, Square, max_side, square_count,
 
 pub type Role = attacker | defender
 
+pub inline fn Role.opponent(self) -> Role {
+  if self is :attacker { :defender } else { :attacker }
+}
+
 // What a stone on an empty square would make, and whose stone it is.
 pub type Chance =
   | attacker_line

@@ -59,7 +59,7 @@ test "it finds a chain exactly when the plain version does" {
       :out_of_budget => panic("the budget is enough for a small board")
     }
 
-    expect search.board.state == Board.new(start, :x).state and search.children.is_empty()
+    expect search.board.state == Board.new(start, :x).state
   }
 
   expect wins >= 20

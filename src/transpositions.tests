@@ -1,35 +1,83 @@
+import ./position { square_count }
+
 test "the same stones give the same key in any order, and a stone's owner matters" (
   a: Square,
   b: Square,
 ) {
-  key = key_after(key_after(start_key, :x, a), :o, b)
-  expect key == key_after(key_after(start_key, :o, b), :x, a) and key != unused
-  expect key_after(start_key, :x, a) != key_after(start_key, :o, a)
+  key = start_key.after(:attacker, a).after(:defender, b)
+  expect key == start_key.after(:defender, b).after(:attacker, a)
+  expect start_key.after(:attacker, a).hash() != start_key.after(:defender, a).hash()
 }
 
-test "it agrees with a Map as it grows" (seed: u32) {
-  var rng = random.new(seed), table = Table.new(), model = Map<Key, Entry>()
-  for step in 0..600 {
-    key = key_after(start_key, :x, rng.below(square_count))
-    expect table.get(key) == model.get(key)
-    entry = Entry { proof: step, disproof: impossible - step, win_moves: step }
-    table.put(key, entry)
-    model[key] = entry
+const any_guess = Costs { to_succeed: 1, to_refute: 7 }
+
+// Recalls the costs after each of some moves, and replaces them, as a visit by the search does.
+fn Table.visit(
+  edit self,
+  key: Key,
+  mover: Role,
+  changes: [(Int, Costs)],
+  moves_left: Int = 99,
+) -> List<Costs> {
+  @read_group(key, mover, @find_group(key, mover), changes.map(((square, _)) => u16(square)))
+  var recalled = List<(u8, Costs)>()
+  for (square, _) in changes {
+    recalled.push(@recall(key, mover, square, moves_left, any_guess))
   }
 
-  expect table.size == model.size and table.slots.size > 256
+  var group = @open_group(key, mover, recalled.count(((place, _)) => place == nowhere))
+  for index, (square, costs) in changes {
+    @put(edit group, key.after(mover, square), recalled[index].0, costs)
+  }
+
+  recalled.map(((_, costs)) => costs)
 }
 
-test "keys that collide in the last slot wrap around to the first" {
-  var table = Table.new()
-  keys = [u64.max_value(), u64.max_value() - 2]
-  for key in keys { table.put(key, unpack(0)) }
-  expect table.slots[0].key == keys[1] and keys.all(key => table.get(key) is not none)
+fn won_in(moves: Int) -> Costs { Costs { to_succeed: impossible + u32(moves), to_refute: 0 } }
+
+// With few of the other player's stones to choose from, groups fill up and overflow.
+test "it agrees with a Map as it grows, with costs of every size" (seed: u32) {
+  var rng = random.new(seed), table = Table.new(), model = Map<Key, Costs>()
+  (others, squares) = (rng.between(1, 60), List.filled_by(40, index => 20 * index))
+  for _ in 0..300 {
+    mover = Role.all[rng.below(2)]
+    own = rng.sample(squares, 13)
+    key = start_key.after(mover.opponent(), rng.below(others)).after(mover, own[0])
+    changes = own[1..].map(square => {
+      large = Costs { to_succeed: u32(1) << rng.below(27), to_refute: u32(rng.between(1, 40_000)) }
+      (square, if rng.below(4) == 0 { won_in(rng.below(99)) } else { large })
+    })
+
+    expected = own[1..].map(square => model.get(key.after(mover, square)) else any_guess)
+    expect table.visit(key, mover, changes) == expected
+    for (square, costs) in changes { model[key.after(mover, square)] = costs }
+  }
 }
 
-test "a win is kept until a new one replaces it" {
+test "a group that's full still keeps every position" {
   var table = Table.new()
-  table.put(start_key, Entry { proof: 0, disproof: impossible, win_moves: 7 })
-  table.put(start_key, Entry { proof: impossible, disproof: 0, win_moves: 0 })
-  expect table.get(start_key) == Entry { proof: impossible, disproof: 0, win_moves: 7 }
+  changes = List.filled_by(square_count, square => (square, won_in(square % 90 + 1)))
+  _ = table.visit(start_key, :attacker, changes)
+  expect table.find_group(start_key, :attacker).size == max_group
+  expect table.visit(start_key, :attacker, changes) == changes.map(((_, costs)) => costs)
+  expect changes.all(((square, _)) => table.win_moves_after(start_key, square) == square % 90 + 1)
+}
+
+test "what was read before the stamps ran out isn't mistaken for new" {
+  var table = Table.new()
+  for _ in 0..2 { _ = table.visit(start_key, :attacker, [(5, won_in(1))]) }
+  table.stamp = (1 << 24) - 1
+  for other in 0..2 {
+    expect table.visit(start_key.after(:defender, other), :attacker, [(5 + 1 - other, won_in(1))])
+      == [any_guess]
+  }
+}
+
+test "a win that's too long isn't recalled, but is kept until a new one replaces it" {
+  var table = Table.new()
+  _ = table.visit(start_key, :attacker, [(5, won_in(7))])
+  expect table.visit(start_key, :attacker, [(5, won_in(0))], moves_left: 6) == [any_guess]
+  expect table.win_moves_after(start_key, 5) == 7 and table.win_moves_after(start_key, 6) == 0
+  expect table.visit(start_key, :attacker, [(5, won_in(4))]) == [won_in(0)]
+  expect table.win_moves_after(start_key, 5) == 4
 }

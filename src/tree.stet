@@ -3,7 +3,7 @@ import ./board { Board }
 import ./position { Player, Position, Square, square_count }
 import ./solution { Answer, Solution, Stage }
 import ./threats { Lister, square_of }
-import ./transpositions { Key, Table, key_after, start_key }
+import ./transpositions { Key, Table, start_key }
 
 type Builder {
   table: read Table,
@@ -29,17 +29,14 @@ fn Builder.best_attack(edit self, key: Key) -> Square {
   if threats.quick_win(@board) is some(square) { return square }
   _ = @lister.attacks(@board, square_count)
   var moves: List<Square> = @lister.moves().map(move => square_of(move))
-  moves.retain(move => @win_moves_after(key, move) > 0)
-  moves.min_by(move => @win_moves_after(key, move)) else panic("a won position has a winning move")
-}
-
-fn Builder.win_moves_after(self, key: Key, attack: Square) -> Int {
-  @table.get(key_after(key, @attacker, attack))?.win_moves else 0
+  moves.retain(move => @table.win_moves_after(key, move) > 0)
+  moves.min_by(move => @table.win_moves_after(key, move))
+    else panic("a won position has a winning move")
 }
 
 // Returns the index of the stage that an attack leads to, and adds that stage if it's new.
 fn Builder.stage_after(edit self, before_key: Key, before: Position, attack: Square) -> Size {
-  key = key_after(before_key, @attacker, attack)
+  key = before_key.after(:attacker, attack)
   if @stage_by_key.get(key) is some(index) { return index }
 
   undo = @board.play(:attacker, attack)
@@ -60,7 +57,7 @@ fn Builder.stage_after(edit self, before_key: Key, before: Position, attack: Squ
 
 fn Builder.answer(edit self, before_key: Key, before: Position, defense: Square) -> Answer {
   defender = @attacker.opponent()
-  key = key_after(before_key, defender, defense)
+  key = before_key.after(:defender, defense)
   undo = @board.play(:defender, defense)
   reply = @best_attack(key)
   next = @stage_after(key, before.after(defender, defense), reply)

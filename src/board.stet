@@ -1,85 +1,95 @@
 // The board that's searched. Each row, column and diagonal is packed into a word, and a move only
 // looks up the four that it touches.
-import masks
 import ./lines {
-  Catalog, Chance, Line, LineIndex, Part, Reading, Role, Tally, each_bit, line_count, line_through,
-  minus, packed_stone, place_of, plus, square_on,
+  Catalog, Chance, LineIndex, Packed, Part, Reading, ReadingId, Role, Tally, each_bit, line_count,
+  line_through, packed_stone, place_of, square_on, tally_size,
 }
 import ./patterns { max_reach }
 import ./position { Direction, Player, Position, Square }
 
 pub type Board { catalog: Catalog, pub readonly state: State }
 
-// All that a move changes. `chances` repeats that field of each line, so that vectors can scan it.
-pub data State { lines: [Line; line_count], chances: [u8; line_count], tally: Tally }
+// All that a move changes.
+pub data State { lines: [Packed; line_count], readings: [ReadingId; line_count], tally: Tally }
 
 // What a move overwrote.
-pub type Undo { square: Square, lines: [Line; 4], tally: Tally }
+pub type Undo { role: Role, square: Square, readings: [ReadingId; 4], tally: Tally }
 
 // A set of squares on the four lines through a center, with 16 bits for each direction.
 pub type Star = u64
 
-// Its fingerprints aren't 0, since that marks an unused slot in a Memo.
-const empty_tally: Tally = [0, 1, 1, 1]
-
 pub fn Board.new(start: Position, attacker: Player) -> Board {
   var catalog = Catalog.new(start, attacker)
-  var state = State {
-    lines: [lines.unused; line_count],
-    chances: [0; line_count],
-    tally: empty_tally,
-  }
+  var state = State { lines: [0; line_count], readings: [0; line_count], tally: [0; tally_size] }
 
+  // A fingerprint can't start at 0, since that marks an unused slot in a Memo.
+  for part in Part.all { state.tally[Int(part)] = u64(part is not :counts) }
   for index in 0..line_count {
-    line = catalog.look_up(lines.packed_start(index))
-    state.set(index, line)
-    state.tally = plus(state.tally, catalog.tallies[line.reading])
+    state.lines[index] = lines.packed_start(index)
+    state.readings[index] = catalog.look_up(state.lines[index])
+    for k, word in catalog.tallies[state.readings[index]] {
+      state.tally[k] = state.tally[k] +% word
+    }
   }
 
   Board { catalog, state }
 }
 
-// The square has to be empty.
+// The square has to be empty. The four directions are written out, here and below, because the
+// compiler would leave them as a loop.
 pub inline fn Board.play(edit self, role: Role, square: Square) -> Undo {
-  undo = @state.save(square)
-  var tally = @state.tally
-  for direction in Direction.all {
-    index = line_through(square, direction)
-    before = undo.lines[Int(direction)]
-    line = @catalog.look_up(before.packed | packed_stone(role, place_of(square, direction)))
-    tally = plus(minus(tally, @catalog.tallies[before.reading]), @catalog.tallies[line.reading])
-    @state.set(index, line)
+  undo = Undo {
+    role,
+    square,
+    readings: [
+      @add_stone(role, square, :row),
+      @add_stone(role, square, :column),
+      @add_stone(role, square, :diagonal),
+      @add_stone(role, square, :antidiagonal),
+    ],
+    tally: @state.tally,
   }
 
+  var tally = @state.tally
+  @retally(edit tally, square, :row, undo)
+  @retally(edit tally, square, :column, undo)
+  @retally(edit tally, square, :diagonal, undo)
+  @retally(edit tally, square, :antidiagonal, undo)
   @state.tally = tally
   undo
 }
 
+// Returns the reading that the line had.
+inline fn Board.add_stone(
+  edit self,
+  role: Role,
+  square: Square,
+  direction: Direction,
+) -> ReadingId {
+  index = line_through(square, direction)
+  @state.lines[index] ^= packed_stone(role, place_of(square, direction))
+  replace(edit @state.readings[index], @catalog.look_up(@state.lines[index]))
+}
+
+inline fn Board.retally(self, edit tally: Tally, square: Square, direction: Direction, undo: Undo) {
+  before = @catalog.tallies[undo.readings[Int(direction)]]
+  after = @catalog.tallies[@state.readings[line_through(square, direction)]]
+  for k in 0..tally_size { tally[k] = tally[k] -% before[k] +% after[k] }
+}
+
 // Moves have to be taken back in the reverse of the order that they were played in.
 pub inline fn Board.take_back(edit self, undo: Undo) {
-  for direction in Direction.all {
-    @state.set(line_through(undo.square, direction), undo.lines[Int(direction)])
-  }
-
+  @state.remove_stone(undo, :row)
+  @state.remove_stone(undo, :column)
+  @state.remove_stone(undo, :diagonal)
+  @state.remove_stone(undo, :antidiagonal)
   @state.tally = undo.tally
 }
 
-inline fn State.save(self, square: Square) -> Undo {
-  Undo {
-    square,
-    lines: [
-      @lines[line_through(square, :row)],
-      @lines[line_through(square, :column)],
-      @lines[line_through(square, :diagonal)],
-      @lines[line_through(square, :antidiagonal)],
-    ],
-    tally: @tally,
-  }
-}
-
-inline fn State.set(edit self, index: LineIndex, line: Line) {
-  @lines[index] = line
-  @chances[index] = line.chances
+inline fn State.remove_stone(edit self, undo: Undo, direction: Direction) {
+  index = line_through(undo.square, direction)
+  @lines[index] ^= packed_stone(undo.role, place_of(undo.square, direction))
+  @readings[index] = undo.readings[Int(direction)]
 }
 
 // Nothing calls this. It's here for its claim, which is about every board and move.
@@ -89,7 +99,7 @@ pub fn take_back_undoes_play(before: Board, role: Role, square: Square) -> Bool 
   var board = copy before
   undo = board.play(role, square)
   board.take_back(undo)
-  board.state.lines == before.state.lines and board.state.tally == before.state.tally
+  board.state == before.state
 }
 
 // Returns the number of ways to make a line or a four. A square counts once for each direction.
@@ -102,7 +112,8 @@ pub inline fn Board.fingerprint(self, part: Part) -> u64 { @state.tally[Int(part
 
 // Visits each square that has the chance, once for each direction that it has it in.
 pub inline fn Board.each_square(self, chance: Chance, visit: fn(Square)) {
-  var low = @lines_with(chance, 0), high = @lines_with(chance, 64)
+  halves = lines.lines_with(@state.tally, chance)
+  var low = halves.0, high = halves.1
   while low | high != 0 {
     // One loop over both halves has one exit to mispredict, and not two.
     is_high = u64(low == 0)
@@ -110,10 +121,6 @@ pub inline fn Board.each_square(self, chance: Chance, visit: fn(Square)) {
     (low, high) = (low & (low -% 1), high & (high -% is_high))
     each_bit(@reading(index).places[Int(chance)], place => visit(square_on(index, place)))
   }
-}
-
-inline fn Board.lines_with(self, chance: Chance, first: LineIndex) -> u64 {
-  masks.bitmask_x64(k => @state.chances[first + k] & (1 << Int(chance)) != 0)
 }
 
 // Returns the squares where the attacker could make a line after playing on this one.
@@ -147,7 +154,7 @@ pub inline fn Board.worth(self, square: Square) -> Int {
 }
 
 inline fn Board.reading(self, index: LineIndex) -> read Reading {
-  @catalog.readings[@state.lines[index].reading]
+  @catalog.readings[@state.readings[index]]
 }
 
 // Returns the square that one bit of a Star stands for.

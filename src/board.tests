@@ -13,8 +13,8 @@ fn Board.squares_with(self, chance: Chance) -> List<Square> {
 fn Board.counts(self) -> List<Int> { Chance.all[..4].map(chance => @count(chance)) }
 
 // Returns all that the search can learn from a board, without the ids that its catalog chose.
-fn Board.meaning(self) -> (List<Reading>, [u8; line_count], Tally) {
-  (List.filled_by(line_count, index => copy @reading(index)), @state.chances, @state.tally)
+fn Board.meaning(self) -> (List<Reading>, Tally) {
+  (List.filled_by(line_count, index => copy @reading(index)), @state.tally)
 }
 
 test "a neutral stone adds to both players' counts, and a move to one's and against the other's" {

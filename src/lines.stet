@@ -29,8 +29,8 @@ pub type LineIndex = Int where 0 <= it < line_count
 // attacker's, the defender's, the line's index and a 1, so it's never 0.
 pub type Packed = u64
 
-// Bit Int(chance) of `chances` is set if the line has that chance anywhere.
-pub data Line { packed: Packed, reading: u32, chances: u8 }
+// An index into the catalog's readings and tallies.
+pub type ReadingId = u32
 
 // An attack's merit, which is how many threats it makes or prepares, plus `finish_worth` for each
 // of the first two squares that it leaves to make a line on. Its four directions add up to a Worth
@@ -48,8 +48,18 @@ pub data Reading {
 }
 
 // A line's share of the board's totals, which are kept by wrapping sums. It has a word for each
-// Part.
-pub type Tally = [u64; 4]
+// Part, and then the sets of lines that `line_set` names, in two words each.
+pub type Tally = [u64; tally_size]
+
+pub const tally_size = 12
+
+// The set that has each line with this chance. Either player's line is rare, so they share one.
+table line_set(chance: Chance) -> Int {
+  :attacker_line or :defender_line => 4
+  :attacker_four                   => 6
+  :defender_four                   => 8
+  :attacker_open_three             => 10
+}
 
 // From the lowest bit, `counts` has the counts of the first four chances, and then the sum of the
 // squares where either player can make a line. The others are fingerprints: hashes of all that
@@ -67,18 +77,20 @@ pub type Catalog {
   starts: [[View; 2]; line_count],
 
   // A hash table with open addressing, of which at least half is unused.
-  slots: List<Line> = List.filled(512, unused),
+  slots: List<Slot> = List.filled(512, unused),
   shift: Shift = 64 - 9,
   size: Size = 0,
 
   pub readonly readings: List<Reading> = [Reading {}],
-  pub readonly tallies: List<Tally> = [[0; 4]],  // One for each reading.
-  reading_by_tally: Map<Tally, u32> = Map(),
+  pub readonly tallies: List<Tally> = [[0; tally_size]],  // One for each reading.
+  reading_by_parts: Map<[u64; 4], ReadingId> = Map(),
 }
 
-type Shift = Int where 0 <= it < 64
+type Shift = Int where 0 < it < 64
 
-pub const unused = Line { packed: 0, reading: 0, chances: 0 }
+data Slot { packed: Packed, reading: ReadingId }
+
+const unused = Slot { packed: 0, reading: 0 }
 
 pub fn Catalog.new(start: Position, attacker: Player) -> Catalog {
   var starts = [[View {}; 2]; line_count]
@@ -105,10 +117,9 @@ pub inline fn packed_stone(role: Role, place: Place) -> Packed {
   u64(1) << (Int(role) * max_side + place)
 }
 
-pub inline fn Catalog.look_up(edit self, packed: Packed) -> Line {
-  home = @home_slot(packed)
-  if @slots[home].packed != packed { @bring_home(packed) }
-  @slots[@home_slot(packed)]
+pub inline fn Catalog.look_up(edit self, packed: Packed) -> ReadingId {
+  slot = @slots[@home_slot(packed)]
+  if slot.packed == packed { slot.reading } else { @bring_home(packed) }
 }
 
 inline fn Catalog.home_slot(self, packed: Packed) -> Int {
@@ -117,17 +128,18 @@ inline fn Catalog.home_slot(self, packed: Packed) -> Int {
 
 // Moves a line into the first slot that it's looked for in, and classifies it if it's new. The
 // lines that are in use are then nearly always found without a second probe.
-fn Catalog.bring_home(edit self, packed: Packed) {
+fn Catalog.bring_home(edit self, packed: Packed) -> ReadingId {
   hint.no_inline()
   if @size >= @slots.size / 2 { @grow() }
   slot = @find_slot(packed)
   if @slots[slot].packed != packed {
-    line = @classify(packed)
-    @slots[slot] = line
+    reading = @classify(packed)
+    @slots[slot] = Slot { packed, reading }
     @size += 1
   }
 
   @slots.swap(slot, @home_slot(packed))
+  @slots[@home_slot(packed)].reading
 }
 
 // Returns the slot that holds the line, or else the unused one where it belongs.
@@ -143,38 +155,42 @@ fn Catalog.find_slot(self, packed: Packed) -> Int {
 fn Catalog.grow(edit self) {
   smaller = replace(edit @slots, List.filled(2 * @slots.size, unused))
   @shift -= 1
-  for line in smaller {
-    if line != unused { @slots[@find_slot(line.packed)] = line }
+  for slot in smaller {
+    if slot != unused { @slots[@find_slot(slot.packed)] = slot }
   }
 }
 
-fn Catalog.classify(edit self, packed: Packed) -> Line {
+fn Catalog.classify(edit self, packed: Packed) -> ReadingId {
   index = Int(packed >> (2 * max_side)) - line_count
   attacks = (packed & ((1 << max_side) - 1)) << max_reach
   defenses = ((packed >> max_side) & ((1 << max_side) - 1)) << max_reach
   attacker = @starts[index][Int(Role.attacker)].with_stones(attacks, defenses)
   defender = @starts[index][Int(Role.defender)].with_stones(defenses, attacks)
 
-  var reading = Reading {}, tally: Tally = [0; 4]
+  var reading = Reading {}, parts = [u64(0); 4]
   each_bit(u32.wrap(~(attacker.friends | attacker.blocked) >> max_reach), place => {
     own = @patterns.look_up(attacker.friends, attacker.blocked, place)
     other = @patterns.look_up(defender.friends, defender.blocked, place)
     if own.shapes != 0 or own.helpers != 0 or other.has(:line) or other.has(:four) {
       reading.add(place, own, other)
-      tally = plus(tally, reading.tally(index, place))
+      for k, part in reading.parts(index, place) { parts[k] = parts[k] +% part }
     }
   })
 
-  if tally == [0; 4] { return Line { packed, reading: 0, chances: 0 } }
-  id = @reading_by_tally.get_or_insert(tally, u32(@readings.size))
+  if parts == [0; 4] { return 0 }
+  id = @reading_by_parts.get_or_insert(parts, u32(@readings.size))
   if id == @readings.size {
+    var tally: Tally = [0; tally_size]
+    tally[..4].copy_from(parts)
+    for chance in Chance.all {
+      tally[line_set(chance) + index / 64] |= u64(reading.places[Int(chance)] != 0) << (index % 64)
+    }
+
     @tallies.push(tally)
     @readings.push(reading)
   }
 
-  var chances: u8 = 0
-  for chance, places in reading.places { chances |= u8(places != 0) << chance }
-  Line { packed, reading: id, chances }
+  id
 }
 
 fn View.with_stones(self, own: u64, other: u64) -> View {
@@ -205,8 +221,8 @@ fn without_center(set: Nearby) -> u16 {
   u16((set & ((1 << max_reach) - 1)) | ((set >> (max_reach + 1)) << max_reach))
 }
 
-// Returns one place's share of the totals.
-fn Reading.tally(self, index: LineIndex, place: Place) -> Tally {
+// Returns one place's share of each Part.
+fn Reading.parts(self, index: LineIndex, place: Place) -> [u64; 4] {
   var chances: u64 = 0, counts: u64 = 0
   for chance, places in @places {
     is_there = u64((places >> place) & 1)
@@ -244,16 +260,9 @@ fn scramble(bits: u64) -> u64 {
   twice ^ (twice >> 31)
 }
 
-pub inline fn plus(a: Tally, b: Tally) -> Tally {
-  var sum = a
-  for k in 0..4 { sum[k] = a[k] +% b[k] }
-  sum
-}
-
-pub inline fn minus(a: Tally, b: Tally) -> Tally {
-  var difference = a
-  for k in 0..4 { difference[k] = a[k] -% b[k] }
-  difference
+// Returns the low and the high half of a set that has every line with this chance.
+pub inline fn lines_with(tally: Tally, chance: Chance) -> (u64, u64) {
+  (tally[line_set(chance)], tally[line_set(chance) + 1])
 }
 
 pub inline fn count_in(tally: Tally, chance: Chance) -> Int {

@@ -24,8 +24,7 @@ const bucket_size = 7
 
 // This fills a cache line. The groups that don't fit go in the next bucket.
 data Bucket {
-  keys: [GroupKey; bucket_size] = [0; bucket_size],
-  starts: [u32; bucket_size] = [0; bucket_size],
+  words: [u32; 2 * bucket_size] = [0; 2 * bucket_size],  // The keys, and then the starts.
   sizes: [u8; bucket_size] = [0; bucket_size],
   used: u8 = 0,
 }
@@ -46,7 +45,7 @@ pub inline fn Groups.prefetch(self, key: GroupKey) { @buckets.prefetch(home(key,
 // A group that was never added to is empty.
 pub inline fn Groups.find(self, key: GroupKey) -> Group {
   (index, slot) = locate(@buckets, key)
-  Group { start: @buckets[index].starts[slot], size: @buckets[index].sizes[slot] }
+  Group { start: @buckets[index].words[bucket_size + slot], size: @buckets[index].sizes[slot] }
 }
 
 pub inline fn Groups.entries_of(self, group: Group) -> [Entry] {
@@ -65,7 +64,11 @@ pub inline fn Groups.set(edit self, group: Group, at: u8, head: u64, tail: u32) 
 pub inline fn Groups.extend(edit self, key: GroupKey, more: Size) -> Group {
   if @count >= @buckets.size * 6 { @grow() }
   (index, slot) = locate(@buckets, key)
-  before = Group { start: @buckets[index].starts[slot], size: @buckets[index].sizes[slot] }
+  before = Group {
+    start: @buckets[index].words[bucket_size + slot],
+    size: @buckets[index].sizes[slot],
+  }
+
   size = u8(min(before.size + more, max_group))
   if size == before.size { return before }
 
@@ -80,7 +83,7 @@ pub inline fn Groups.extend(edit self, key: GroupKey, more: Size) -> Group {
   }
 
   edit bucket = @buckets[index]
-  (bucket.keys[slot], bucket.starts[slot], bucket.sizes[slot]) = (key, start, size)
+  (bucket.words[slot], bucket.words[bucket_size + slot], bucket.sizes[slot]) = (key, start, size)
   Group { start, size: before.size }
 }
 
@@ -100,11 +103,11 @@ fn Groups.grow(edit self) {
   smaller = replace(edit @buckets, List.filled(2 * @buckets.size, Bucket {}))
   for from in smaller {
     for slot in 0..Int(from.used) {
-      var index = home(from.keys[slot], @buckets.size)
+      var index = home(from.words[slot], @buckets.size)
       while @buckets[index].used == bucket_size { index = next(index, @buckets.size) }
       edit to = @buckets[index]
-      to.keys[to.used] = from.keys[slot]
-      to.starts[to.used] = from.starts[slot]
+      to.words[to.used] = from.words[slot]
+      to.words[bucket_size + to.used] = from.words[bucket_size + slot]
       to.sizes[to.used] = from.sizes[slot]
       to.used += 1
     }
@@ -116,11 +119,12 @@ inline fn locate(buckets: [Bucket], key: GroupKey) -> (Int, Int) {
   var index = home(key, buckets.size)
   loop {
     bucket = buckets[index]
-    var slot = Int(bucket.used)
-    for k in 0..bucket_size {
-      slot = if bucket.keys[k] == key { k } else { slot }
+    var found: u8 = 0
+    for k in 0..8 {
+      found |= if (bucket.words[k] == key) | (bucket.words[k] == 0) { u8(1) << k } else { 0 }
     }
 
+    slot = (u32(found) | (1 << bucket_size)).trailing_zeros()
     if slot < bucket_size { return (index, slot) }
     index = next(index, buckets.size)
   }

@@ -19,7 +19,10 @@ type Finishes = no_square | one(Square) | two(Square, Square)
 const square_bits = 10
 
 pub inline fn square_of(move: Move) -> Int { move & ((1 << square_bits) - 1) }
-pub inline fn merit_of(move: Move) -> Int { move >> square_bits }
+pub inline fn merit_of(move: Move) -> u32 { move >> square_bits }
+
+// There's room for every square and a few more, so that a list can be read in whole vectors.
+pub const list_size = (max_side * max_side / 32 + 1) * 32
 
 // Longer lists than these are worked out each time. The first makes a slot of 64 bytes.
 const kept_threats = 27
@@ -28,16 +31,16 @@ const kept_counters = 32
 // Lists the moves of one position at a time. Most positions have the same threats as a recent one,
 // though their stones differ, so each part of a list is cached by the fingerprint that decides it.
 pub type Lister {
-  list: [Move; max_side * max_side + 3] = [0; max_side * max_side + 3],
+  pub readonly list: [Move; list_size] = [0; list_size],
   pub readonly count: Size = 0,
-  pub readonly best_merit: Size = 0,  // Of the attacks, if they're open.
+  pub readonly best_merit: u8 = 0,  // If there are several attacks.
   is_listed: [Bool; square_count] = [false; square_count],  // All false between calls.
   new_threats: Memo<kept_threats> = Memo.new(2048),  // A note is the best merit, or `fork_note`.
   stoppers: Memo<3> = Memo.new(16_384),  // A note is 0 or `fork_note`.
   counters: Memo<kept_counters> = Memo.new(1024),
 }
 
-const fork_note = 255
+const fork_note: u8 = 255
 
 pub fn Lister.new() -> Lister { Lister {} }
 
@@ -50,8 +53,8 @@ pub inline fn Lister.attacks(edit self, board: Board, moves_left: Int) -> Outloo
   if moves_left <= 1 { return :broken }
   if board.count(:defender_line) > 0 {
     :one(block) = finishes(board, :defender_line) else return :broken
-    @best_merit = board.worth(block) % finish_worth
-    (@list[0], @count) = (u16(block | (@best_merit << square_bits)), 1)
+    merit = board.worth(block) % finish_worth
+    (@list[0], @count) = (u16(block | (merit << square_bits)), 1)
     return :open
   }
 
@@ -250,12 +253,12 @@ simd fn Lister.list_new_threats(edit self, board: Board) {
     move |= u16((worth % finish_worth) << square_bits)
   }
 
-  @best_merit = if best_worth >= 2 * finish_worth { fork_note } else { best_merit }
+  @best_merit = if best_worth >= 2 * finish_worth { fork_note } else { u8(best_merit) }
   if @count <= kept_threats {
     var slot: Slot<kept_threats> = Slot {
       key: board.fingerprint(:new_threats),
       count: u8(@count),
-      note: u8(@best_merit),
+      note: @best_merit,
     }
 
     slot.moves.copy_from(@list[..kept_threats])

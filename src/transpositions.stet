@@ -8,9 +8,7 @@ import hint
 import random
 import ./groups { Group, GroupKey, Groups, max_group }
 import ./lines { Role }
-import ./memo { Move }
 import ./position { Square }
-import ./threats { square_of }
 
 // Hashes of the stones that each player has added since the start, in whatever order.
 pub data Key { attacks: u64, defenses: u64 }
@@ -55,6 +53,11 @@ pub data Costs { to_succeed: u32, to_refute: u32 }
 // A player can't make 1,000 moves, as the largest board has only 676 squares.
 pub const impossible: u32 = u32.max_value() - 1023
 
+// Returns them as the other player sees them.
+pub inline fn Costs.swapped(self) -> Costs {
+  Costs { to_succeed: @to_refute, to_refute: @to_succeed }
+}
+
 pub inline fn Costs.win_moves(self) -> Int { max(Int(@to_succeed | @to_refute) - impossible, 0) }
 
 // An entry has 48 bits of a position's hash, and the low 16 bits of each cost, which is all that a
@@ -79,13 +82,7 @@ pub type Table {
 
   // Wins that were too long for a later run. They're the answer if no shorter one is found.
   longer_wins: Map<u64, Int> = Map(),
-
-  // What the last `read_group` found for each square: its stamp, its place and its packed costs.
-  notes: [u64; square_mask + 1] = [0; square_mask + 1],
-  stamp: Stamp = 0,
 }
-
-type Stamp = u64 where it < 1 << 24
 
 pub fn Table.new() -> Table { Table {} }
 
@@ -95,73 +92,71 @@ pub inline fn Table.find_group(self, key: Key, mover: Role) -> Group {
   @groups.find(key.group(mover))
 }
 
-// Picks out the entries of a position's moves from their group, for `recall`.
-pub inline fn Table.read_group(edit self, key: Key, mover: Role, group: Group, moves: [Move]) {
-  if @stamp == (1 << 24) - 1 { @restart_stamps() }
-  @stamp += 1
-  var header = @stamp << 40
-  for entry in @groups.entries_of(group) {
+// Visits each entry of a position's group with the square of the move that leads to it, or a number
+// that's no square if none does. The costs are rough, so if this returns true, each move's have to
+// go through `confirm`.
+pub inline fn Table.each_entry(
+  self,
+  key: Key,
+  mover: Role,
+  group: Group,
+  moves_left: Int,
+  visit: fn(u16, u8, Costs),
+) -> Bool {
+  var highest: u32 = 0
+  for place, entry in @groups.entries_of(group) {
     difference = entry.head() ^ key.hash()
     square = Int(difference & square_mask)
     is_move = is_same_position(difference, stone_hashes[Int(mover)][square])
-    @notes[if is_move { square } else { square_mask }] = header | entry.tail()
-    header = header +% (1 << 32)
+    costs = unpack(entry.tail())
+    visit(if is_move { u16(square) } else { square_mask }, u8(place), costs)
+    highest = max(highest, costs.to_succeed | costs.to_refute)
   }
 
-  if group.size == max_group { @note_overflow(key, mover, moves) }
+  is_doubtful(highest, moves_left) or group.size == max_group
 }
 
-fn Table.restart_stamps(edit self) {
-  hint.no_inline()
-  @notes.fill(0)
-  @stamp = 0
+// Spilled costs look like the longest win of all, so one test finds both.
+inline fn is_doubtful(higher_cost: u32, moves_left: Int) -> Bool {
+  Int(higher_cost) - impossible > moves_left
 }
 
-fn Table.note_overflow(edit self, key: Key, mover: Role, moves: [Move]) {
-  hint.no_inline()
-  for move in moves {
-    edit note = @notes[square_of(move)]
-    if note >> 40 != @stamp and @spilled.has(key.after(mover, square_of(move)).hash()) {
-      note = (@stamp << 40) | (u64(nowhere) << 32) | spilled_costs
-    }
-  }
+// Returns the place of one position in its parent's group, and its costs as `confirm` does.
+pub inline fn Table.recall(edit self, key: Key, group: Group, moves_left: Int) -> (u8, Costs?) {
+  place = @place_of(key, group)
+  if place == nowhere and group.size < max_group { return (place, none) }
+  rough =
+    unpack(if place == nowhere { spilled_costs } else { @groups.entries_of(group)[place].tail() })
+  if not is_doubtful(rough.to_succeed | rough.to_refute, moves_left) { return (place, rough) }
+  (place, @confirm(key, group, place, moves_left))
 }
 
-// Returns the place and the costs of the position after a move, whose group has just been read. It
-// returns the guess for a new position, or for a win from an earlier run that's too long for this
-// one, in which the attacker has `moves_left` after the move.
-pub inline fn Table.recall(
-  edit self,
-  key: Key,
-  mover: Role,
-  square: Int,
-  moves_left: Int,
-  guess: Costs,
-) -> (u8, Costs) {
-  found = @notes[square]
-  note = if found >> 40 == @stamp { found } else { (u64(nowhere) << 32) | pack(guess) }
-  costs = unpack(u32.wrap(note))
-  if Int(costs.to_succeed | costs.to_refute) - impossible <= moves_left {
-    return (u8.wrap(note >> 32), costs)
+inline fn Table.place_of(self, key: Key, group: Group) -> u8 {
+  var found = nowhere
+  for place, entry in @groups.entries_of(group) {
+    found = if is_same_position(entry.head(), key.hash()) { u8(place) } else { found }
   }
 
-  (
-    u8.wrap(note >> 32),
-    @recall_rare(key.after(mover, square), u32.wrap(note), moves_left) else guess,
-  )
+  found
 }
 
-fn Table.recall_rare(edit self, key: Key, packed: u32, moves_left: Int) -> Costs? {
+// Returns the costs of a position in which the attacker has `moves_left`, or none if it's new. A
+// win from an earlier run doesn't count if it's too long for this one.
+pub fn Table.confirm(edit self, key: Key, group: Group, place: u8, moves_left: Int) -> Costs? {
   hint.no_inline()
-  costs = @costs_of(key, packed)
+  costs = try @costs_at(key, group, place)
   if costs.win_moves() <= moves_left { return costs }
   @longer_wins[key.hash()] = costs.win_moves()
   none
 }
 
-fn Table.costs_of(self, key: Key, packed: u32) -> Costs {
-  if packed != spilled_costs { return unpack(packed) }
-  @spilled.get(key.hash()) else panic("spilled costs are never dropped")
+fn Table.costs_at(self, key: Key, group: Group, place: u8) -> Costs? {
+  if place == nowhere {
+    return if group.size == max_group { @spilled.get(key.hash()) } else { none }
+  }
+
+  packed = @groups.entries_of(group)[place].tail()
+  if packed == spilled_costs { @spilled.get(key.hash()) } else { unpack(packed) }
 }
 
 // Makes room for this many new moves of a position. Each has to be put with the result.
@@ -169,7 +164,7 @@ pub inline fn Table.open_group(edit self, key: Key, mover: Role, new_moves: Size
   @groups.extend(key.group(mover), new_moves)
 }
 
-// Stores the costs of a position in its parent's group, at the place that `recall` gave.
+// Stores the costs of a position in its parent's group, at the place that it was found in.
 pub inline fn Table.put(edit self, edit group: Group, key: Key, place: u8, costs: Costs) {
   at = if place == nowhere { group.size } else { place }
   group.size += u8((place == nowhere) & (at != nowhere))
@@ -191,9 +186,7 @@ fn Table.spill(edit self, key: Key, costs: Costs) {
 // Returns the length of the last win that was found after this attack, or 0 if none was.
 pub fn Table.win_moves_after(self, before: Key, attack: Square) -> Int {
   key = before.after(:attacker, attack)
-  entry = @groups.entries_of(@find_group(before, :attacker))
-    .first_where(each => is_same_position(each.head(), key.hash()))
-  costs = entry.map(found => @costs_of(key, found.tail())) else @spilled.get(key.hash())
-  moves = costs?.win_moves() else 0
+  group = @find_group(before, :attacker)
+  moves = @costs_at(key, group, @place_of(key, group))?.win_moves() else 0
   if moves > 0 { moves } else { @longer_wins.get(key.hash()) else 0 }
 }

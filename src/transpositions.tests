@@ -19,10 +19,17 @@ fn Table.visit(
   changes: [(Int, Costs)],
   moves_left: Int = 99,
 ) -> List<Costs> {
-  @read_group(key, mover, @find_group(key, mover), changes.map(((square, _)) => u16(square)))
-  var recalled = List<(u8, Costs)>()
+  found = @find_group(key, mover)
+  var recalled = List<(u8, Costs)>(), visited = Map<Int, (u8, Costs)>()
+  is_rough = @each_entry(key, mover, found, moves_left, (square, place, costs) => {
+    visited[square] = (place, costs)
+  })
+
   for (square, _) in changes {
-    recalled.push(@recall(key, mover, square, moves_left, any_guess))
+    (place, costs) = @recall(key.after(mover, square), found, moves_left)
+    recalled.push((place, costs else any_guess))
+    expect place == (visited.get(square)?.0 else nowhere)
+    expect is_rough or costs == visited.get(square)?.1
   }
 
   var group = @open_group(key, mover, recalled.count(((place, _)) => place == nowhere))
@@ -61,16 +68,6 @@ test "a group that's full still keeps every position" {
   expect table.find_group(start_key, :attacker).size == max_group
   expect table.visit(start_key, :attacker, changes) == changes.map(((_, costs)) => costs)
   expect changes.all(((square, _)) => table.win_moves_after(start_key, square) == square % 90 + 1)
-}
-
-test "what was read before the stamps ran out isn't mistaken for new" {
-  var table = Table.new()
-  for _ in 0..2 { _ = table.visit(start_key, :attacker, [(5, won_in(1))]) }
-  table.stamp = (1 << 24) - 1
-  for other in 0..2 {
-    expect table.visit(start_key.after(:defender, other), :attacker, [(5 + 1 - other, won_in(1))])
-      == [any_guess]
-  }
 }
 
 test "a win that's too long isn't recalled, but is kept until a new one replaces it" {

@@ -1,0 +1,143 @@
+// The moves of one position and their costs, in rows that vectors can search.
+import masks
+import ./lines { Role, each_bit }
+import ./memo { Move }
+import ./threats { merit_of, square_of }
+import ./transpositions { Costs, impossible, nowhere }
+
+// The most that a sum of costs can come to, unless one of them is impossible.
+pub const max_cost = (1 << 27) - 2
+
+// Rows are worked on this many moves at a time.
+const lanes = 16
+
+// It holds fewer than n moves, which is a multiple of 32. The last index takes the writes that are
+// meant for no move, so that they need no branch.
+pub type Choices<n> {
+  pub readonly count: Size,
+  squares: [u16; n] = [no_square; n],
+  to_succeed: [u32; n] = [0; n],
+  to_refute: [u32; n] = [impossible; n],
+  places: [u8; n] = [nowhere; n],  // In the table.
+  is_explored: [Bool; n] = [false; n],
+}
+
+const no_square = u16.max_value()
+
+// A move's cost to refute, up to `max_cost + 1`, and below that its index. So the least rank is the
+// first of the cheapest moves.
+pub type Rank = u64
+
+pub inline fn rank_of(index: Int, to_refute: u32) -> Rank {
+  (u64(min(to_refute, max_cost + 1)) << 32) | u64(index)
+}
+
+pub inline fn index_in(rank: Rank) -> Int { u32.wrap(rank) }
+pub inline fn cost_in(rank: Rank) -> u32 { u32(rank >> 32) }
+
+// Returns the first costs for the position after a move that hasn't been tried. An attack looks
+// cheaper for each threat that it makes or prepares. The weights were tuned on random positions.
+pub inline fn guess(mover: Role, merit: u32) -> Costs {
+  if mover is :defender { return Costs { to_succeed: 3, to_refute: 1 } }
+  Costs { to_succeed: 1, to_refute: max(10 - 2 * min(merit, 5), 1) }
+}
+
+// Takes the first `count` moves of the list, and guesses their costs.
+pub inline fn Choices.new(mover: Role, list: [Move], count: Size) -> Choices<n> {
+  require count < n <= list.size
+
+  var choices: Choices<n> = Choices { count }
+  for first in 0..count by lanes {
+    for k in 0..lanes {
+      choices.squares[first + k] = if u16(k) < u16(count - first) {
+        u16(square_of(list[first + k]))
+      } else {
+        no_square
+      }
+    }
+
+    for k in 0..lanes {
+      costs = guess(mover, merit_of(list[first + k]))
+      is_move = u32(k) < u32(count - first)
+      choices.to_succeed[first + k] = if is_move { costs.to_succeed } else { 0 }
+      choices.to_refute[first + k] = if is_move { costs.to_refute } else { impossible }
+    }
+  }
+
+  choices
+}
+
+pub inline fn Choices.square(self, index: Int) -> Int { square_of(@squares[index]) }
+pub inline fn Choices.place(self, index: Int) -> u8 { @places[index] }
+
+pub inline fn Choices.costs(self, index: Int) -> Costs {
+  Costs { to_succeed: @to_succeed[index], to_refute: @to_refute[index] }
+}
+
+pub inline fn Choices.set_costs(edit self, index: Int, costs: Costs) {
+  (@to_succeed[index], @to_refute[index]) = (costs.to_succeed, costs.to_refute)
+}
+
+// Records what the table has for a square, which needn't be one of the moves. Call `finish_notes`
+// after the last.
+pub inline fn Choices.note(edit self, square: u16, place: u8, costs: Costs) {
+  var index = n - 1
+  for first in 0..(if n == 32 { n } else { @count }) by 32 {
+    found = masks.bitmask_x32(k => @squares[first + k] == square)
+    index = min(index, if n == 32 or found != 0 { first + found.trailing_zeros() } else { n })
+  }
+
+  @places[index] = place
+  @set_costs(index, costs)
+}
+
+pub inline fn Choices.finish_notes(edit self) {
+  @set_costs(n - 1, Costs { to_succeed: 0, to_refute: impossible })
+}
+
+// Returns the least rank of the moves, apart from one whose index is given.
+pub inline fn Choices.least(self, skipped: Int = -1) -> Rank {
+  var least = rank_of(0, impossible)
+  for first in 0..@count by lanes {
+    var found = u32.max_value()
+    for k in 0..lanes {
+      rank = min(@to_refute[first + k], max_cost + 1) * lanes + u32(k)
+      found = min(found, if u32(k) == u32.wrap(skipped - first) { u32.max_value() } else { rank })
+    }
+
+    least = min(least, (u64(found / lanes) << 32) | u64(first + found % lanes))
+  }
+
+  least
+}
+
+// Returns the sum of the moves' costs to succeed, if none is impossible.
+pub inline fn Choices.total(self) -> Int {
+  var total = 0
+  for first in 0..@count by lanes {
+    var sum: u32 = 0
+    for k in 0..lanes { sum = sum +% @to_succeed[first + k] }
+    total += sum
+  }
+
+  total
+}
+
+pub inline fn Choices.mark_explored(edit self, index: Int) { @is_explored[index] = true }
+
+// Returns the number of explored moves that the table has no place for yet.
+pub inline fn Choices.count_new(self) -> Int {
+  var count = 0
+  for first in 0..(if n == 32 { n } else { @count }) by 32 {
+    explored = masks.bitmask_x32(k => @is_explored[first + k])
+    count += (explored & masks.bitmask_x32(k => @places[first + k] == nowhere)).count_ones()
+  }
+
+  count
+}
+
+pub inline fn Choices.each_explored(self, visit: fn(Int)) {
+  for first in 0..(if n == 32 { n } else { @count }) by 32 {
+    each_bit(masks.bitmask_x32(k => @is_explored[first + k]), bit => visit(first + bit))
+  }
+}

@@ -18,8 +18,8 @@ pub type Choices<n> {
   squares: [u16; n] = [no_square; n],
   to_succeed: [u32; n] = [0; n],
   to_refute: [u32; n] = [impossible; n],
-  places: [u8; n] = [nowhere; n],  // In the table.
-  is_explored: [Bool; n] = [false; n],
+  places: [u8; n] = [nowhere; n],         // In the table.
+  explored: [u32; n / 32] = [0; n / 32],  // A bit for each move.
 }
 
 const no_square = u16.max_value()
@@ -123,13 +123,15 @@ pub inline fn Choices.total(self) -> Int {
   total
 }
 
-pub inline fn Choices.mark_explored(edit self, index: Int) { @is_explored[index] = true }
+pub inline fn Choices.mark_explored(edit self, index: Int) {
+  @explored[if n == 32 { 0 } else { index / 32 }] |= u32(1) << (index % 32)
+}
 
 // Returns the number of explored moves that the table has no place for yet.
 pub inline fn Choices.count_new(self) -> Int {
   var count = 0
   for first in 0..(if n == 32 { n } else { @count }) by 32 {
-    explored = masks.bitmask_x32(k => @is_explored[first + k])
+    explored = @explored[first / 32]
     count += (explored & masks.bitmask_x32(k => @places[first + k] == nowhere)).count_ones()
   }
 
@@ -138,6 +140,6 @@ pub inline fn Choices.count_new(self) -> Int {
 
 pub inline fn Choices.each_explored(self, visit: fn(Int)) {
   for first in 0..(if n == 32 { n } else { @count }) by 32 {
-    each_bit(masks.bitmask_x32(k => @is_explored[first + k]), bit => visit(first + bit))
+    each_bit(@explored[first / 32], bit => visit(first + bit))
   }
 }

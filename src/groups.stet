@@ -22,6 +22,9 @@ pub data Group { start: u32, size: u8 }
 
 const bucket_size = 7
 
+// The most groups for each bucket. With more, lookups often go on to a second cache line.
+const max_load = 4
+
 // This fills a cache line. The groups that don't fit go in the next bucket.
 data Bucket {
   words: [u32; 2 * bucket_size] = [0; 2 * bucket_size],  // The keys, and then the starts.
@@ -45,7 +48,7 @@ pub inline fn Groups.prefetch(self, key: GroupKey) { @buckets.prefetch(home(key,
 // A group that was never added to is empty.
 pub inline fn Groups.find(self, key: GroupKey) -> Group {
   (index, slot) = locate(@buckets, key)
-  Group { start: @buckets[index].words[bucket_size + slot], size: @buckets[index].sizes[slot] }
+  @buckets[index].group(slot)
 }
 
 pub inline fn Groups.entries_of(self, group: Group) -> [Entry] {
@@ -62,13 +65,9 @@ pub inline fn Groups.set(edit self, group: Group, at: u8, head: u64, tail: u32) 
 // has to set them. It returns the group's start, which may have changed, and its size before the
 // call.
 pub inline fn Groups.extend(edit self, key: GroupKey, more: Size) -> Group {
-  if @count >= @buckets.size * 6 { @grow() }
+  if @count >= @buckets.size * max_load { @grow() }
   (index, slot) = locate(@buckets, key)
-  before = Group {
-    start: @buckets[index].words[bucket_size + slot],
-    size: @buckets[index].sizes[slot],
-  }
-
+  before = @buckets[index].group(slot)
   size = u8(min(before.size + more, max_group))
   if size == before.size { return before }
 
@@ -82,8 +81,7 @@ pub inline fn Groups.extend(edit self, key: GroupKey, more: Size) -> Group {
     @free[before.size] = before.start
   }
 
-  edit bucket = @buckets[index]
-  (bucket.words[slot], bucket.words[bucket_size + slot], bucket.sizes[slot]) = (key, start, size)
+  @buckets[index].set(slot, key, Group { start, size })
   Group { start, size: before.size }
 }
 
@@ -98,20 +96,44 @@ inline fn Groups.allocate(edit self, size: u8) -> u32 {
   start
 }
 
-fn Groups.grow(edit self) {
+// Grows the directory by half, in place. Working down from the top, nearly every group moves up
+// into the part that's finished. The few that wouldn't are put back at the end.
+simd fn Groups.grow(edit self) {
   hint.no_inline()
-  smaller = replace(edit @buckets, List.filled(2 * @buckets.size, Bucket {}))
-  for from in smaller {
-    for slot in 0..Int(from.used) {
-      var index = home(from.words[slot], @buckets.size)
-      while @buckets[index].used == bucket_size { index = next(index, @buckets.size) }
-      edit to = @buckets[index]
-      to.words[to.used] = from.words[slot]
-      to.words[bucket_size + to.used] = from.words[bucket_size + slot]
-      to.sizes[to.used] = from.sizes[slot]
-      to.used += 1
+  smaller_size = @buckets.size
+  @buckets.grow_by(smaller_size / 2, Bucket {})
+  var postponed = List<(GroupKey, Group)>()
+  for from in reverse 0..smaller_size {
+    bucket = replace(edit @buckets[from], Bucket {})
+    for slot in 0..Int(bucket.used) {
+      key = bucket.words[slot]
+      var to = home(key, @buckets.size)
+      while to >= from and @buckets[to].used == bucket_size { to = next(to, @buckets.size) }
+      if to >= from {
+        @buckets[to].push(key, bucket.group(slot))
+      } else {
+        postponed.push((key, bucket.group(slot)))
+      }
     }
   }
+
+  for (key, group) in postponed {
+    (index, _) = locate(@buckets, key)
+    @buckets[index].push(key, group)
+  }
+}
+
+inline fn Bucket.group(self, slot: Int) -> Group {
+  Group { start: @words[bucket_size + slot], size: @sizes[slot] }
+}
+
+inline fn Bucket.set(edit self, slot: Int, key: GroupKey, group: Group) {
+  (@words[slot], @words[bucket_size + slot], @sizes[slot]) = (key, group.start, group.size)
+}
+
+inline fn Bucket.push(edit self, key: GroupKey, group: Group) {
+  @set(@used, key, group)
+  @used += 1
 }
 
 // Returns the bucket and the slot that have the key, or else the unused one where it belongs.

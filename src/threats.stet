@@ -3,6 +3,7 @@
 // The attacker has a threat if, given another move, they could make a line or play a fork. A fork
 // is a move that leaves two squares to make a line on.
 import hint
+import masks
 import ./board { Board, Star, star_square }
 import ./lines { Chance, each_bit, finish_worth }
 import ./memo { Memo, Move, Slot }
@@ -106,9 +107,8 @@ pub inline fn Lister.defenses(edit self, board: Board, moves_left: Int) -> Outlo
 }
 
 inline fn overlaps(counters: [Move; kept_counters], stoppers: [Move; 3]) -> Bool {
-  var found: u16 = 0
-  for k in 0..kept_counters { found |= u16(is_among(counters[k], stoppers)) }
-  found != 0
+  (a, b, c) = (stoppers[0], stoppers[1], stoppers[2])
+  masks.bitmask_x32(k => (counters[k] == a) | (counters[k] == b) | (counters[k] == c)) != 0
 }
 
 inline fn is_among(move: Move, three: [Move; 3]) -> Bool {

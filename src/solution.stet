@@ -1,5 +1,6 @@
 // A winning tree, and the check that it answers every legal defense. The check uses only the plain
 // rules in position.stet, and nothing of the search's.
+import ./crowding { Crowding, crowding, highest }
 import ./game { can_force_win, has_no_defense, has_no_line_square, is_winning_move, wins_at }
 import ./position { Direction, Player, Position, Square, square_count }
 
@@ -55,27 +56,32 @@ fn Stage.holds(self, attacker: Player, earlier: [Stage]) -> Bool {
   claim if result { @is_won(attacker) }
 
   if @moves < @threat.moves() or not @threat.is_real(@position, attacker) { return false }
-  if has_line_square(@position, attacker.opponent()) { return false }
+  crowded = crowding(@position, attacker.opponent())
+  if highest(crowded) >= @position.length - 1 { return false }
   for index, answer in @answers {
     invariant every done in @answers[..index] { loses(@position, attacker, done.defense, @moves) }
 
     if not @is_sound(answer, attacker, earlier) { return false }
   }
 
-  for defense in 0..square_count {
-    invariant every done in 0..defense {
-      if @position.is_empty(done) { loses(@position, attacker, done, @moves) }
-    }
+  match @threat {
+    :line(square) => @answers_to(square)
+    :two_lines(_, _) => true
+    :fork(square, a, b) => @answers_to(square)
+      and @answers_to(a)
+      and @answers_to(b)
+      and @answers_counter_threats(crowded)
+  }
+}
 
-    if not @position.is_empty(defense) { continue }
-    if @answers.any(answer => answer.defense == defense) { continue }
-    if not @threat.survives(@position, attacker, defense) { return false }
-    proof game.more_moves_win(
-      @position.after(attacker.opponent(), defense),
-      attacker,
-      @threat.moves(),
-      @moves,
-    )
+fn Stage.answers_to(self, defense: Square) -> Bool {
+  @answers.any(answer => answer.defense == defense)
+}
+
+// A fork is too slow if the defender can make a line next.
+fn Stage.answers_counter_threats(self, crowded: Crowding) -> Bool {
+  for defense, stones in crowded {
+    if stones >= @position.length - 2 and not @answers_to(defense) { return false }
   }
 
   true
@@ -110,31 +116,6 @@ fn Threat.is_real(self, board: Position, attacker: Player) -> Bool {
   }
 }
 
-// Returns whether a real threat still works after this defense. A fork is too slow if the defender
-// can make a line next.
-fn Threat.survives(self, board: Position, attacker: Player, defense: Square) -> Bool {
-  proved require @is_real(board, attacker), board.is_empty(defense)
-  proved require has_no_line_square(board, attacker.opponent())
-  claim if result { loses(board, attacker, defense, @moves()) } by {
-    if result {
-      match self {
-        :line(square) => game.unblocked_line_wins(board, attacker, square, defense)
-        :two_lines(a, b) => game.two_lines_win(board, attacker, a, b)
-        :fork(square, a, b) => game.unblocked_fork_wins(board, attacker, square, a, b, defense)
-      }
-    }
-  }
-
-  match self {
-    :line(square) => defense != square
-    :two_lines(_, _) => true
-    :fork(square, a, b) => defense != square
-      and defense != a
-      and defense != b
-      and counter_threat(board, attacker.opponent(), defense) is none
-  }
-}
-
 // Returns a square where the defender could make a line after this defense. It only looks at the
 // squares that could share a line with the defense.
 pub fn counter_threat(board: Position, defender: Player, defense: Square) -> Square? {
@@ -159,16 +140,6 @@ pub fn counter_threat(board: Position, defender: Player, defense: Square) -> Squ
   }
 
   none
-}
-
-fn has_line_square(board: Position, player: Player) -> Bool {
-  claim result == not has_no_line_square(board, player)
-
-  for square in 0..square_count {
-    if can_finish(board, player, square) { return true }
-  }
-
-  false
 }
 
 fn can_finish(board: Position, player: Player, square: Square) -> Bool {

@@ -167,6 +167,12 @@ fn Catalog.classify(edit self, packed: Packed) -> ReadingId {
   attacker = @starts[index][Int(Role.attacker)].with_stones(attacks, defenses)
   defender = @starts[index][Int(Role.defender)].with_stones(defenses, attacks)
 
+  // An attack counts if it leaves two squares to fill, and a defense if it leaves one.
+  if attacker.friends.count_ones() < @patterns.stones_needed(2)
+      and defender.friends.count_ones() < @patterns.stones_needed(1) {
+    return 0
+  }
+
   var reading = Reading {}, parts = [u64(0); 4]
   each_bit(u32.wrap(~(attacker.friends | attacker.blocked) >> max_reach), place => {
     own = @patterns.look_up(attacker.friends, attacker.blocked, place)

@@ -34,12 +34,15 @@ pub type Place = Int where 0 <= it < 32
 
 pub fn Pattern.has(self, shape: Shape) -> Bool { (@shapes >> Int(shape)) & 1 == 1 }
 
-pub fn Patterns.new(length: Length) -> Patterns {
+pub simd fn Patterns.new(length: Length) -> Patterns {
   Patterns {
     reach: length - 1,
     entries: List.filled_by(1 << (2 * length), key => classify(length, u32(key))),
   }
 }
+
+// Returns how many stones a line has, at least, if a stone on it could make one with `to_go` more.
+pub inline fn Patterns.stones_needed(self, to_go: Int) -> Int { @reach - to_go }
 
 // Returns the places whose patterns can depend on this one.
 pub inline fn Patterns.within_reach(self, place: Place) -> u32 {
@@ -67,10 +70,14 @@ pub inline fn Patterns.look_up(self, friends: u64, blocked: u64, place: Place) -
 }
 
 // Works out one entry, from each run of `length` squares that has the stone and isn't blocked.
-fn classify(length: Length, key: u32) -> Pattern {
+inline fn classify(length: Length, key: u32) -> Pattern {
   behind = key & ((1 << length) - 1)
   ahead = key >> length
-  if behind == 0 or ahead == 0 { return Pattern { shapes: 0, finishes: 0, helpers: 0 } }  // Unused.
+
+  // A key with an empty half is unused. The others have two end marks beside their friends.
+  if behind == 0 or ahead == 0 or key.count_ones() - 2 < length - 3 {
+    return Pattern { shapes: 0, finishes: 0, helpers: 0 }
+  }
 
   // Line the halves up as a Nearby, and remove their end marks.
   first = max_reach - length + 1 + behind.trailing_zeros()
@@ -78,34 +85,29 @@ fn classify(length: Length, key: u32) -> Pattern {
   marked = ((behind << max_reach) >> length) | (1 << max_reach) | (ahead << (max_reach + 1))
   friends = marked & ~(1 << end)
 
-  var gaps = List<Nearby>()
-  for start in first..end - length + 1 { gaps.push((((u32(1) << length) - 1) << start) & ~friends) }
-
-  pattern_of(gaps)
-}
-
-// Each item of `gaps` is the empty squares of one possible line.
-fn pattern_of(gaps: [Nearby]) -> Pattern {
-  var finishes: Nearby = 0
-  for gap in gaps {
-    if gap.count_ones() == 1 { finishes |= gap }
+  // A gap is the empty squares of one possible line.
+  run = (u32(1) << length) - 1
+  var is_line = false, finishes: Nearby = 0
+  for start in first..end - length + 1 {
+    gap = (run << start) & ~friends
+    is_line |= gap == 0
+    finishes |= if gap.count_ones() == 1 { gap } else { 0 }
   }
 
-  pairs = gaps.filter(gap => gap.count_ones() == 2 and gap & finishes == 0)
-  var helpers: Nearby = 0
-  for pair in pairs { helpers |= pair }
-
-  var shapes: u8 = 0
-  for shape in Shape.all {
-    is_made = match shape {
-      :line => gaps.has(0)
-      :four => finishes != 0
-      :open_four => finishes.count_ones() >= 2
-      :open_three => pairs.any(a => pairs.any(b => a != b and a & b != 0))
-    }
-
-    if is_made { shapes |= 1 << Int(shape) }
+  // Runs that have the same gap come one after another.
+  var is_open_three = false, helpers: Nearby = 0, last_pair: Nearby = 0
+  for start in first..end - length + 1 {
+    gap = (run << start) & ~friends
+    if gap.count_ones() != 2 or gap & finishes != 0 or gap == last_pair { continue }
+    is_open_three |= gap & helpers != 0
+    (helpers, last_pair) = (helpers | gap, gap)
   }
 
+  shapes = bit_if(is_line, :line)
+    | bit_if(finishes != 0, :four)
+    | bit_if(finishes.count_ones() >= 2, :open_four)
+    | bit_if(is_open_three, :open_three)
   Pattern { shapes, finishes, helpers }
 }
+
+inline fn bit_if(is_made: Bool, shape: Shape) -> u8 { u8(is_made) << Int(shape) }

@@ -9,8 +9,10 @@ import ./choices { Choices, cost_in, guess, index_in, max_cost, rank_of }
 import ./groups { Group }
 import ./lines { Role }
 import ./position { Player, Position, Square, square_count }
+import ./solution { Solution }
 import ./threats { Lister, list_size, merit_of, square_of }
 import ./transpositions { Costs, Key, Table, impossible, nowhere, start_key }
+import ./tree
 
 // A limit that only an impossible cost reaches.
 const no_limit: u32 = max_cost + 1
@@ -27,7 +29,7 @@ pub type Finding = proved(Int) | disproved | out_of_budget
 pub type Search {
   board: Board,
   lister: Lister = Lister.new(),
-  pub readonly table: Table = Table.new(),
+  table: Table = Table.new(),
   budget: Int,
   max_moves: Int = Int.max_value(),
   pub readonly examined: Int = 0,
@@ -50,6 +52,11 @@ pub fn Search.run(edit self, max_moves: Int) -> Finding {
   costs = @attack(root, Costs { to_succeed: no_limit, to_refute: no_limit })
   if costs.to_succeed == 0 { return :proved(costs.win_moves()) }
   if costs.to_refute == 0 { :disproved } else { :out_of_budget }
+}
+
+// Returns the shortest win that a run has proved. It uses up the search, so the table is freed.
+pub fn Search.into_solution(take self, start: Position, attacker: Player) -> Solution {
+  tree.read_solution(@table, take @board, take @lister, start, attacker)
 }
 
 // Each player gets a copy of `explore` with no tests of whose turn it is.

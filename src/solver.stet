@@ -4,7 +4,6 @@ import ./position { square_count }
 import ./puzzle { Puzzle }
 import ./search { Search }
 import ./solution { Solution }
-import ./tree
 
 // There's no case for a loss. A search that only follows threats can't show one.
 pub type Verdict =
@@ -27,16 +26,16 @@ pub fn solve(puzzle: Puzzle, limits: Limits) -> Outcome {
   }
 
   var search = Search.new(puzzle.position, puzzle.attacker, limits.budget)
-  verdict: Verdict = match search.run(limits.within else square_count) {
+  match search.run(limits.within else square_count) {
     :proved(moves) => {
       is_shortest = shorten(edit search, moves)
-      :win(Win { solution: checked_solution(search, puzzle), is_shortest })
+      examined = search.examined
+      solution = checked_solution(take search, puzzle)
+      Outcome { verdict: :win(Win { solution, is_shortest }), examined }
     }
-    :disproved => :no_chain
-    :out_of_budget => :undecided
+    :disproved => Outcome { verdict: :no_chain, examined: search.examined }
+    :out_of_budget => Outcome { verdict: :undecided, examined: search.examined }
   }
-
-  Outcome { verdict, examined: search.examined }
 }
 
 // The first win that's found tends to wander, which makes a poor exercise. This looks for shorter
@@ -54,10 +53,10 @@ fn shorten(edit search: Search, first_length: Int) -> Bool {
   true
 }
 
-fn checked_solution(search: Search, puzzle: Puzzle) -> Solution {
+fn checked_solution(take search: Search, puzzle: Puzzle) -> Solution {
   claim result.is_win(puzzle.position, puzzle.attacker)
 
-  found = tree.read_solution(search.table, puzzle.position, puzzle.attacker)
+  found = search.into_solution(puzzle.position, puzzle.attacker)
   if not found.is_win(puzzle.position, puzzle.attacker) {
     panic("the search's winning tree leaves a defense unanswered")
   }

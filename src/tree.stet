@@ -9,13 +9,20 @@ type Builder {
   table: read Table,
   attacker: Player,
   board: Board,
-  lister: Lister = Lister.new(),
+  lister: Lister,
   stages: List<Stage> = [],
   stage_by_key: Map<Key, Size> = Map(),
 }
 
-pub fn read_solution(table: Table, start: Position, attacker: Player) -> Solution {
-  var builder = Builder { table, attacker, board: Board.new(start, attacker) }
+// The board has to be at the start.
+pub fn read_solution(
+  table: Table,
+  take board: Board,
+  take lister: Lister,
+  start: Position,
+  attacker: Player,
+) -> Solution {
+  var builder = Builder { table, attacker, board, lister }
   first_move = builder.best_attack(start_key)
   if not start.makes_line(attacker, first_move) {
     _ = builder.stage_after(start_key, start, first_move)

@@ -9,12 +9,12 @@ pub fn describe(puzzle: Puzzle, limits: Limits, outcome: Outcome) -> Text {
   examined = move_count(outcome.examined)
   within = if limits.within is some(moves) { " within {move_count(moves)}" } else { "" }
   match outcome.verdict {
-    :win(win) => """
-      {exercise(puzzle, win.solution)}
-      {tree(puzzle, win.solution)}
-      {shortness(win)} Examined {examined}.
-
-      """
+    :win(win) => {
+      var text = exercise(puzzle, win.solution)
+      add_tree(edit text, puzzle, win.solution)
+      text.add("\n{shortness(win)} Examined {examined}.\n")
+      text
+    }
     :no_chain => """
       No forcing win found: {attacker} has no chain of threats that wins{within}.
       This says nothing about who wins, since only threats were searched. Examined {examined}.
@@ -46,18 +46,28 @@ pub fn exercise(puzzle: Puzzle, found: Solution) -> Text {
   "{goal} A line of {puzzle.position.length} wins.\n\n{puzzle.diagram()}"
 }
 
-fn tree(puzzle: Puzzle, found: Solution) -> Text {
-  opening = "Solution\n1. {move_name(puzzle.attacker, found.first_move)}"
-  if found.stages.is_empty() { return "{opening} wins\n" }
+// A tree can run to many megabytes, so it's written in place.
+fn add_tree(edit text: Text, puzzle: Puzzle, found: Solution) {
+  text.add("\nSolution\n1. {puzzle.attacker.symbol} {square_name(found.first_move)}")
+  if found.stages.is_empty() {
+    text.add(" wins\n")
+    return
+  }
 
   var arrivals = List.filled(found.stages.size, 0)
   for stage in found.stages {
     for answer in stage.answers { arrivals[answer.next] += 1 }
   }
 
-  var writer = Writer { stages: found.stages, attacker: puzzle.attacker, arrivals, text: opening }
+  var writer = Writer {
+    stages: found.stages,
+    attacker: puzzle.attacker,
+    arrivals,
+    text: replace(edit text, ""),
+  }
+
   writer.add_stage(found.stages.size - 1, 1)
-  take writer.text
+  text = take writer.text
 }
 
 // A stage that several answers lead to is written out once, with a label for the others to cite.
@@ -90,25 +100,21 @@ fn Writer.add_stage(edit self, index: Size, move_number: Int) {
   }
 
   @text.add("\n")
+  defender = @attacker.opponent()
   indent = "  ".repeat(move_number)
   for answer in stage.answers {
-    @text.add("{indent}{@defense_name(stage, answer.defense)}: ")
-    @text.add("{move_number + 1}. {move_name(@attacker, answer.reply)}")
+    @text.add("{indent}{defender.symbol} {square_name(answer.defense)}")
+    if counter_threat(stage.position, defender, answer.defense) is some(square) {
+      @text.add(", threatening {square_name(square)}")
+    }
+
+    @text.add(": {move_number + 1}. {@attacker.symbol} {square_name(answer.reply)}")
     @add_stage(answer.next, move_number + 1)
   }
 
-  @text.add("{indent}{@attacker.opponent().symbol} elsewhere: {move_number + 1}. ")
+  @text.add("{indent}{defender.symbol} elsewhere: {move_number + 1}. ")
   @text.add("{@attacker.symbol} {carried_out(stage.threat)}\n")
 }
-
-fn Writer.defense_name(self, stage: Stage, defense: Square) -> Text {
-  defender = @attacker.opponent()
-  name = move_name(defender, defense)
-  square = counter_threat(stage.position, defender, defense) else return name
-  "{name}, threatening {square_name(square)}"
-}
-
-fn move_name(player: Player, square: Square) -> Text { "{player.symbol} {square_name(square)}" }
 
 fn plan(threat: Threat) -> Text {
   match threat {

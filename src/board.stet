@@ -66,6 +66,8 @@ inline fn Board.add_stone(
   square: Square,
   direction: Direction,
 ) -> ReadingId {
+  claim @state.without(role, square, direction, result) == old @state
+
   index = line_through(square, direction)
   @state.lines[index] ^= packed_stone(role, place_of(square, direction))
   replace(edit @state.readings[index], @catalog.look_up(@state.lines[index]))
@@ -79,17 +81,32 @@ inline fn Board.retally(self, edit tally: Tally, square: Square, direction: Dire
 
 // Moves have to be taken back in the reverse of the order that they were played in.
 pub inline fn Board.take_back(edit self, undo: Undo) {
-  @state.remove_stone(undo, :row)
-  @state.remove_stone(undo, :column)
-  @state.remove_stone(undo, :diagonal)
-  @state.remove_stone(undo, :antidiagonal)
   @state.tally = undo.tally
+  @state.remove_stone(undo, :antidiagonal)
+  @state.remove_stone(undo, :diagonal)
+  @state.remove_stone(undo, :column)
+  @state.remove_stone(undo, :row)
 }
 
 inline fn State.remove_stone(edit self, undo: Undo, direction: Direction) {
+  claim self == (old self).without(undo.role, undo.square, direction, undo.readings[Int(direction)])
+
   index = line_through(undo.square, direction)
   @lines[index] ^= packed_stone(undo.role, place_of(undo.square, direction))
   @readings[index] = undo.readings[Int(direction)]
+}
+
+spec fn State.without(
+  self,
+  role: Role,
+  square: Square,
+  direction: Direction,
+  reading: ReadingId,
+) -> State {
+  var state = self
+  state.lines[line_through(square, direction)] ^= packed_stone(role, place_of(square, direction))
+  state.readings[line_through(square, direction)] = reading
+  state
 }
 
 // Nothing calls this. It's here for its claim, which is about every board and move.

@@ -1,6 +1,8 @@
 // A winning tree, and the check that it answers every legal defense. The check uses only the plain
 // rules in position.stet, and nothing of the search's.
-import ./crowding { Crowding, crowding, highest }
+import ./crowding {
+  Crowding, crowding, highest, is_crowding, line_squares_are_crowded, threats_are_crowded,
+}
 import ./game { can_force_win, has_no_defense, has_no_line_square, is_winning_move, wins_at }
 import ./position { Direction, Player, Position, Square, square_count }
 
@@ -58,19 +60,54 @@ fn Stage.holds(self, attacker: Player, earlier: [Stage]) -> Bool {
   if @moves < @threat.moves() or not @threat.is_real(@position, attacker) { return false }
   crowded = crowding(@position, attacker.opponent())
   if highest(crowded) >= @position.length - 1 { return false }
+  prove every square: Square { not wins_at(@position, attacker.opponent(), square) } by {
+    if wins_at(@position, attacker.opponent(), square) {
+      line_squares_are_crowded(crowded, @position, attacker.opponent(), square)
+    }
+  }
+
   for index, answer in @answers {
     invariant every done in @answers[..index] { loses(@position, attacker, done.defense, @moves) }
 
     if not @is_sound(answer, attacker, earlier) { return false }
   }
 
+  if not @answers_each_defense(crowded) { return false }
+  prove every defense: Square {
+    if @position.is_empty(defense) { loses(@position, attacker, defense, @moves) }
+  } by {
+    if @position.is_empty(defense) and not @answers_to(defense) {
+      threat_survives(@threat, @position, attacker, defense, crowded)
+      game.more_moves_win(
+        @position.after(attacker.opponent(), defense),
+        attacker,
+        @threat.moves(),
+        @moves,
+      )
+    }
+  }
+
+  true
+}
+
+// Returns whether there's an answer to each move that could stop the threat.
+fn Stage.answers_each_defense(self, crowded: Crowding) -> Bool {
+  claim if result {
+    every defense: Square {
+      if @threat.is_hindered(@position, defense, crowded) { @answers_to(defense) }
+    }
+  }
+
   match @threat {
     :line(square) => @answers_to(square)
     :two_lines(_, _) => true
-    :fork(square, a, b) => @answers_to(square)
-      and @answers_to(a)
-      and @answers_to(b)
-      and @answers_counter_threats(crowded)
+    :fork(square, a, b) => {
+      for defense in 0..square_count {
+        if crowded[defense] >= @position.length - 2 and not @answers_to(defense) { return false }
+      }
+
+      @answers_to(square) and @answers_to(a) and @answers_to(b)
+    }
   }
 }
 
@@ -78,13 +115,45 @@ fn Stage.answers_to(self, defense: Square) -> Bool {
   @answers.any(answer => answer.defense == defense)
 }
 
-// A fork is too slow if the defender can make a line next.
-fn Stage.answers_counter_threats(self, crowded: Crowding) -> Bool {
-  for defense, stones in crowded {
-    if stones >= @position.length - 2 and not @answers_to(defense) { return false }
+// A fork is too slow if the defender can make a line next. `crowded` is the defender's.
+spec fn Threat.is_hindered(self, board: Position, defense: Square, crowded: Crowding) -> Bool {
+  match self {
+    :line(square) => defense == square
+    :two_lines(_, _) => false
+    :fork(square, a, b) =>
+      defense == square or defense == a or defense == b or crowded[defense] >= board.length - 2
   }
+}
 
-  true
+proof fn threat_survives(
+  threat: Threat,
+  board: Position,
+  attacker: Player,
+  defense: Square,
+  crowded: Crowding,
+) {
+  require threat.is_real(board, attacker), board.is_empty(defense)
+  require is_crowding(crowded, board, attacker.opponent()),
+    has_no_line_square(board, attacker.opponent())
+  require not threat.is_hindered(board, defense, crowded)
+  claim loses(board, attacker, defense, threat.moves())
+
+  defender = attacker.opponent()
+  match threat {
+    :line(square) => game.unblocked_line_wins(board, attacker, square, defense)
+    :two_lines(a, b) => game.two_lines_win(board, attacker, a, b)
+    :fork(square, a, b) => {
+      prove every finish: Square {
+        not wins_at(board.after(defender, defense), defender, finish)
+      } by {
+        if wins_at(board.after(defender, defense), defender, finish) {
+          threats_are_crowded(crowded, board, defender, defense, finish)
+        }
+      }
+
+      game.unblocked_fork_wins(board, attacker, square, a, b, defense)
+    }
+  }
 }
 
 fn Stage.is_sound(self, answer: Answer, attacker: Player, earlier: [Stage]) -> Bool {

@@ -2,7 +2,6 @@
 //
 // A directory of cache lines says where each list starts in one large arena. A list takes exactly
 // the room that it needs, and the room that it leaves when it grows goes to the next of that size.
-import hint
 
 // Its low 6 bytes are a tag, and the other 4 a value.
 pub type Entry { bytes: [u8; 10] = [0; 10] }
@@ -99,7 +98,6 @@ inline fn Groups.allocate(edit self, size: u8) -> u32 {
 // Grows the directory by half, in place. Working down from the top, nearly every group moves up
 // into the part that's finished. The few that wouldn't are put back at the end.
 simd fn Groups.grow(edit self) {
-  hint.no_inline()
   smaller_size = @buckets.size
   @buckets.grow_by(smaller_size / 2, Bucket {})
   var postponed = List<(GroupKey, Group)>()

@@ -2,7 +2,6 @@
 //
 // A search of millions of moves meets only some thousands of different lines. So each is classified
 // square by square the first time that it comes up, and is only looked up after that.
-import hint
 import ./patterns { Nearby, Pattern, Patterns, Place, max_reach }
 import ./position { Direction, Player, Position, Square, max_side, square_count, stride }
 
@@ -129,7 +128,6 @@ inline fn Catalog.home_slot(self, packed: Packed) -> Int {
 // Moves a line into the first slot that it's looked for in, and classifies it if it's new. The
 // lines that are in use are then nearly always found without a second probe.
 fn Catalog.bring_home(edit self, packed: Packed) -> ReadingId {
-  hint.no_inline()
   if @size >= @slots.size / 2 { @grow() }
   slot = @find_slot(packed)
   if @slots[slot].packed != packed {

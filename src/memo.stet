@@ -1,5 +1,4 @@
 // A cache of short lists of moves, by the fingerprint of the threats that they came from.
-import hint
 
 // A move's square is in its low 10 bits, and the rest are its merit if it's an attack.
 pub type Move = u16
@@ -26,7 +25,6 @@ pub fn Memo.put(edit self, slot: Slot<n>) {
 }
 
 fn Memo.grow(edit self) {
-  hint.no_inline()
   smaller = replace(edit @slots, List.filled(2 * @slots.size, Slot {}))
   for slot in smaller {
     if slot.key != 0 { @slots[index(slot.key, @slots.size)] = slot }

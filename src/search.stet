@@ -3,7 +3,6 @@
 // Each position has two numbers: estimates of the work that it would take to prove a win, and to
 // rule one out. The search always goes on with the move that looks cheapest for the player whose
 // turn it is, and stays below that move until another one looks cheaper.
-import hint
 import ./board { Board }
 import ./choices { Choices, cost_in, guess, index_in, max_cost, rank_of }
 import ./groups { Group }
@@ -61,12 +60,10 @@ pub fn Search.into_solution(take self, start: Position, attacker: Player) -> Sol
 
 // Each player gets a copy of `explore` with no tests of whose turn it is.
 simd fn Search.attack(edit self, node: Node, limits: Limits) -> Costs {
-  hint.no_inline()
   @explore(:attacker, node, limits)
 }
 
 simd fn Search.defend(edit self, node: Node, limits: Limits) -> Costs {
-  hint.no_inline()
   @explore(:defender, node, limits)
 }
 
@@ -140,7 +137,6 @@ simd fn Search.explore_many(
   limits: Limits,
   group: Group,
 ) -> Costs {
-  hint.no_inline()
   @explore_moves<list_size>(mover, node, limits, group)
 }
 

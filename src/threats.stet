@@ -2,7 +2,6 @@
 //
 // The attacker has a threat if, given another move, they could make a line or play a fork. A fork
 // is a move that leaves two squares to make a line on.
-import hint
 import masks
 import ./board { Board, Star, star_square }
 import ./lines { Chance, each_bit, finish_worth }
@@ -186,7 +185,6 @@ const no_move: Move = u16.max_value()
 // Finds the squares that stop all of the attacker's forks. A fork is stopped on its own square, or
 // on one that it leaves, if it leaves only two.
 simd fn Lister.find_stoppers(edit self, board: Board) {
-  hint.no_inline()
   var common = Slot { key: board.fingerprint(:forks), moves: [no_move; 3] }
   each_fork(board, (fork, left) => {
     is_pair = left.count_ones() == 2
@@ -210,7 +208,6 @@ simd fn Lister.find_stoppers(edit self, board: Board) {
 
 // Adds each of the defender's fours that isn't one of the stoppers, which are listed already.
 simd fn Lister.add_counter_threats(edit self, board: Board, stoppers: [Move; 3]) {
-  hint.no_inline()
   first = @count
   board.each_square(:defender_four, square => @add(square))
   found = @count - first
@@ -237,7 +234,6 @@ simd fn Lister.add_counter_threats(edit self, board: Board, stoppers: [Move; 3])
 // Lists each move that makes a threat, unless the attacker has a fork already. It's a four, an open
 // three, or a move that turns a square that made only one four into a fork.
 simd fn Lister.list_new_threats(edit self, board: Board) {
-  hint.no_inline()
   @count = 0
   board.each_square(:attacker_four, four => {
     @add(four)

@@ -4,7 +4,6 @@
 // The search always asks about all the moves of a position at once. A move leaves the other
 // player's stones as they are, so positions are grouped by those, and one lookup finds every move's
 // entry. Usually it finds that there are none.
-import hint
 import random
 import ./groups { Group, GroupKey, Groups, max_group }
 import ./lines { Role }
@@ -143,7 +142,6 @@ inline fn Table.place_of(self, key: Key, group: Group) -> u8 {
 // Returns the costs of a position in which the attacker has `moves_left`, or none if it's new. A
 // win from an earlier run doesn't count if it's too long for this one.
 pub fn Table.confirm(edit self, key: Key, group: Group, place: u8, moves_left: Int) -> Costs? {
-  hint.no_inline()
   costs = try @costs_at(key, group, place)
   if costs.win_moves() <= moves_left { return costs }
   @longer_wins[key.hash()] = costs.win_moves()
@@ -178,10 +176,7 @@ pub inline fn Table.put(edit self, edit group: Group, key: Key, place: u8, costs
   @groups.set(group, at, key.hash(), packed)
 }
 
-fn Table.spill(edit self, key: Key, costs: Costs) {
-  hint.no_inline()
-  @spilled[key.hash()] = costs
-}
+fn Table.spill(edit self, key: Key, costs: Costs) { @spilled[key.hash()] = costs }
 
 // Returns the length of the last win that was found after this attack, or 0 if none was.
 pub fn Table.win_moves_after(self, before: Key, attack: Square) -> Int {

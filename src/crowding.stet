@@ -1,9 +1,8 @@
 // How near each square is to being in a line, worked out for the whole board at once. The check of
 // a tree uses it to find the squares where the defender could make a line or a threat.
-import ./game { has_no_line_square, wins_at }
+import ./game { wins_at }
 import ./position {
-  Content, Direction, Length, Player, Position, Square, is_friend, is_full, is_line, square_count,
-  stride,
+  Content, Direction, Length, Player, Position, Square, is_friend, is_full, square_count, stride,
 }
 
 // For each empty square, the most stones that a player has in an unblocked run of `length` through
@@ -32,12 +31,8 @@ pub simd fn crowding(board: Position, player: Player) -> Crowding {
       }
     }
 
-    add_runs(
-      edit most,
-      run_sums(board, player, weights, direction.step),
-      board.length,
-      direction.step,
-    )
+    sums = run_sums(board, player, weights, direction.step)
+    add_runs(edit most, sums, board.length, direction.step)
   }
 
   for square in 0..square_count {
@@ -141,6 +136,7 @@ spec fn covers(
   }
 }
 
+// The check is sound as long as no number is too low, so that's all that this says.
 pub spec fn is_crowding(crowded: Crowding, board: Position, player: Player) -> Bool {
   every square: Square {
     if board.is_empty(square) {
@@ -207,15 +203,8 @@ proof fn full_run(
   require covers(stones, board, player, square, direction.step, board.length)
   claim stones >= board.length - 1
 
-  nearly_full(
-    board,
-    player,
-    square + first * direction.step,
-    direction.step,
-    board.length,
-    -first,
-    -first,
-  )
+  start = square + first * direction.step
+  nearly_full(board, player, start, direction.step, board.length, -first, -first)
 }
 
 // A move that gives its player a new square to make a line on was two stones from one.
@@ -263,13 +252,6 @@ proof fn filled_run(
   require covers(stones, board, player, move, direction.step, board.length)
   claim stones >= board.length - 2
 
-  nearly_full(
-    board,
-    player,
-    square + first * direction.step,
-    direction.step,
-    board.length,
-    -first,
-    at - first,
-  )
+  start = square + first * direction.step
+  nearly_full(board, player, start, direction.step, board.length, -first, at - first)
 }

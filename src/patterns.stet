@@ -11,8 +11,6 @@ pub type Shape =
   | open_four   // at least two such squares
   | open_three  // a square that would make an open four
 
-pub const shape_count = 4
-
 // The furthest that a line through a square can reach from it.
 pub const max_reach = 8
 
@@ -25,9 +23,9 @@ pub data Pattern {
   helpers: Nearby,   // The other squares where a second stone would add to `finishes`.
 }
 
-pub type Patterns { reach: Reach, entries: List<Pattern> }
+pub type Patterns { pub readonly reach: Reach, entries: List<Pattern> }
 
-type Reach = Int where 2 <= it <= max_reach
+pub type Reach = Int where 2 <= it <= max_reach
 
 // A place along a line. Its bit in a packed line is `max_reach` higher, to leave room behind it.
 pub type Place = Int where 0 <= it < 32
@@ -43,11 +41,6 @@ pub simd fn Patterns.new(length: Length) -> Patterns {
 
 // Returns how many stones a line has, at least, if a stone on it could make one with `to_go` more.
 pub inline fn Patterns.stones_needed(self, to_go: Int) -> Int { @reach - to_go }
-
-// Returns the places whose patterns can depend on this one.
-pub inline fn Patterns.within_reach(self, place: Place) -> u32 {
-  u32.wrap((((u64(2) << (2 * @reach)) - 1) << place) >> @reach)
-}
 
 // `friends` has a player's own and neutral stones, and `blocked` has all else that isn't empty.
 //

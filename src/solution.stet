@@ -1,5 +1,5 @@
 // A winning tree, and the check that it answers every legal defense. The check uses only the plain
-// rules in position.stet, and nothing of the search's.
+// rules in position.stet and the sums in crowding.stet, and nothing of the search's.
 import ./crowding {
   Crowding, crowding, highest, is_crowding, line_squares_are_crowded, threats_are_crowded,
 }
@@ -58,6 +58,8 @@ fn Stage.holds(self, attacker: Player, earlier: [Stage]) -> Bool {
   claim if result { @is_won(attacker) }
 
   if @moves < @threat.moves() or not @threat.is_real(@position, attacker) { return false }
+
+  // The defender mustn't be able to make a line at once.
   crowded = crowding(@position, attacker.opponent())
   if highest(crowded) >= @position.length - 1 { return false }
   prove every square: Square { not wins_at(@position, attacker.opponent(), square) } by {

@@ -1,7 +1,9 @@
 // The board that's searched. Each row, column and diagonal is packed into words, beside the squares
 // on it where a stone would make each shape. A move only updates the four lines that it touches.
-import /src/patterns { Nearby, Pattern, Patterns, Place, Shape, max_reach, shape_count }
+import /src/patterns { Nearby, Pattern, Patterns, Place, Shape, max_reach }
 import /src/position { Direction, Player, Position, Square, square_count, stride }
+
+const shape_count = 4
 
 // Each direction has `stride` lines. A diagonal that leaves by one side carries on from the other,
 // after the holes that pad each row, so two short diagonals share a word.
@@ -134,7 +136,7 @@ inline fn View.add_friend(edit self, patterns: Patterns, square: Square) {
     index = line_through(square, direction)
     place = place_of(square, direction)
     @lines[index].friends |= packed_bit(place)
-    @classify(patterns, index, patterns.within_reach(place))
+    @classify(patterns, index, within_reach(patterns, place))
   }
 }
 
@@ -148,7 +150,7 @@ inline fn View.add_block(edit self, patterns: Patterns, square: Square) {
     // A block can only spoil shapes, so places that had none needn't be looked up.
     var had_shape: u32 = 0
     for places in line.makes { had_shape |= places }
-    stale = had_shape & patterns.within_reach(place)
+    stale = had_shape & within_reach(patterns, place)
     if stale != 0 { @classify(patterns, index, stale) }
   }
 }
@@ -212,4 +214,9 @@ inline fn each_bit(bits: u64, visit: fn(Int)) {
     visit(remaining.trailing_zeros())
     remaining &= remaining - 1
   }
+}
+
+// Returns the places whose patterns can depend on this one.
+fn within_reach(patterns: Patterns, place: Place) -> u32 {
+  u32.wrap((((u64(2) << (2 * patterns.reach)) - 1) << place) >> patterns.reach)
 }

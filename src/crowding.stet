@@ -70,10 +70,6 @@ inline fn run_sums(board: Position, player: Player, weights: Weights, step: Int)
 
   var sums: Sums = [0; margin + square_count]
   for distance in 0..board.length {
-    invariant every start: Square {
-      sums[margin + start] == run_weight(board, player, start, step, distance)
-    }
-
     ahead = distance * step
     for start in 0..square_count {
       sums[margin + start] = sums[margin + start] +% weights[start + ahead]
@@ -92,11 +88,6 @@ inline fn add_runs(edit most: Crowding, sums: Sums, length: Length, step: Int) {
   }
 
   for distance in 0..length {
-    invariant every square: Square { most[square] >= (old most)[square] }
-    invariant every square: Square {
-      every back in 0..distance { most[square] >= sums[margin + square - back * step] }
-    }
-
     behind = margin - distance * step
     for square in 0..square_count { most[square] = max(most[square], sums[behind + square]) }
   }

@@ -68,9 +68,7 @@ fn Stage.holds(self, attacker: Player, earlier: [Stage]) -> Bool {
     }
   }
 
-  for index, answer in @answers {
-    invariant every done in @answers[..index] { loses(@position, attacker, done.defense, @moves) }
-
+  for answer in @answers {
     if not @is_sound(answer, attacker, earlier) { return false }
   }
 

@@ -60,10 +60,13 @@ position, it's written out once with a label such as `[1]`, and the others say `
 With no file, it reads standard input. It exits with 0 for a win, 1 if no chain of threats wins, 2 for
 bad input, 3 if the budget ran out first, and 4 if the output couldn't be written.
 
-It examines one to two million moves a second. The default budget takes about 9 seconds and 400 MB on
+It examines about four million moves a second. The default budget takes about 2.5 seconds and 90 MB on
 examples/large.txt, and memory grows with the budget. A solution triples in size with each separate
 counter-threat that the defender can throw in: 8 of them make 3 MB of text, and 12 make 400 MB and need
-3 GB of memory.
+2.5 GB of memory. To time it on a collection of 300 positions, run
+
+    python3 bench/make_load.py tmp/load
+    python3 bench/time_load.py tmp/load ./forcewin
 
 ## What's proved
 - A move makes a line exactly when it fills a run of `length` squares with its player's own and
@@ -78,19 +81,25 @@ counter-threat that the defender can throw in: 8 of them make 3 MB of text, and 
 - That the printed text matches the checked tree. A test reads printed solutions, and plays them against
   every legal defense.
 - That no chain is missed, and that none is shorter when it says so. The search is compared with a
-  brute-force one on small boards. It tells positions apart by a 63-bit hash, so a collision could hide
-  a win, though that's very unlikely.
+  brute-force one on small boards. It tells positions apart by 48 bits of hash within a small group,
+  and finds cached lists of moves by 64 bits, so a collision could hide a win or fail the check, though
+  that's very unlikely.
+- That tuning changed no answer. The untuned solver is kept in src/plain/, and on real and generated
+  positions the two give the same tree and examine the same number of moves.
 - That finding no win is never called a loss, and that a spent budget is never called a finished search.
-- That the lookup table and the threat counts are right, by comparing them with plain versions.
+- That the lookup tables, the threat counts and the lists of moves are right, by comparing them with
+  plain versions.
 
 ## How it works
 | File in src/ | What it has |
 |-|-|
 | position.stet, puzzle.stet | The plain rules, and the input format |
 | patterns.stet | The table that classifies a square of a packed line |
+| lines.stet | The table that classifies a whole packed line, filled in as lines come up |
 | board.stet | The packed lines, of which a move updates four |
-| threats.stet | The attacks and defenses that are worth trying |
-| search.stet, transpositions.stet | Depth-first proof-number search, and its hash table |
+| threats.stet, memo.stet | The attacks and defenses that are worth trying, and a cache of those lists |
+| search.stet, choices.stet | Depth-first proof-number search, and its choice among a position's moves |
+| transpositions.stet, groups.stet | The search's table, which finds all of a position's moves in one lookup |
 | tree.stet, solver.stet | Reading out the winning tree, and shortening the win |
-| solution.stet, game.stet | The check of a tree, and the meaning of a forced win that it's proved against |
+| solution.stet, crowding.stet, game.stet | The check of a tree, and the meaning of a forced win that it's proved against |
 | report.stet, main.stet | The output and the command line |

@@ -1,4 +1,5 @@
 // Reads and draws the position that's to be solved.
+import ./grid { is_framed }
 import ./position { Content, Length, Player, Position, max_side, square_at, square_count }
 
 // It's the attacker's turn.
@@ -26,9 +27,13 @@ const default_length = 5
 
 // What has been read so far.
 type Draft { length: Length? = none, attacker: Player? = none, rows: List<Row> = [] }
+  claim every row in @rows { row.contents.size == @rows[0].contents.size }
+
 type Row { line_number: Int, contents: List<Content> }
 
 pub fn parse(text: Str) -> Puzzle {
+  claim if succeeds { is_framed(result.position) }
+
   var draft = Draft {}
   for index, line in text.trim_prefix("\u{feff}").lines() {
     (uncommented, _) = line.cut_text("//")
@@ -78,6 +83,15 @@ fn Draft.add_row(edit self, line_number: Int, drawing: Str) {
 }
 
 fn Draft.finish(self) -> Puzzle {
+  claim if succeeds { is_framed(result.position) }
+  claim if succeeds {
+    result.position.height == @rows.size and every row_index, row in @rows {
+      result.position.width == row.contents.size and every column, content in row.contents {
+        result.position.squares[position.stride * row_index + column] == content
+      }
+    }
+  }
+
   first = @rows.first() else fail BadPuzzle { line_number: none, problem: :no_board }
   var board = Position {
     length: @length else default_length,

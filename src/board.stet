@@ -7,7 +7,7 @@ import ./lines {
 import ./patterns { max_reach }
 import ./position { Direction, Player, Position, Square }
 
-pub type Board { catalog: Catalog, pub readonly state: State }
+pub type Board { pub readonly catalog: Catalog, pub readonly state: State }
 
 // All that a move changes.
 pub data State { lines: [Packed; line_count], readings: [ReadingId; line_count], tally: Tally }
@@ -38,6 +38,9 @@ pub fn Board.new(start: Position, attacker: Player) -> Board {
 // The square has to be empty. The four directions are written out, here and below, because the
 // compiler would leave them as a loop.
 pub inline fn Board.play(edit self, role: Role, square: Square) -> Undo {
+  claim @state.before(result) == old @state
+  claim @catalog.extends(old @catalog)
+
   undo = Undo {
     role,
     square,
@@ -67,6 +70,7 @@ inline fn Board.add_stone(
   direction: Direction,
 ) -> ReadingId {
   claim @state.without(role, square, direction, result) == old @state
+  claim @catalog.extends(old @catalog)
 
   index = line_through(square, direction)
   @state.lines[index] ^= packed_stone(role, place_of(square, direction))
@@ -81,6 +85,8 @@ inline fn Board.retally(self, edit tally: Tally, square: Square, direction: Dire
 
 // Moves have to be taken back in the reverse of the order that they were played in.
 pub inline fn Board.take_back(edit self, undo: Undo) {
+  claim @state == (old @state).before(undo) and identical(@catalog, old @catalog)
+
   @state.tally = undo.tally
   @state.remove_stone(undo, :antidiagonal)
   @state.remove_stone(undo, :diagonal)
@@ -96,6 +102,15 @@ inline fn State.remove_stone(edit self, undo: Undo, direction: Direction) {
   @readings[index] = undo.readings[Int(direction)]
 }
 
+// The state that taking back a move leads to.
+pub spec fn State.before(self, undo: Undo) -> State {
+  var state = State { ..self, tally: undo.tally }
+  state = state.without(undo.role, undo.square, :antidiagonal, undo.readings[3])
+  state = state.without(undo.role, undo.square, :diagonal, undo.readings[2])
+  state = state.without(undo.role, undo.square, :column, undo.readings[1])
+  state.without(undo.role, undo.square, :row, undo.readings[0])
+}
+
 spec fn State.without(
   self,
   role: Role,
@@ -109,14 +124,16 @@ spec fn State.without(
   state
 }
 
-// Nothing calls this. It's here for its claim, which is about every board and move.
-pub fn take_back_undoes_play(before: Board, role: Role, square: Square) -> Bool {
-  claim result
+// The catalog may have met more lines since, but the board's own lines read as they did.
+pub spec fn Board.is_back_at(self, earlier: Board) -> Bool {
+  @state == earlier.state and @catalog.extends(earlier.catalog)
+}
 
-  var board = copy before
-  undo = board.play(role, square)
-  board.take_back(undo)
-  board.state == before.state
+pub proof fn counts_are_restored(board: Board, earlier: Board, chance: Chance) {
+  require board.is_back_at(earlier)
+  claim if earlier.count(chance) returns before and board.count(chance) returns after {
+    after == before
+  }
 }
 
 // Returns the number of ways to make a line or a four. A square counts once for each direction.

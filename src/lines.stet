@@ -116,7 +116,14 @@ pub inline fn packed_stone(role: Role, place: Place) -> Packed {
   u64(1) << (Int(role) * max_side + place)
 }
 
+// Every id that the earlier catalog gave out still stands for the same reading and tally.
+pub spec fn Catalog.extends(self, earlier: Catalog) -> Bool {
+  earlier.readings.is_prefix_of(@readings) and earlier.tallies.is_prefix_of(@tallies)
+}
+
 pub inline fn Catalog.look_up(edit self, packed: Packed) -> ReadingId {
+  claim @extends(old self)
+
   slot = @slots[@home_slot(packed)]
   if slot.packed == packed { slot.reading } else { @bring_home(packed) }
 }
@@ -128,6 +135,8 @@ inline fn Catalog.home_slot(self, packed: Packed) -> Int {
 // Moves a line into the first slot that it's looked for in, and classifies it if it's new. The
 // lines that are in use are then nearly always found without a second probe.
 fn Catalog.bring_home(edit self, packed: Packed) -> ReadingId {
+  claim @extends(old self)
+
   if @size >= @slots.size / 2 { @grow() }
   slot = @find_slot(packed)
   if @slots[slot].packed != packed {
@@ -159,6 +168,8 @@ fn Catalog.grow(edit self) {
 }
 
 fn Catalog.classify(edit self, packed: Packed) -> ReadingId {
+  claim @extends(old self)
+
   index = Int(packed >> (2 * max_side)) - line_count
   attacks = (packed & ((1 << max_side) - 1)) << max_reach
   defenses = ((packed >> max_side) & ((1 << max_side) - 1)) << max_reach

@@ -43,6 +43,7 @@ pub fn Search.new(start: Position, attacker: Player, budget: Int) -> Search {
 // one's work, so it can't allow more moves, or it would trust disproofs that no longer hold.
 pub fn Search.run(edit self, max_moves: Int) -> Finding {
   require 1 <= max_moves <= @max_moves
+  claim @board.is_back_at(old @board)
 
   @max_moves = max_moves
 
@@ -60,10 +61,14 @@ pub fn Search.into_solution(take self, start: Position, attacker: Player) -> Sol
 
 // Each player gets a copy of `explore` with no tests of whose turn it is.
 simd fn Search.attack(edit self, node: Node, limits: Limits) -> Costs {
+  claim @board.is_back_at(old @board)
+
   @explore(:attacker, node, limits)
 }
 
 simd fn Search.defend(edit self, node: Node, limits: Limits) -> Costs {
+  claim @board.is_back_at(old @board)
+
   @explore(:defender, node, limits)
 }
 
@@ -72,6 +77,8 @@ const few = 32
 
 // Works on a position until one of its costs reaches its limit.
 inline fn Search.explore(edit self, mover: Role, node: Node, limits: Limits) -> Costs {
+  claim @board.is_back_at(old @board)
+
   outlook = if mover is :attacker {
     @lister.attacks(@board, node.moves_left)
   } else {
@@ -100,6 +107,8 @@ inline fn Search.explore(edit self, mover: Role, node: Node, limits: Limits) -> 
 
 // Explores a position with only one move, whose costs are that move's the other way around.
 inline fn Search.follow(edit self, mover: Role, node: Node, limits: Limits, group: Group) -> Costs {
+  claim @board.is_back_at(old @board)
+
   move = @lister.list[0]
   child = node.after(mover, square_of(move))
   @table.prefetch(child.key, mover.opponent())
@@ -123,6 +132,8 @@ inline fn Search.examine(
   child: Node,
   limits: Limits,
 ) -> Costs {
+  claim @board.is_back_at(old @board)
+
   @examined += 1
   undo = @board.play(mover, square)
   costs = if mover is :attacker { @defend(child, limits) } else { @attack(child, limits) }
@@ -137,6 +148,8 @@ simd fn Search.explore_many(
   limits: Limits,
   group: Group,
 ) -> Costs {
+  claim @board.is_back_at(old @board)
+
   @explore_moves<list_size>(mover, node, limits, group)
 }
 
@@ -148,10 +161,14 @@ inline fn Search.explore_moves<n>(
   limits: Limits,
   group: Group,
 ) -> Costs {
+  claim @board.is_back_at(old @board)
+
   var moves: Choices<n> = Choices.new(mover, @lister.list, @lister.count)
   @recall_moves(edit moves, mover, node, group)
   var best = moves.least(), total = moves.total(), has_explored = false
   loop {
+    invariant @board.is_back_at(old @board)
+
     costs = Costs { to_succeed: cost_in(best), to_refute: u32(min(total, max_cost)) }
     if reach(costs, limits) or costs.to_succeed == 0 or @examined >= @budget { break }
 

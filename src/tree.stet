@@ -43,6 +43,8 @@ fn Builder.best_attack(edit self, key: Key) -> Square {
 
 // Returns the index of the stage that an attack leads to, and adds that stage if it's new.
 fn Builder.stage_after(edit self, before_key: Key, before: Position, attack: Square) -> Size {
+  claim @board.is_back_at(old @board)
+
   key = before_key.after(:attacker, attack)
   if @stage_by_key.get(key) is some(index) { return index }
 
@@ -63,6 +65,8 @@ fn Builder.stage_after(edit self, before_key: Key, before: Position, attack: Squ
 }
 
 fn Builder.answer(edit self, before_key: Key, before: Position, defense: Square) -> Answer {
+  claim @board.is_back_at(old @board)
+
   defender = @attacker.opponent()
   key = before_key.after(:defender, defense)
   undo = @board.play(:defender, defense)

@@ -3,10 +3,7 @@ import masks
 import ./lines { Role, each_bit }
 import ./memo { Move }
 import ./threats { merit_of, square_of }
-import ./transpositions { Costs, impossible, nowhere }
-
-// The most that a sum of costs can come to, unless one of them is impossible.
-pub const max_cost = (1 << 27) - 2
+import ./transpositions { Costs, impossible, max_cost, nowhere }
 
 // Rows are worked on this many moves at a time.
 const lanes = 16

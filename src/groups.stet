@@ -34,7 +34,8 @@ data Bucket {
 pub type Groups {
   buckets: List<Bucket> = List.filled(4, Bucket {}),
   count: Size = 0,
-  entries: List<Entry> = [Entry {}],  // The first isn't used, so that 0 can end a chain.
+  // The first isn't used, so that 0 can end a chain.
+  pub readonly entries: List<Entry> = [Entry {}],
 
   // For each size, a chain of the pieces of `entries` that are free. Each begins with the next one.
   free: [u32; max_group + 1] = [0; max_group + 1],
@@ -55,6 +56,14 @@ pub inline fn Groups.entries_of(self, group: Group) -> [Entry] {
 }
 
 pub inline fn Groups.set(edit self, group: Group, at: u8, head: u64, tail: u32) {
+  claim @entries.size == old @entries.size and @entries[group.start + at].tail() == tail
+  claim @entries[group.start + at].head() % (1 << 48) == head % (1 << 48)
+  claim every index, entry in @entries {
+    index == group.start + at or entry == (old @entries)[index]
+  }
+
+  claim identical(self, Groups { ..old self, entries: @entries })
+
   edit entry = @entries[Int(group.start) + at]
   entry.bytes.store_le64(0, head)
   entry.bytes.store_le32(6, tail)

@@ -4,13 +4,13 @@
 // rule one out. The search always goes on with the move that looks cheapest for the player whose
 // turn it is, and stays below that move until another one looks cheaper.
 import ./board { Board }
-import ./choices { Choices, cost_in, guess, index_in, max_cost, rank_of }
+import ./choices { Choices, cost_in, guess, index_in, rank_of }
 import ./groups { Group }
 import ./lines { Role }
 import ./position { Player, Position, Square, square_count }
 import ./solution { Solution }
 import ./threats { Lister, list_size, merit_of, square_of }
-import ./transpositions { Costs, Key, Table, impossible, nowhere, start_key }
+import ./transpositions { Costs, Key, Table, impossible, max_cost, nowhere, start_key }
 import ./tree
 
 // A limit that only an impossible cost reaches.

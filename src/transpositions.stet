@@ -7,7 +7,7 @@
 import random
 import ./groups { Group, GroupKey, Groups, max_group }
 import ./lines { Role }
-import ./position { Square }
+import ./position { Square, square_count }
 
 // Hashes of the stones that each player has added since the start, in whatever order.
 pub data Key { attacks: u64, defenses: u64 }
@@ -49,15 +49,34 @@ fn random_hashes() -> [[u64; square_mask + 1]; 2] {
 // the number of the attacker's moves that the win takes, which is 0 if there's no win.
 pub data Costs { to_succeed: u32, to_refute: u32 }
 
+// The most that a sum of costs can come to, unless one of them is impossible.
+pub const max_cost = (1 << 27) - 2
+
 // A player can't make 1,000 moves, as the largest board has only 676 squares.
 pub const impossible: u32 = u32.max_value() - 1023
+
+// The position isn't decided yet.
+pub spec fn Costs.is_open(self) -> Bool {
+  1 <= @to_succeed <= max_cost and 1 <= @to_refute <= max_cost
+}
+
+// They're open, or else decided with no win of more than `moves_left`. Nothing lies between.
+pub spec fn Costs.is_valid(self, moves_left: Int) -> Bool {
+  @is_open()
+    or (min(@to_succeed, @to_refute) == 0
+      and impossible <= max(@to_succeed, @to_refute) <= impossible + moves_left)
+}
 
 // Returns them as the other player sees them.
 pub inline fn Costs.swapped(self) -> Costs {
   Costs { to_succeed: @to_refute, to_refute: @to_succeed }
 }
 
-pub inline fn Costs.win_moves(self) -> Int { max(Int(@to_succeed | @to_refute) - impossible, 0) }
+pub inline fn Costs.win_moves(self) -> Int {
+  claim if @is_valid(square_count) { result == max(max(@to_succeed, @to_refute) - impossible, 0) }
+
+  max(Int(@to_succeed | @to_refute) - impossible, 0)
+}
 
 // An entry has 48 bits of a position's hash, and the low 16 bits of each cost, which is all that a
 // small or an impossible one needs. If they're all ones, the costs are in `Table.spilled`.
@@ -70,7 +89,19 @@ inline fn unpack(packed: u32) -> Costs {
   Costs { to_succeed: u32.wrap(i16.wrap(packed)), to_refute: u32.wrap(i32.wrap(packed) >> 16) }
 }
 
-inline fn is_same_position(a: u64, b: u64) -> Bool { (a ^ b) <<% spare_hash_bits == 0 }
+// So only a large search spills a cost, and no valid one is taken for the mark of a spilled one.
+pub proof fn small_costs_are_packed(costs: Costs) {
+  require costs.is_valid(square_count)
+  claim (unpack(pack(costs)) == costs)
+    == (not costs.is_open() or max(costs.to_succeed, costs.to_refute) < 1 << 15)
+  claim if unpack(pack(costs)) == costs { pack(costs) != spilled_costs }
+}
+
+inline fn is_same_position(a: u64, b: u64) -> Bool {
+  claim result == (a % (1 << 48) == b % (1 << 48))
+
+  (a ^ b) <<% spare_hash_bits == 0
+}
 
 // The place in its group of a position that has none.
 pub const nowhere: u8 = max_group
@@ -81,6 +112,22 @@ pub type Table {
 
   // Wins that were too long for a later run. They're the answer if no shorter one is found.
   longer_wins: Map<u64, Int> = Map(),
+}
+
+// The costs that are kept for a position at a place in its group.
+pub spec fn Table.stored(self, key: Key, group: Group, place: u8) -> Costs? {
+  if place == nowhere {
+    return if group.size == max_group { @spilled.get(key.hash()) } else { none }
+  }
+
+  entry = try @groups.entries.get(group.start + place)
+  if entry.tail() == spilled_costs { @spilled.get(key.hash()) } else { unpack(entry.tail()) }
+}
+
+// The same, unless they're of a win that takes more than `moves_left`.
+pub spec fn Table.usable(self, key: Key, group: Group, place: u8, moves_left: Int) -> Costs? {
+  costs = try @stored(key, group, place)
+  if costs.win_moves() <= moves_left { costs } else { none }
 }
 
 pub fn Table.new() -> Table { Table {} }
@@ -122,6 +169,18 @@ inline fn is_doubtful(higher_cost: u32, moves_left: Int) -> Bool {
 
 // Returns the place of one position in its parent's group, and its costs as `confirm` does.
 pub inline fn Table.recall(edit self, key: Key, group: Group, moves_left: Int) -> (u8, Costs?) {
+  claim if 0 <= moves_left <= square_count {
+    result.1 == (old self).usable(key, group, result.0, moves_left)
+  }
+
+  claim if result.0 == nowhere {
+    not @has_tag(key, group)
+  } else {
+    result.0 < group.size and @is_tagged(key, group, result.0)
+  }
+
+  claim identical(@groups, old @groups) and identical(@spilled, old @spilled)
+
   place = @place_of(key, group)
   if place == nowhere and group.size < max_group { return (place, none) }
   rough =
@@ -130,7 +189,23 @@ pub inline fn Table.recall(edit self, key: Key, group: Group, moves_left: Int) -
   (place, @confirm(key, group, place, moves_left))
 }
 
+// The entry at this place has the position's 48 bits of hash.
+pub spec fn Table.is_tagged(self, key: Key, group: Group, place: Int) -> Bool {
+  @groups.entries.get(group.start + place) is some(entry)
+    and entry.head() % (1 << 48) == key.hash() % (1 << 48)
+}
+
+pub spec fn Table.has_tag(self, key: Key, group: Group) -> Bool {
+  any place in 0..Int(group.size) { @is_tagged(key, group, place) }
+}
+
 inline fn Table.place_of(self, key: Key, group: Group) -> u8 {
+  claim if result == nowhere {
+    not @has_tag(key, group)
+  } else {
+    result < group.size and @is_tagged(key, group, result)
+  }
+
   var found = nowhere
   for place, entry in @groups.entries_of(group) {
     found = if is_same_position(entry.head(), key.hash()) { u8(place) } else { found }
@@ -142,6 +217,9 @@ inline fn Table.place_of(self, key: Key, group: Group) -> u8 {
 // Returns the costs of a position in which the attacker has `moves_left`, or none if it's new. A
 // win from an earlier run doesn't count if it's too long for this one.
 pub fn Table.confirm(edit self, key: Key, group: Group, place: u8, moves_left: Int) -> Costs? {
+  claim result == (old self).usable(key, group, place, moves_left)
+  claim identical(@groups, old @groups) and identical(@spilled, old @spilled)
+
   costs = try @costs_at(key, group, place)
   if costs.win_moves() <= moves_left { return costs }
   @longer_wins[key.hash()] = costs.win_moves()
@@ -149,6 +227,8 @@ pub fn Table.confirm(edit self, key: Key, group: Group, place: u8, moves_left: I
 }
 
 fn Table.costs_at(self, key: Key, group: Group, place: u8) -> Costs? {
+  claim result == @stored(key, group, place)
+
   if place == nowhere {
     return if group.size == max_group { @spilled.get(key.hash()) } else { none }
   }
@@ -164,6 +244,25 @@ pub inline fn Table.open_group(edit self, key: Key, mover: Role, new_moves: Size
 
 // Stores the costs of a position in its parent's group, at the place that it was found in.
 pub inline fn Table.put(edit self, edit group: Group, key: Key, place: u8, costs: Costs) {
+  spec used = if place == nowhere { old group.size } else { place }
+  claim if costs.is_valid(square_count) { @stored(key, group, used) == costs }
+  claim used == nowhere or @is_tagged(key, group, used)
+  claim group.start == old group.start
+    and group.size
+      == if place == nowhere { min(old group.size + 1, max_group) } else { old group.size }
+
+  // No other position's costs change, in this group or another.
+  claim every other: Key {
+    every its_group: Group {
+      every its_place: u8 {
+        if other.hash() != key.hash()
+            and (used == nowhere or its_group.start + its_place != group.start + used) {
+          @stored(other, its_group, its_place) == (old self).stored(other, its_group, its_place)
+        }
+      }
+    }
+  }
+
   at = if place == nowhere { group.size } else { place }
   group.size += u8((place == nowhere) & (at != nowhere))
   var packed = pack(costs)

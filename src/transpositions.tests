@@ -78,3 +78,20 @@ test "a win that's too long isn't recalled, but is kept until a new one replaces
   expect table.visit(start_key, :attacker, [(5, won_in(4))]) == [won_in(0)]
   expect table.win_moves_after(start_key, 5) == 4
 }
+
+test "costs at each limit of an entry come back as they were put" {
+  edges = [u32(1), 32_767, 32_768, 65_535, 65_536, max_cost]
+  var all: List<Costs> = [won_in(0), won_in(square_count), won_in(square_count).swapped()]
+  for to_succeed in edges {
+    for to_refute in edges { all.push(Costs { to_succeed, to_refute }) }
+  }
+
+  // Each replaces every other, so one that was spilled can't outlast one that fits.
+  var table = Table.new()
+  for first in all {
+    for second in all {
+      _ = table.visit(start_key, :attacker, [(5, first)], square_count)
+      expect table.visit(start_key, :attacker, [(5, second)], square_count) == [first]
+    }
+  }
+}

@@ -26,15 +26,41 @@ const no_square = u16.max_value()
 pub type Rank = u64
 
 pub inline fn rank_of(index: Int, to_refute: u32) -> Rank {
+  claim if 0 <= index < 1 << 32 { result == min(to_refute, max_cost + 1) * (1 << 32) + index }
+
   (u64(min(to_refute, max_cost + 1)) << 32) | u64(index)
 }
 
 pub inline fn index_in(rank: Rank) -> Int { u32.wrap(rank) }
 pub inline fn cost_in(rank: Rank) -> u32 { u32(rank >> 32) }
 
+// The rows are read in whole vectors, so what follows the moves has to count for nothing.
+pub spec fn Choices.is_padded(self) -> Bool {
+  @count < n and every index in @count..n {
+    @squares[index] == no_square and @to_succeed[index] == 0 and @to_refute[index] == impossible
+  }
+}
+
+pub spec fn Choices.is_least(self, rank: Rank, skipped: Int) -> Bool {
+  @is_least_of(0, @count, rank / (1 << 32), rank % (1 << 32), skipped)
+}
+
+// No move in the range but the skipped one costs less than this to refute. Unless none can be
+// refuted, the index is that of one which costs just this.
+spec fn Choices.is_least_of(self, from: Int, to: Int, cost: Int, index: Int, skipped: Int) -> Bool {
+  0 <= from
+    and to <= n
+    and (cost > max_cost or (from <= index < to and index != skipped and @to_refute[index] == cost))
+    and every other in from..to { other == skipped or cost <= @to_refute[other] }
+}
+
+pub spec fn Choices.exact_total(self) -> Int { @to_succeed[..min(@count, n)].sum() }
+
 // Returns the first costs for the position after a move that hasn't been tried. An attack looks
 // cheaper for each threat that it makes or prepares. The weights were tuned on random positions.
 pub inline fn guess(mover: Role, merit: u32) -> Costs {
+  claim result.is_open()
+
   if mover is :defender { return Costs { to_succeed: 3, to_refute: 1 } }
   Costs { to_succeed: 1, to_refute: max(10 - 2 * min(merit, 5), 1) }
 }
@@ -42,6 +68,8 @@ pub inline fn guess(mover: Role, merit: u32) -> Costs {
 // Takes the first `count` moves of the list, and guesses their costs.
 pub inline fn Choices.new(mover: Role, list: [Move], count: Size) -> Choices<n> {
   require count < n <= list.size
+  claim result.count == count and result.is_padded()
+  claim every index in 0..count { result.costs(index).is_open() }
 
   var choices: Choices<n> = Choices { count }
   for first in 0..count by lanes {
@@ -94,10 +122,29 @@ pub inline fn Choices.finish_notes(edit self) {
 
 // Returns the least rank of the moves, apart from one whose index is given.
 pub inline fn Choices.least(self, skipped: Int = -1) -> Rank {
+  claim if @is_padded() and -1 <= skipped < n { @is_least(result, skipped) }
+  claim result / (1 << 32) <= max_cost + 1
+
+  spec is_sound = @is_padded() and -1 <= skipped < n
   var least = rank_of(0, impossible)
   for first in 0..@count by lanes {
+    invariant least / (1 << 32) <= max_cost + 1
+    invariant if is_sound {
+      @is_least_of(0, first, least / (1 << 32), least % (1 << 32), skipped)
+    }
+
     var found = u32.max_value()
     for k in 0..lanes {
+      invariant if is_sound {
+        @is_least_of(
+          first,
+          first + k,
+          min(found / lanes, max_cost + 1),
+          first + found % lanes,
+          skipped,
+        )
+      }
+
       rank = min(@to_refute[first + k], max_cost + 1) * lanes + u32(k)
       found = min(found, if u32(k) == u32.wrap(skipped - first) { u32.max_value() } else { rank })
     }
@@ -110,10 +157,24 @@ pub inline fn Choices.least(self, skipped: Int = -1) -> Rank {
 
 // Returns the sum of the moves' costs to succeed, if none is impossible.
 pub inline fn Choices.total(self) -> Int {
+  claim if @is_padded() and every index in 0..@count { @to_succeed[index] <= max_cost } {
+    result == @exact_total()
+  }
+
+  spec is_small = @is_padded() and every cost in @to_succeed { cost <= max_cost }
   var total = 0
   for first in 0..@count by lanes {
+    invariant if is_small { total == @to_succeed[..min(first, @count)].sum() }
+
     var sum: u32 = 0
-    for k in 0..lanes { sum = sum +% @to_succeed[first + k] }
+    for k in 0..lanes {
+      invariant if is_small {
+        sum <= k * max_cost and total + sum == @to_succeed[..min(first + k, @count)].sum()
+      }
+
+      sum = sum +% @to_succeed[first + k]
+    }
+
     total += sum
   }
 

@@ -41,6 +41,16 @@ pub spec fn Choices.is_padded(self) -> Bool {
   }
 }
 
+pub spec fn Choices.are_valid(self, moves_left: Int) -> Bool {
+  @is_padded() and @are_valid_up_to(@count, moves_left)
+}
+
+pub spec fn Choices.are_valid_up_to(self, end: Int, moves_left: Int) -> Bool {
+  end < n and every index in 0..end {
+    Costs { to_succeed: @to_succeed[index], to_refute: @to_refute[index] }.is_valid(moves_left)
+  }
+}
+
 pub spec fn Choices.is_least(self, rank: Rank, skipped: Int) -> Bool {
   @is_least_of(0, @count, rank / (1 << 32), rank % (1 << 32), skipped)
 }

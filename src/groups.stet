@@ -4,7 +4,10 @@
 // the room that it needs, and the room that it leaves when it grows goes to the next of that size.
 
 // Its low 6 bytes are a tag, and the other 4 a value.
-pub type Entry { bytes: [u8; 10] = [0; 10] }
+pub type Entry { bytes: [u8; 10] = [0xff; 10] }
+
+// The value of an entry that has never been set.
+pub const unset = u32.max_value()
 
 // The tag is in the low 48 bits, and the rest mean nothing.
 pub inline fn Entry.head(self) -> u64 { @bytes.load_le64(0) }

@@ -4,7 +4,7 @@
 // rule one out. The search always goes on with the move that looks cheapest for the player whose
 // turn it is, and stays below that move until another one looks cheaper.
 import ./board { Board }
-import ./choices { Choices, cost_in, guess, index_in, rank_of }
+import ./choices { Choices, Rank, cost_in, guess, index_in, rank_of }
 import ./groups { Group }
 import ./lines { Role }
 import ./position { Player, Position, Square, square_count }
@@ -44,6 +44,7 @@ pub fn Search.new(start: Position, attacker: Player, budget: Int) -> Search {
 pub fn Search.run(edit self, max_moves: Int) -> Finding {
   require 1 <= max_moves <= @max_moves
   claim @board.is_back_at(old @board)
+  claim if result is :proved(moves) { moves <= max_moves }
 
   @max_moves = max_moves
 
@@ -59,14 +60,23 @@ pub fn Search.into_solution(take self, start: Position, attacker: Player) -> Sol
   tree.read_solution(@table, take @board, take @lister, start, attacker)
 }
 
+// What each step of the search needs.
+spec fn is_sound(node: Node, limits: Limits) -> Bool {
+  1 <= node.moves_left <= square_count and max(limits.to_succeed, limits.to_refute) <= no_limit
+}
+
 // Each player gets a copy of `explore` with no tests of whose turn it is.
 simd fn Search.attack(edit self, node: Node, limits: Limits) -> Costs {
+  proved require is_sound(node, limits)
+  claim result.is_valid(node.moves_left)
   claim @board.is_back_at(old @board)
 
   @explore(:attacker, node, limits)
 }
 
 simd fn Search.defend(edit self, node: Node, limits: Limits) -> Costs {
+  proved require is_sound(node, limits)
+  claim result.is_valid(node.moves_left)
   claim @board.is_back_at(old @board)
 
   @explore(:defender, node, limits)
@@ -77,6 +87,8 @@ const few = 32
 
 // Works on a position until one of its costs reaches its limit.
 inline fn Search.explore(edit self, mover: Role, node: Node, limits: Limits) -> Costs {
+  proved require is_sound(node, limits)
+  claim result.is_valid(node.moves_left)
   claim @board.is_back_at(old @board)
 
   outlook = if mover is :attacker {
@@ -107,6 +119,8 @@ inline fn Search.explore(edit self, mover: Role, node: Node, limits: Limits) -> 
 
 // Explores a position with only one move, whose costs are that move's the other way around.
 inline fn Search.follow(edit self, mover: Role, node: Node, limits: Limits, group: Group) -> Costs {
+  proved require is_sound(node, limits), node.moves_left >= 2
+  claim result.is_valid(node.moves_left)
   claim @board.is_back_at(old @board)
 
   move = @lister.list[0]
@@ -132,6 +146,8 @@ inline fn Search.examine(
   child: Node,
   limits: Limits,
 ) -> Costs {
+  proved require is_sound(child, limits)
+  claim result.is_valid(child.moves_left)
   claim @board.is_back_at(old @board)
 
   @examined += 1
@@ -148,6 +164,8 @@ simd fn Search.explore_many(
   limits: Limits,
   group: Group,
 ) -> Costs {
+  proved require is_sound(node, limits), node.moves_left >= 2
+  claim result.is_valid(node.moves_left)
   claim @board.is_back_at(old @board)
 
   @explore_moves<list_size>(mover, node, limits, group)
@@ -161,6 +179,8 @@ inline fn Search.explore_moves<n>(
   limits: Limits,
   group: Group,
 ) -> Costs {
+  proved require is_sound(node, limits), node.moves_left >= 2
+  claim result.is_valid(node.moves_left)
   claim @board.is_back_at(old @board)
 
   var moves: Choices<n> = Choices.new(mover, @lister.list, @lister.count)
@@ -168,6 +188,8 @@ inline fn Search.explore_moves<n>(
   var best = moves.least(), total = moves.total(), has_explored = false
   loop {
     invariant @board.is_back_at(old @board)
+    invariant moves.are_valid(node.moves_left - Int(mover is :attacker))
+    invariant is_summary(moves, best, total)
 
     costs = Costs { to_succeed: cost_in(best), to_refute: u32(min(total, max_cost)) }
     if reach(costs, limits) or costs.to_succeed == 0 or @examined >= @budget { break }
@@ -204,12 +226,35 @@ inline fn Search.explore_moves<n>(
     })
   }
 
+  conclude(moves, mover, node, best, total)
+}
+
+// The total may have wrapped if some move succeeds, but then it isn't needed.
+spec fn is_summary<n>(moves: Choices<n>, best: Rank, total: Int) -> Bool {
+  moves.is_least(best, -1)
+    and best / (1 << 32) <= no_limit
+    and (best / (1 << 32) == 0 or total == moves.exact_total())
+}
+
+// Returns the costs of a position, given those of its moves.
+inline fn conclude<n>(moves: Choices<n>, mover: Role, node: Node, best: Rank, total: Int) -> Costs {
+  proved require 2 <= node.moves_left <= square_count
+  proved require moves.are_valid(node.moves_left - Int(mover is :attacker))
+  proved require is_summary(moves, best, total)
+  claim result.is_valid(node.moves_left)
+
+  // Only the moves can decide a position. No sum does, however large it gets.
+  claim (result.to_succeed == 0)
+    == any index in 0..moves.count { moves.costs(index).to_refute == 0 }
+  claim (result.to_refute == 0)
+    == every index in 0..moves.count { moves.costs(index).to_succeed == 0 }
+
   if cost_in(best) != 0 and total != 0 {
     return Costs { to_succeed: cost_in(best), to_refute: u32(min(total, max_cost)) }
   }
 
   is_won = (cost_in(best) == 0) == (mover is :attacker)
-  settled(mover, if is_won { win_moves(moves, mover) } else { 0 })
+  settled(mover, if is_won { win_moves(moves, mover, node.moves_left) } else { 0 })
 }
 
 // Replaces the guesses with what the table knows.
@@ -220,14 +265,25 @@ inline fn Search.recall_moves<n>(
   node: Node,
   group: Group,
 ) {
+  proved require 2 <= node.moves_left <= square_count, moves.count == @lister.count
+  proved require moves.are_valid(0)
+  claim moves.are_valid(node.moves_left - Int(mover is :attacker))
+
   moves_left = node.moves_left - Int(mover is :attacker)
   is_rough = @table.each_entry(node.key, mover, group, moves_left, (square, place, costs) => {
+    invariant if @table.is_plain(group, moves_left) {
+      moves.are_valid_up_to(moves.count, moves_left)
+    }
+
     moves.note(square, place, costs)
   })
 
+  prove is_rough or @table.is_plain(group, moves_left)
   moves.finish_notes()
   if not is_rough { return }
   for index, move in @lister.moves() {
+    invariant moves.is_padded() and moves.are_valid_up_to(index, moves_left)
+
     known =
       @table.confirm(node.key.after(mover, square_of(move)), group, moves.place(index), moves_left)
     moves.set_costs(index, known else guess(mover, merit_of(move)))
@@ -245,11 +301,15 @@ inline fn child_limits(limits: Limits, costs: Costs, child: Costs, runner_up: u3
 }
 
 // The attacker picks the shortest win that has been found, and the defender the longest.
-inline fn win_moves<n>(moves: Choices<n>, mover: Role) -> Int {
-  var shortest = square_count, longest = 0
+inline fn win_moves<n>(moves: Choices<n>, mover: Role, moves_left: Int) -> Int {
+  proved require 2 <= moves_left <= square_count,
+    moves.are_valid(moves_left - Int(mover is :attacker))
+  claim 1 <= result <= moves_left
+
+  var shortest = moves_left, longest = 1
   for index in 0..moves.count {
     length = moves.costs(index).win_moves()
-    shortest = min(shortest, if length > 0 { length + 1 } else { square_count })
+    shortest = min(shortest, if length > 0 { length + 1 } else { moves_left })
     longest = max(longest, length)
   }
 

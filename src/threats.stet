@@ -13,6 +13,15 @@ import ./solution { Threat }
 // takes.
 pub type Outlook = won(Int) | broken | open
 
+// A win is within the limit, and a position that's left open has a move to spare.
+pub spec fn Outlook.fits(self, moves_left: Int) -> Bool {
+  match self {
+    :won(moves) => 1 <= moves <= moves_left
+    :broken => true
+    :open => moves_left >= 2
+  }
+}
+
 // Up to two of the squares where a player can make a line.
 type Finishes = no_square | one(Square) | two(Square, Square)
 
@@ -39,6 +48,7 @@ pub type Lister {
   stoppers: Memo<3> = Memo.new(16_384),  // A note is 0 or `fork_note`.
   counters: Memo<kept_counters> = Memo.new(1024),
 }
+  claim @count <= list_size
 
 const fork_note: u8 = 255
 
@@ -49,6 +59,8 @@ pub inline fn Lister.moves(self) -> [Move] { @list[..@count] }
 // It's the attacker's turn, and they have `moves_left`. If the outlook is open, this lists every
 // move that could keep up the chain.
 pub inline fn Lister.attacks(edit self, board: Board, moves_left: Int) -> Outlook {
+  claim if moves_left >= 1 { result.fits(moves_left) }
+
   if board.count(:attacker_line) > 0 { return :won(1) }
   if moves_left <= 1 { return :broken }
   if board.count(:defender_line) > 0 {
@@ -76,6 +88,8 @@ pub inline fn Lister.attacks(edit self, board: Board, moves_left: Int) -> Outloo
 // It's the defender's turn. If the outlook is open, this lists every move that doesn't simply lose
 // to a threat that's already on the board.
 pub inline fn Lister.defenses(edit self, board: Board, moves_left: Int) -> Outlook {
+  claim if moves_left >= 1 { result.fits(moves_left) }
+
   if board.count(:defender_line) > 0 { return :broken }
   if board.count(:attacker_line) > 0 {
     :one(block) = finishes(board, :attacker_line) else return :won(1)

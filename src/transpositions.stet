@@ -79,9 +79,10 @@ pub inline fn Costs.win_moves(self) -> Int {
 }
 
 // An entry has 48 bits of a position's hash, and the low 16 bits of each cost, which is all that a
-// small or an impossible one needs. If they're all ones, the costs are in `Table.spilled`.
+// small or an impossible one needs. If they're all ones, the costs are in `Table.spilled`. So an
+// entry that was never set gives no costs, where zeros would pass for a decided position.
 const spare_hash_bits = 16
-const spilled_costs = u32.max_value()
+const spilled_costs = groups.unset
 
 inline fn pack(costs: Costs) -> u32 { (costs.to_succeed & 0xffff) | (costs.to_refute <<% 16) }
 
@@ -113,6 +114,12 @@ pub type Table {
   // Wins that were too long for a later run. They're the answer if no shorter one is found.
   longer_wins: Map<u64, Int> = Map(),
 }
+  // Whatever is found, even for the wrong position, is a valid pair of costs.
+  claim every entry in @groups.entries {
+    entry.tail() == spilled_costs or unpack(entry.tail()).is_valid(square_count)
+  }
+
+  claim every _, costs in @spilled { costs.is_valid(square_count) }
 
 // The costs that are kept for a position at a place in its group.
 pub spec fn Table.stored(self, key: Key, group: Group, place: u8) -> Costs? {
@@ -149,8 +156,14 @@ pub inline fn Table.each_entry(
   moves_left: Int,
   visit: fn(u16, u8, Costs),
 ) -> Bool {
+  claim if not result and 0 <= moves_left <= square_count { @is_plain(group, moves_left) }
+
   var highest: u32 = 0
   for place, entry in @groups.entries_of(group) {
+    invariant if 0 <= moves_left <= square_count and highest <= impossible + moves_left {
+      every done in @groups.entries_of(group)[..place] { unpack(done.tail()).is_valid(moves_left) }
+    }
+
     difference = entry.head() ^ key.hash()
     square = Int(difference & square_mask)
     is_move = is_same_position(difference, stone_hashes[Int(mover)][square])
@@ -162,6 +175,13 @@ pub inline fn Table.each_entry(
   is_doubtful(highest, moves_left) or group.size == max_group
 }
 
+// The group isn't full, and none of its costs is spilled or is a win that's too long.
+pub spec fn Table.is_plain(self, group: Group, moves_left: Int) -> Bool {
+  group.size < max_group and every index in Int(group.start)..group.start + group.size {
+    @groups.entries.get(index) is some(entry) and unpack(entry.tail()).is_valid(moves_left)
+  }
+}
+
 // Spilled costs look like the longest win of all, so one test finds both.
 inline fn is_doubtful(higher_cost: u32, moves_left: Int) -> Bool {
   Int(higher_cost) - impossible > moves_left
@@ -169,6 +189,10 @@ inline fn is_doubtful(higher_cost: u32, moves_left: Int) -> Bool {
 
 // Returns the place of one position in its parent's group, and its costs as `confirm` does.
 pub inline fn Table.recall(edit self, key: Key, group: Group, moves_left: Int) -> (u8, Costs?) {
+  claim if 0 <= moves_left <= square_count and result.1 is some(costs) {
+    costs.is_valid(moves_left)
+  }
+
   claim if 0 <= moves_left <= square_count {
     result.1 == (old self).usable(key, group, result.0, moves_left)
   }
@@ -217,6 +241,7 @@ inline fn Table.place_of(self, key: Key, group: Group) -> u8 {
 // Returns the costs of a position in which the attacker has `moves_left`, or none if it's new. A
 // win from an earlier run doesn't count if it's too long for this one.
 pub fn Table.confirm(edit self, key: Key, group: Group, place: u8, moves_left: Int) -> Costs? {
+  claim if result is some(costs) { costs.is_valid(moves_left) or moves_left < 0 }
   claim result == (old self).usable(key, group, place, moves_left)
   claim identical(@groups, old @groups) and identical(@spilled, old @spilled)
 
@@ -244,8 +269,9 @@ pub inline fn Table.open_group(edit self, key: Key, mover: Role, new_moves: Size
 
 // Stores the costs of a position in its parent's group, at the place that it was found in.
 pub inline fn Table.put(edit self, edit group: Group, key: Key, place: u8, costs: Costs) {
+  proved require costs.is_valid(square_count)
   spec used = if place == nowhere { old group.size } else { place }
-  claim if costs.is_valid(square_count) { @stored(key, group, used) == costs }
+  claim @stored(key, group, used) == costs
   claim used == nowhere or @is_tagged(key, group, used)
   claim group.start == old group.start
     and group.size
@@ -275,7 +301,11 @@ pub inline fn Table.put(edit self, edit group: Group, key: Key, place: u8, costs
   @groups.set(group, at, key.hash(), packed)
 }
 
-fn Table.spill(edit self, key: Key, costs: Costs) { @spilled[key.hash()] = costs }
+fn Table.spill(edit self, key: Key, costs: Costs) {
+  proved require costs.is_valid(square_count)
+
+  @spilled[key.hash()] = costs
+}
 
 // Returns the length of the last win that was found after this attack, or 0 if none was.
 pub fn Table.win_moves_after(self, before: Key, attack: Square) -> Int {

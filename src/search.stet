@@ -29,7 +29,7 @@ pub type Search {
   board: Board,
   lister: Lister = Lister.new(),
   table: Table = Table.new(),
-  budget: Int,
+  pub readonly budget: Int,
   max_moves: Int = Int.max_value(),
   pub readonly examined: Int = 0,
 }
@@ -43,8 +43,10 @@ pub fn Search.new(start: Position, attacker: Player, budget: Int) -> Search {
 // one's work, so it can't allow more moves, or it would trust disproofs that no longer hold.
 pub fn Search.run(edit self, max_moves: Int) -> Finding {
   require 1 <= max_moves <= @max_moves
-  claim @board.is_back_at(old @board)
+  claim @is_restored(old self)
   claim if result is :proved(moves) { moves <= max_moves }
+  claim (result is :out_of_budget) == was_cut_short()
+  claim if was_cut_short() { @is_spent() }
 
   @max_moves = max_moves
 
@@ -60,6 +62,31 @@ pub fn Search.into_solution(take self, start: Position, attacker: Player) -> Sol
   tree.read_solution(@table, take @board, take @lister, start, attacker)
 }
 
+// This is the only test of the budget. It's made just when the search wants to play another move.
+inline fn Search.is_stopped(self) -> Bool { @examined >= @budget }
+
+// The budget refused a move during the call that's being described.
+pub spec fn was_cut_short() -> Bool { Search.is_stopped returned true }
+
+pub spec fn Search.is_spent(self) -> Bool { @examined >= @budget }
+
+// Every move has been taken back, and none was played beyond the budget.
+pub spec fn Search.is_restored(self, earlier: Search) -> Bool {
+  @board.is_back_at(earlier.board)
+    and @budget == earlier.budget
+    and earlier.examined <= @examined <= max(earlier.examined, @budget)
+}
+
+// A step that was cut short decides nothing. Any other goes on until it's decided or at a limit.
+spec fn Search.is_fair_result(self, costs: Costs, node: Node, limits: Limits) -> Bool {
+  costs.is_valid(node.moves_left)
+    and if was_cut_short() {
+      costs.is_open() and @is_spent()
+    } else {
+      not costs.is_open() or reach(costs, limits)
+    }
+}
+
 // What each step of the search needs.
 spec fn is_sound(node: Node, limits: Limits) -> Bool {
   1 <= node.moves_left <= square_count and max(limits.to_succeed, limits.to_refute) <= no_limit
@@ -68,16 +95,14 @@ spec fn is_sound(node: Node, limits: Limits) -> Bool {
 // Each player gets a copy of `explore` with no tests of whose turn it is.
 simd fn Search.attack(edit self, node: Node, limits: Limits) -> Costs {
   proved require is_sound(node, limits)
-  claim result.is_valid(node.moves_left)
-  claim @board.is_back_at(old @board)
+  claim @is_restored(old self) and @is_fair_result(result, node, limits)
 
   @explore(:attacker, node, limits)
 }
 
 simd fn Search.defend(edit self, node: Node, limits: Limits) -> Costs {
   proved require is_sound(node, limits)
-  claim result.is_valid(node.moves_left)
-  claim @board.is_back_at(old @board)
+  claim @is_restored(old self) and @is_fair_result(result, node, limits)
 
   @explore(:defender, node, limits)
 }
@@ -88,8 +113,7 @@ const few = 32
 // Works on a position until one of its costs reaches its limit.
 inline fn Search.explore(edit self, mover: Role, node: Node, limits: Limits) -> Costs {
   proved require is_sound(node, limits)
-  claim result.is_valid(node.moves_left)
-  claim @board.is_back_at(old @board)
+  claim @is_restored(old self) and @is_fair_result(result, node, limits)
 
   outlook = if mover is :attacker {
     @lister.attacks(@board, node.moves_left)
@@ -120,15 +144,14 @@ inline fn Search.explore(edit self, mover: Role, node: Node, limits: Limits) -> 
 // Explores a position with only one move, whose costs are that move's the other way around.
 inline fn Search.follow(edit self, mover: Role, node: Node, limits: Limits, group: Group) -> Costs {
   proved require is_sound(node, limits), node.moves_left >= 2
-  claim result.is_valid(node.moves_left)
-  claim @board.is_back_at(old @board)
+  claim @is_restored(old self) and @is_fair_result(result, node, limits)
 
   move = @lister.list[0]
   child = node.after(mover, square_of(move))
   @table.prefetch(child.key, mover.opponent())
   (place, known) = @table.recall(child.key, group, child.moves_left)
   var costs = copy known else guess(mover, merit_of(move))
-  if not reach(costs, limits.swapped()) and @examined < @budget {
+  if not reach(costs, limits.swapped()) and not @is_stopped() {
     costs = @examine(mover, square_of(move), child, limits.swapped())
     var opened = @table.open_group(node.key, mover, Int(place == nowhere))
     @table.put(edit opened, child.key, place, costs)
@@ -146,9 +169,8 @@ inline fn Search.examine(
   child: Node,
   limits: Limits,
 ) -> Costs {
-  proved require is_sound(child, limits)
-  claim result.is_valid(child.moves_left)
-  claim @board.is_back_at(old @board)
+  proved require is_sound(child, limits), not @is_spent()
+  claim @is_restored(old self) and @is_fair_result(result, child, limits)
 
   @examined += 1
   undo = @board.play(mover, square)
@@ -165,8 +187,7 @@ simd fn Search.explore_many(
   group: Group,
 ) -> Costs {
   proved require is_sound(node, limits), node.moves_left >= 2
-  claim result.is_valid(node.moves_left)
-  claim @board.is_back_at(old @board)
+  claim @is_restored(old self) and @is_fair_result(result, node, limits)
 
   @explore_moves<list_size>(mover, node, limits, group)
 }
@@ -180,19 +201,19 @@ inline fn Search.explore_moves<n>(
   group: Group,
 ) -> Costs {
   proved require is_sound(node, limits), node.moves_left >= 2
-  claim result.is_valid(node.moves_left)
-  claim @board.is_back_at(old @board)
+  claim @is_restored(old self) and @is_fair_result(result, node, limits)
 
   var moves: Choices<n> = Choices.new(mover, @lister.list, @lister.count)
   @recall_moves(edit moves, mover, node, group)
   var best = moves.least(), total = moves.total(), has_explored = false
   loop {
-    invariant @board.is_back_at(old @board)
+    invariant @is_restored(old self)
+    invariant if was_cut_short() { @is_spent() and 1 <= cost_in(best) <= max_cost }
     invariant moves.are_valid(node.moves_left - Int(mover is :attacker))
     invariant is_summary(moves, best, total)
 
     costs = Costs { to_succeed: cost_in(best), to_refute: u32(min(total, max_cost)) }
-    if reach(costs, limits) or costs.to_succeed == 0 or @examined >= @budget { break }
+    if reach(costs, limits) or costs.to_succeed == 0 or @is_stopped() { break }
 
     index = index_in(best)
     child = node.after(mover, moves.square(index))

@@ -2,7 +2,7 @@
 import ./game { is_winning_move }
 import ./position { square_count }
 import ./puzzle { Puzzle }
-import ./search { Search }
+import ./search { Search, was_cut_short }
 import ./solution { Solution }
 
 // There's no case for a loss. A search that only follows threats can't show one.
@@ -25,6 +25,16 @@ pub fn solve(puzzle: Puzzle, limits: Limits) -> Outcome {
       and every stage in win.solution.stages { stage.is_won(puzzle.attacker) }
   }
 
+  // The verdict says that the search is unfinished exactly when the budget refused it a move.
+  claim was_cut_short() == match result.verdict {
+    :win(win) => not win.is_shortest
+    :no_chain => false
+    :undecided => true
+  }
+
+  claim result.examined <= max(limits.budget, 0)
+  claim if was_cut_short() { result.examined >= limits.budget }
+
   var search = Search.new(puzzle.position, puzzle.attacker, limits.budget)
   match search.run(limits.within else square_count) {
     :proved(moves) => {
@@ -41,6 +51,9 @@ pub fn solve(puzzle: Puzzle, limits: Limits) -> Outcome {
 // The first win that's found tends to wander, which makes a poor exercise. This looks for shorter
 // ones, and returns whether it got to the shortest.
 fn shorten(edit search: Search, first_length: Int) -> Bool {
+  claim result == not was_cut_short()
+  claim search.is_restored(old search) and (result or search.is_spent())
+
   var length = first_length
   while length > 1 {
     match search.run(length - 1) {

@@ -40,6 +40,19 @@ fn complain(exit: Exit, message: Str) -> u8 {
 }
 
 fn main() -> u8 {
+  // The exit code tells a finished search from one that was cut short.
+  claim if result == 1 {
+    last solver.solve returned found and found.verdict is :no_chain
+  }
+
+  claim if result == 3 {
+    last solver.solve returned found and found.verdict is :undecided
+  }
+
+  claim if result == 0 {
+    every solver.solve returned found { found.verdict is :win(_) }
+  }
+
   options = cli.read<Options>("forcewin") catch e { return cli.report(e) }
   given = read_puzzle(options.file) catch e {
     return complain(:bad_input, match e {

@@ -32,15 +32,21 @@ pub fn solve(puzzle: Puzzle, limits: Limits) -> Outcome {
     :undecided => true
   }
 
+  claim if result.verdict is :no_chain { was_ruled_out(limits.within else square_count) }
+  claim if result.verdict is :win(win) {
+    win.solution.moves() <= (limits.within else square_count)
+      and (not win.is_shortest or was_ruled_out(win.solution.moves() - 1))
+  }
+
   claim result.examined <= max(limits.budget, 0)
   claim if was_cut_short() { result.examined >= limits.budget }
 
   var search = Search.new(puzzle.position, puzzle.attacker, limits.budget)
   match search.run(limits.within else square_count) {
     :proved(moves) => {
-      is_shortest = shorten(edit search, moves)
+      (length, is_shortest) = shorten(edit search, moves)
       examined = search.examined
-      solution = checked_solution(take search, puzzle)
+      solution = checked_solution(take search, puzzle, length)
       Outcome { verdict: :win(Win { solution, is_shortest }), examined }
     }
     :disproved => Outcome { verdict: :no_chain, examined: search.examined }
@@ -48,31 +54,42 @@ pub fn solve(puzzle: Puzzle, limits: Limits) -> Outcome {
   }
 }
 
+// A search for wins of this many moves, or of more, finished and found none.
+spec fn was_ruled_out(moves: Int) -> Bool {
+  moves < 1
+    or any Search.run(_, max_moves) returned finding {
+      finding is :disproved and max_moves >= moves
+    }
+}
+
 // The first win that's found tends to wander, which makes a poor exercise. This looks for shorter
-// ones, and returns whether it got to the shortest.
-fn shorten(edit search: Search, first_length: Int) -> Bool {
-  claim result == not was_cut_short()
-  claim search.is_restored(old search) and (result or search.is_spent())
+// ones, and returns the length that it got to and whether that's the shortest.
+fn shorten(edit search: Search, first_length: Int) -> (Int, Bool) {
+  claim result.0 <= first_length and result.1 == not was_cut_short()
+  claim if result.1 { was_ruled_out(result.0 - 1) }
+  claim search.is_restored(old search) and (result.1 or search.is_spent())
 
   var length = first_length
   while length > 1 {
     match search.run(length - 1) {
       :proved(shorter) => length = shorter
       :disproved => break
-      :out_of_budget => return false
+      :out_of_budget => return (length, false)
     }
   }
 
-  true
+  (length, true)
 }
 
-fn checked_solution(take search: Search, puzzle: Puzzle) -> Solution {
-  claim result.is_win(puzzle.position, puzzle.attacker)
+fn checked_solution(take search: Search, puzzle: Puzzle, length: Int) -> Solution {
+  claim result.is_win(puzzle.position, puzzle.attacker) and result.moves() <= length
 
   found = search.into_solution(puzzle.position, puzzle.attacker)
   if not found.is_win(puzzle.position, puzzle.attacker) {
     panic("the search's winning tree leaves a defense unanswered")
   }
+
+  if found.moves() > length { panic("the winning tree is longer than the search said") }
 
   found
 }

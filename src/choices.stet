@@ -41,6 +41,15 @@ pub spec fn Choices.is_padded(self) -> Bool {
   }
 }
 
+// They're the moves at the start of the list, and nothing has been recalled about them yet.
+pub spec fn Choices.are_guesses(self, mover: Role, list: [Move]) -> Bool {
+  @count < n <= list.size and every index in 0..@count {
+    @squares[index] == square_of(list[index])
+      and @places[index] == nowhere
+      and @costs(index) == guess(mover, merit_of(list[index]))
+  }
+}
+
 pub spec fn Choices.are_valid(self, moves_left: Int) -> Bool {
   @is_padded() and @are_valid_up_to(@count, moves_left)
 }
@@ -79,7 +88,7 @@ pub inline fn guess(mover: Role, merit: u32) -> Costs {
 pub inline fn Choices.new(mover: Role, list: [Move], count: Size) -> Choices<n> {
   require count < n <= list.size
   claim result.count == count and result.is_padded()
-  claim every index in 0..count { result.costs(index).is_open() }
+  claim result.are_guesses(mover, list)
 
   var choices: Choices<n> = Choices { count }
   for first in 0..count by lanes {
@@ -116,6 +125,12 @@ pub inline fn Choices.set_costs(edit self, index: Int, costs: Costs) {
 // Records what the table has for a square, which needn't be one of the moves. Call `finish_notes`
 // after the last.
 pub inline fn Choices.note(edit self, square: u16, place: u8, costs: Costs) {
+  claim @count == old @count and @squares == old @squares
+  claim every at in 0..n - 1 {
+    (@places[at] == (old @places)[at] and @costs(at) == (old self).costs(at))
+      or (@squares[at] == square and @places[at] == place and @costs(at) == costs)
+  }
+
   var index = n - 1
   for first in 0..(if n == 32 { n } else { @count }) by 32 {
     found = masks.bitmask_x32(k => @squares[first + k] == square)

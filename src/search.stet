@@ -287,13 +287,31 @@ inline fn Search.recall_moves<n>(
   group: Group,
 ) {
   proved require 2 <= node.moves_left <= square_count, moves.count == @lister.count
-  proved require moves.are_valid(0)
+  proved require moves.is_padded(), moves.are_guesses(mover, @lister.list)
   claim moves.are_valid(node.moves_left - Int(mover is :attacker))
+  claim every index in 0..moves.count {
+    is_recalled(old @table, old moves, moves, index, mover, node, group)
+  }
 
   moves_left = node.moves_left - Int(mover is :attacker)
   is_rough = @table.each_entry(node.key, mover, group, moves_left, (square, place, costs) => {
     invariant if @table.is_plain(group, moves_left) {
       moves.are_valid_up_to(moves.count, moves_left)
+    }
+
+    invariant if @table.is_plain(group, moves_left) {
+      every index in 0..moves.count {
+        is_recalled(@table, old moves, moves, index, mover, node, group)
+      }
+    }
+
+    invariant every index in 0..moves.count {
+      is_found(@table, old moves, moves, index, mover, node, group)
+    }
+
+    prove square >= square_count or @table.is_tagged(node.key.after(mover, square), group, place)
+    prove if @table.is_plain(group, moves_left) {
+      @table.usable(node.key.after(mover, square), group, place, moves_left) == costs
     }
 
     moves.note(square, place, costs)
@@ -304,11 +322,48 @@ inline fn Search.recall_moves<n>(
   if not is_rough { return }
   for index, move in @lister.moves() {
     invariant moves.is_padded() and moves.are_valid_up_to(index, moves_left)
+    invariant every done in 0..index {
+      is_recalled(old @table, old moves, moves, done, mover, node, group)
+    }
 
     known =
       @table.confirm(node.key.after(mover, square_of(move)), group, moves.place(index), moves_left)
     moves.set_costs(index, known else guess(mover, merit_of(move)))
   }
+}
+
+// The move has the costs that are stored under its own position's tag, or else its guess.
+spec fn is_recalled<n>(
+  table: Table,
+  guesses: Choices<n>,
+  moves: Choices<n>,
+  index: Int,
+  mover: Role,
+  node: Node,
+  group: Group,
+) -> Bool {
+  child = node.after(mover, guesses.square(index))
+  guesses.square(index) >= square_count
+    or (is_found(table, guesses, moves, index, mover, node, group)
+      and moves.costs(index)
+        == (table.usable(child.key, group, moves.place(index), child.moves_left)
+          else guesses.costs(index)))
+}
+
+// If the move has a place in the table, the entry there is tagged with the position it leads to.
+spec fn is_found<n>(
+  table: Table,
+  guesses: Choices<n>,
+  moves: Choices<n>,
+  index: Int,
+  mover: Role,
+  node: Node,
+  group: Group,
+) -> Bool {
+  moves.square(index) == guesses.square(index)
+    and (guesses.square(index) >= square_count
+      or moves.place(index) == nowhere
+      or table.is_tagged(node.key.after(mover, guesses.square(index)), group, moves.place(index)))
 }
 
 // The chosen move is followed until it looks somewhat dearer than the runner-up. Without that

@@ -168,11 +168,21 @@ pub inline fn Table.each_entry(
     square = Int(difference & square_mask)
     is_move = is_same_position(difference, stone_hashes[Int(mover)][square])
     costs = unpack(entry.tail())
+    prove if is_move { @is_tagged(key.after(mover, square), group, place) } by {
+      move_is_difference(entry.head(), key.attacks, key.defenses, stone_hashes[Int(mover)][square])
+    }
+
     visit(if is_move { u16(square) } else { square_mask }, u8(place), costs)
     highest = max(highest, costs.to_succeed | costs.to_refute)
   }
 
   is_doubtful(highest, moves_left) or group.size == max_group
+}
+
+proof fn move_is_difference(tag: u64, attacks: u64, defenses: u64, stone: u64) {
+  require (tag ^ (attacks ^ defenses)) % (1 << 48) == stone % (1 << 48)
+  claim tag % (1 << 48) == ((attacks ^ stone) ^ defenses) % (1 << 48)
+  claim tag % (1 << 48) == (attacks ^ (defenses ^ stone)) % (1 << 48)
 }
 
 // The group isn't full, and none of its costs is spilled or is a win that's too long.

@@ -79,6 +79,16 @@ pub spec fn has_no_line_square(board: Position, player: Player) -> Bool {
   every square: Square { not wins_at(board, player, square) }
 }
 
+// After a move on `fork`, the attacker can make a line on either square, and the defender on none.
+pub spec fn is_fork(board: Position, attacker: Player, fork: Square, a: Square, b: Square) -> Bool {
+  forked = board.after(attacker, fork)
+  board.is_empty(fork)
+    and a != b
+    and wins_at(forked, attacker, a)
+    and wins_at(forked, attacker, b)
+    and has_no_line_square(forked, attacker.opponent())
+}
+
 // A threat that the defender doesn't block is carried out.
 pub proof fn unblocked_line_wins(
   board: Position,
@@ -87,6 +97,7 @@ pub proof fn unblocked_line_wins(
   defense: Square,
 ) {
   require wins_at(board, attacker, square), board.is_empty(defense), defense != square
+  claim wins_at(board.after(attacker.opponent(), defense), attacker, square)
   claim can_force_win(board.after(attacker.opponent(), defense), attacker, 1)
 
   opponent_is_unaffected(board, attacker.opponent(), defense, square)
@@ -123,6 +134,7 @@ pub proof fn unblocked_fork_wins(
     wins_at(board.after(attacker, fork), attacker, b)
   require has_no_line_square(board.after(attacker.opponent(), defense), attacker.opponent())
   claim can_force_win(board.after(attacker.opponent(), defense), attacker, 2)
+  claim is_fork(board.after(attacker.opponent(), defense), attacker, fork, a, b)
 
   defender = attacker.opponent()
   defended = board.after(defender, defense)

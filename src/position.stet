@@ -39,6 +39,8 @@ pub table Direction | step: Int {
 pub data Position { length: Length, width: Side, height: Side, squares: [Content; square_count] }
 
 pub fn Player.opponent(self) -> Player {
+  claim result != self
+
   if self is :x { :o } else { :x }
 }
 
@@ -62,9 +64,17 @@ pub fn Position.at(self, index: Int) -> Content {
   if 0 <= index < square_count { @squares[index] } else { :hole }
 }
 
-pub fn Position.is_empty(self, index: Int) -> Bool { @at(index) is :empty }
+pub fn Position.is_empty(self, index: Int) -> Bool {
+  claim result == (0 <= index < square_count and @squares[index] is :empty)
+
+  @at(index) is :empty
+}
 
 pub fn Position.after(self, player: Player, square: Square) -> Position {
+  claim result.squares[square] == if player is :x { Content.x } else { Content.o }
+  claim every other: Square { other == square or result.squares[other] == @squares[other] }
+  claim result.length == @length and result.width == @width and result.height == @height
+
   var next = self
   next.squares[square] = player.stone()
   next

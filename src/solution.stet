@@ -3,7 +3,9 @@
 import ./crowding {
   Crowding, crowding, highest, is_crowding, line_squares_are_crowded, threats_are_crowded,
 }
-import ./game { can_force_win, has_no_defense, has_no_line_square, is_winning_move, wins_at }
+import ./game {
+  can_force_win, has_no_defense, has_no_line_square, is_fork, is_winning_move, wins_at,
+}
 import ./position { Direction, Player, Position, Square, square_count }
 
 // What the attacker does about any defense that has no answer of its own.
@@ -37,11 +39,14 @@ pub fn Solution.is_win(self, start: Position, attacker: Player) -> Bool {
     every stage in @stages { stage.is_won(attacker) }
   }
 
+  claim if result { @can_be_followed(start, attacker) }
+
   if not start.is_empty(@first_move) { return false }
   root = @stages.last() else return start.makes_line(attacker, @first_move)
   for index, stage in @stages {
     // This is the induction: a stage is won because its answers lead to stages that are.
     invariant every earlier in @stages[..index] { earlier.is_won(attacker) }
+    invariant every done in 0..index { @stages[done].can_be_followed(attacker, @stages[..done]) }
 
     if not stage.holds(attacker, @stages[..index]) { return false }
   }
@@ -53,9 +58,49 @@ pub spec fn Stage.is_won(self, attacker: Player) -> Bool {
   has_no_defense(@position, attacker, @moves)
 }
 
+// It isn't just that the positions are won. The tree's own moves are legal, and they win.
+pub spec fn Solution.can_be_followed(self, start: Position, attacker: Player) -> Bool {
+  root = @stages.last() else return wins_at(start, attacker, @first_move)
+  start.is_empty(@first_move)
+    and root.position == start.after(attacker, @first_move)
+    and every index, stage in @stages { stage.can_be_followed(attacker, @stages[..index]) }
+}
+
+// No defense makes a line. Each has an answer that leads to a shorter win, or loses to the threat.
+pub spec fn Stage.can_be_followed(self, attacker: Player, earlier: [Stage]) -> Bool {
+  has_no_line_square(@position, attacker.opponent())
+    and @threat.moves() <= @moves
+    and every answer in @answers { @leads_on(answer, attacker, earlier) }
+    and every defense: Square {
+      if @position.is_empty(defense)
+          and (@threat is :two_lines(_, _)
+            or not any answer in @answers { answer.defense == defense }) {
+        @threat.wins(@position.after(attacker.opponent(), defense), attacker)
+      }
+    }
+}
+
+spec fn Stage.leads_on(self, answer: Answer, attacker: Player, earlier: [Stage]) -> Bool {
+  next = earlier.get(answer.next) else return false
+  defended = @position.after(attacker.opponent(), answer.defense)
+  @position.is_empty(answer.defense)
+    and defended.is_empty(answer.reply)
+    and next.position == defended.after(attacker, answer.reply)
+    and next.moves < @moves
+}
+
+// It's the attacker's turn.
+spec fn Threat.wins(self, board: Position, attacker: Player) -> Bool {
+  match self {
+    :line(square) => wins_at(board, attacker, square)
+    :two_lines(a, b) => wins_at(board, attacker, a) or wins_at(board, attacker, b)
+    :fork(square, a, b) => is_fork(board, attacker, square, a, b)
+  }
+}
+
 fn Stage.holds(self, attacker: Player, earlier: [Stage]) -> Bool {
   proved require every stage in earlier { stage.is_won(attacker) }
-  claim if result { @is_won(attacker) }
+  claim if result { @is_won(attacker) and @can_be_followed(attacker, earlier) }
 
   if @moves < @threat.moves() or not @threat.is_real(@position, attacker) { return false }
 
@@ -85,6 +130,14 @@ fn Stage.holds(self, attacker: Player, earlier: [Stage]) -> Bool {
         @moves,
       )
     }
+  }
+
+  prove every defense: Square {
+    if @position.is_empty(defense) and not @threat.is_hindered(@position, defense, crowded) {
+      @threat.wins(@position.after(attacker.opponent(), defense), attacker)
+    }
+  } by {
+    threat_survives(@threat, @position, attacker, defense, crowded)
   }
 
   true
@@ -137,11 +190,13 @@ proof fn threat_survives(
     has_no_line_square(board, attacker.opponent())
   require not threat.is_hindered(board, defense, crowded)
   claim loses(board, attacker, defense, threat.moves())
+  claim threat.wins(board.after(attacker.opponent(), defense), attacker)
 
   defender = attacker.opponent()
   match threat {
     :line(square) => game.unblocked_line_wins(board, attacker, square, defense)
-    :two_lines(a, b) => game.two_lines_win(board, attacker, a, b)
+    :two_lines(a, b) =>
+      game.unblocked_line_wins(board, attacker, if defense == a { b } else { a }, defense)
     :fork(square, a, b) => {
       prove every finish: Square {
         not wins_at(board.after(defender, defense), defender, finish)
@@ -158,7 +213,9 @@ proof fn threat_survives(
 
 fn Stage.is_sound(self, answer: Answer, attacker: Player, earlier: [Stage]) -> Bool {
   proved require every stage in earlier { stage.is_won(attacker) }
-  claim if result { loses(@position, attacker, answer.defense, @moves) }
+  claim if result {
+    loses(@position, attacker, answer.defense, @moves) and @leads_on(answer, attacker, earlier)
+  }
 
   next = earlier.get(answer.next) else return false
   defended = @position.after(attacker.opponent(), answer.defense)
@@ -188,6 +245,7 @@ fn Threat.is_real(self, board: Position, attacker: Player) -> Bool {
 // Returns a square where the defender could make a line after this defense. It only looks at the
 // squares that could share a line with the defense.
 pub fn counter_threat(board: Position, defender: Player, defense: Square) -> Square? {
+  claim if result is some(square) { wins_at(board.after(defender, defense), defender, square) }
   claim if result is none and has_no_line_square(board, defender) {
     has_no_line_square(board.after(defender, defense), defender)
   }

@@ -23,6 +23,7 @@ pub fn solve(puzzle: Puzzle, limits: Limits) -> Outcome {
   claim if result.verdict is :win(win) {
     is_winning_move(puzzle.position, puzzle.attacker, win.solution.first_move, win.solution.moves())
       and every stage in win.solution.stages { stage.is_won(puzzle.attacker) }
+      and win.solution.can_be_followed(puzzle.position, puzzle.attacker)
   }
 
   // The verdict says that the search is unfinished exactly when the budget refused it a move.

@@ -53,6 +53,16 @@ fn main() -> u8 {
     every solver.solve returned found { found.verdict is :win(_) }
   }
 
+  // The report is about the position that was solved, and all of it is printed.
+  claim before report.describe(shown, named, reported) {
+    last solver.solve(puzzle: solved, limits: used) returned found
+      and solved == shown
+      and used == named
+      and found == reported
+  }
+
+  claim every report.describe returned described { result == 4 or io.printed() == described }
+
   options = cli.read<Options>("forcewin") catch e { return cli.report(e) }
   given = read_puzzle(options.file) catch e {
     return complain(:bad_input, match e {

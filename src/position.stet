@@ -56,6 +56,11 @@ pub fn square_at(row: Int, column: Int) -> Square { stride * row + column }
 
 // Returns a name such as c12, for the third column of the twelfth row.
 pub fn square_name(square: Square) -> Text {
+  claim if square % stride < max_side {
+    result.bytes
+      == ["abcdefghijklmnopqrstuvwxyz"[square % stride]] + signed_decimal(square / stride + 1)
+  }
+
   "{Char('a' + u8(square % stride))}{square / stride + 1}"
 }
 

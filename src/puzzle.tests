@@ -1,3 +1,7 @@
+import random
+import ./position { Length, Side, square_name }
+import ./samples { named, scattered }
+
 test "settings, comments and spaces are read" {
   puzzle = parse("\u{feff}// A comment: here\nlength: 3\r\nturn : o\n\nX . #\n*o. // two\n")
   expect puzzle.position.length == 3 and puzzle.attacker == :o
@@ -43,4 +47,28 @@ test "a game that's over is refused, even if the line is all neutral" {
 
 test "any text is either read or refused" (text: Text) {
   _ = parse(text) catch _ { return }
+}
+
+test "a diagram has each square under its letter and beside its number, and reads back" (
+  seed: u32,
+  length: Length,
+  side: Side,
+) {
+  var rng = random.new(seed)
+  board = scattered(edit rng, length, side, side * side / 2)
+  diagram = Puzzle { position: board, attacker: :x }.diagram()
+  rows = diagram.lines().map(line => line.words().list())
+  expect rows.size == side + 1 and rows[0].size == side
+
+  var drawing = "length: {length}\n"
+  for row in rows[1..] {
+    for column, letter in rows[0] {
+      name = "{letter}{row[0]}"
+      expect board.at(named(name)).symbol == row[column + 1] and square_name(named(name)) == name
+    }
+
+    drawing.add("{row[1..].join(" ")}\n")
+  }
+
+  expect parse(drawing).position == board
 }

@@ -3,8 +3,23 @@ import ./position { Player, Square, square_name }
 import ./puzzle { Puzzle }
 import ./solution { Answer, Solution, Stage, Threat, counter_threat }
 import ./solver { Limits, Outcome, Win }
+import ./transcript { Due, Phrase, Progress, Transcript, progress_after, wording }
 
 pub fn describe(puzzle: Puzzle, limits: Limits, outcome: Outcome) -> Text {
+  claim if outcome.verdict is :win(win) {
+    any said: Transcript {
+      result.bytes
+          == exercise(puzzle, win.solution)
+            + tree_text(said, win.solution, puzzle.attacker)
+            + "\n"
+            + shortness(win)
+            + " Examined "
+            + move_count(outcome.examined)
+            + ".\n"
+        and (win.solution.stages.is_empty() or said.tells(win.solution.stages, puzzle.attacker))
+    }
+  }
+
   attacker = puzzle.attacker.symbol
   examined = move_count(outcome.examined)
   within = if limits.within is some(moves) { " within {move_count(moves)}" } else { "" }
@@ -48,6 +63,11 @@ pub fn exercise(puzzle: Puzzle, found: Solution) -> Text {
 
 // A tree can run to many megabytes, so it's written in place.
 fn add_tree(edit text: Text, puzzle: Puzzle, found: Solution) {
+  claim any said: Transcript {
+    text.bytes == old text.bytes + tree_text(said, found, puzzle.attacker)
+      and (found.stages.is_empty() or said.tells(found.stages, puzzle.attacker))
+  }
+
   text.add("\nSolution\n1. {puzzle.attacker.symbol} {square_name(found.first_move)}")
   if found.stages.is_empty() {
     text.add(" wins\n")
@@ -63,11 +83,17 @@ fn add_tree(edit text: Text, puzzle: Puzzle, found: Solution) {
     stages: found.stages,
     attacker: puzzle.attacker,
     arrivals,
+    heading: proof_only(text.bytes),
     text: replace(edit text, ""),
   }
 
   writer.add_stage(found.stages.size - 1, 1)
   text = take writer.text
+}
+
+spec fn tree_text(said: Transcript, found: Solution, attacker: Player) -> [u8] {
+  rest = if found.stages.is_empty() { " wins\n" } else { said.text(attacker) }
+  "\nSolution\n1. " + attacker.symbol + " " + square_name(found.first_move) + rest
 }
 
 // A stage that several answers lead to is written out once, with a label for the others to cite.
@@ -77,46 +103,86 @@ type Writer {
   arrivals: List<Int>,
   labels: Map<Size, Int> = Map(),
   text: Text,
+  heading: ProofOnly<List<u8>>,
+  said: ProofOnly<Transcript> = proof_only(Transcript { phrases: [] }),
+}
+  claim @text.bytes == @heading + @said.text(@attacker)
+
+// A reader has followed all that was said, takes each label as it's meant, and expects this next.
+spec fn Writer.is_at(self, due: [Due]) -> Bool {
+  @progress() is some(progress)
+    and progress.due == due
+    and progress.labeled.size == @labels.size
+    and every index, label in @labels { progress.labeled.get(label - 1) == index }
+}
+
+spec fn Writer.progress(self) -> Progress? { progress_after(@said.phrases, @stages, @attacker) }
+
+spec fn Writer.due_later(self) -> [Due] {
+  progress = @progress() else return []
+  progress.due[..max(progress.due.size - 1, 0)]
 }
 
 // Finishes the line of the move that led to the stage, and adds a line for each defense.
-fn Writer.add_stage(edit self, index: Size, move_number: Int) {
+fn Writer.add_stage(edit self, index: Size, number: Int) {
+  spec later = (old self).due_later()
+  proved require @is_at(@due_later() + [Due { stage: index, number, nth: none }])
+  claim @is_at(later)
+  claim @stages == old @stages and @attacker == old @attacker and @heading == old @heading
+
   stage = @stages[index]
-  if stage.threat is :two_lines(_, _) {
-    @text.add(", and wins at {finish_names(stage.threat)}\n")
-    return
+  if stage.threat is :two_lines(a, b) { return @say(:wins_at(a, b)) }
+  if @labels.get(index) is some(label) { return @say(:as_in(label)) }
+
+  if @arrivals[index] > 1 { @labels[index] = @labels.size + 1 }
+  @say(:threatening(stage.threat, @labels.get(index)))
+  for nth, answer in stage.answers {
+    invariant @is_at(later + [Due { stage: index, number, nth }])
+
+    counter = counter_threat(stage.position, @attacker.opponent(), answer.defense)
+    @say(:answer(number, answer.defense, counter, answer.reply))
+    @add_stage(answer.next, number + 1)
   }
 
-  if @labels.get(index) is some(label) {
-    @text.add(", as in [{label}]\n")
-    return
-  }
+  @say(:elsewhere(number, stage.threat))
+}
 
-  @text.add(", threatening {plan(stage.threat)}")
-  if @arrivals[index] > 1 {
-    label = @labels.size + 1
-    @labels[index] = label
-    @text.add(" [{label}]")
-  }
+fn Writer.say(edit self, phrase: Phrase) {
+  claim @said.phrases == old @said.phrases + [phrase]
+  claim @progress() == (old self).progress()?.after(phrase, @stages, @attacker)
+  claim identical(self, Writer { ..old self, text: @text, said: @said })
 
-  @text.add("\n")
-  defender = @attacker.opponent()
-  indent = "  ".repeat(move_number)
-  for answer in stage.answers {
-    @text.add("{indent}{defender.symbol} {square_name(answer.defense)}")
-    if counter_threat(stage.position, defender, answer.defense) is some(square) {
-      @text.add(", threatening {square_name(square)}")
+  add_phrase(edit @text, phrase, @attacker)
+  @said = proof_only(Transcript { phrases: @said.phrases + [phrase] })
+}
+
+fn add_phrase(edit text: Text, phrase: Phrase, attacker: Player) {
+  claim text.bytes == old text.bytes + wording(phrase, attacker)
+
+  defender = attacker.opponent()
+  match phrase {
+    :threatening(threat, label) => {
+      text.add(", threatening {plan(threat)}")
+      if label is some(number) { text.add(" [{number}]") }
+      text.add("\n")
     }
-
-    @text.add(": {move_number + 1}. {@attacker.symbol} {square_name(answer.reply)}")
-    @add_stage(answer.next, move_number + 1)
+    :wins_at(a, b) => text.add(", and wins at {square_name(a)} or {square_name(b)}\n")
+    :as_in(label) => text.add(", as in [{label}]\n")
+    :answer(number, defense, counter, reply) => {
+      text.add("{"  ".repeat(number)}{defender.symbol} {square_name(defense)}")
+      if counter is some(square) { text.add(", threatening {square_name(square)}") }
+      text.add(": {number + 1}. {attacker.symbol} {square_name(reply)}")
+    }
+    :elsewhere(number, threat) => {
+      text.add("{"  ".repeat(number)}{defender.symbol} elsewhere: {number + 1}. ")
+      text.add("{attacker.symbol} {carried_out(threat)}\n")
+    }
   }
-
-  @text.add("{indent}{defender.symbol} elsewhere: {move_number + 1}. ")
-  @text.add("{@attacker.symbol} {carried_out(stage.threat)}\n")
 }
 
 fn plan(threat: Threat) -> Text {
+  claim result.bytes == transcript.aim(threat)
+
   match threat {
     :fork(square, _, _) => "a fork at {square_name(square)}"
     :line(_) | :two_lines(_, _) => finish_names(threat)
@@ -124,6 +190,8 @@ fn plan(threat: Threat) -> Text {
 }
 
 fn carried_out(threat: Threat) -> Text {
+  claim result.bytes == transcript.finish(threat)
+
   match threat {
     :fork(square, _, _) => "{square_name(square)}, and wins at {finish_names(threat)}"
     :line(_) | :two_lines(_, _) => "{finish_names(threat)} wins"

@@ -59,3 +59,27 @@ pub fn promising(edit rng: random.Rng, length: Length, side: Side, attacker: Pla
 
   Puzzle { position: plain, attacker }
 }
+
+// X has this many open threes to play, which come to nothing, and O has this many fours to throw in
+// at any time. The same positions are reached in so many orders that their costs grow very large.
+pub fn dead_ends(threes: Int, fours: Int) -> Text {
+  rows = List.filled(threes, "..XX..#") + List.filled(fours, "OOO..##")
+  rows.join("\n#######\n")
+}
+
+// X has hundreds of open threes to play, and each loses to O's fork at e24. With `has_way_out`, X
+// can first take that square with a three, which is the last of all the moves to be listed.
+pub fn crowded_field(has_stone: fn(Int) -> Bool, has_way_out: Bool) -> Text {
+  var rows = List.filled_by(19, row => {
+    List
+      .filled_by(26, column => if has_stone(row) and has_stone(column) { "X" } else { "." })
+      .join("")
+  })
+
+  stone = if has_way_out { "X" } else { "#" }
+  for row in ["#", "#######.", "######{stone}", "#####{stone}", ".OOO..", "###.", "##."] {
+    rows.push(row.pad_end(26, '#'))
+  }
+
+  rows.join("\n")
+}

@@ -28,7 +28,7 @@ pub type Finding = proved(Int) | disproved | out_of_budget
 pub type Search {
   board: Board,
   lister: Lister = Lister.new(),
-  table: Table = Table.new(),
+  pub readonly table: Table = Table.new(),
   pub readonly budget: Int,
   max_moves: Int = Int.max_value(),
   pub readonly examined: Int = 0,

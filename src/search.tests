@@ -1,7 +1,10 @@
 import random
+import ./groups { max_group }
 import ./model { has_chain, has_threat }
+import ./plain/solver as plain
 import ./puzzle
-import ./samples { double_three, scattered }
+import ./samples { crowded_field, dead_ends, double_three, named, scattered }
+import ./solver
 
 const plenty = 1_000_000
 
@@ -63,4 +66,65 @@ test "it finds a chain exactly when the plain version does" {
   }
 
   expect wins >= 20
+}
+
+// The tests below reach the parts of the search that ordinary positions don't. Each checks that it
+// got there, that the verdict is the one that the position was built to have, and that the plain
+// solver, which has none of those parts, examines the same moves.
+
+fn searched(drawing: Str) -> (Search, Finding) {
+  var search = Search.new(puzzle.parse(drawing).position, :x, plenty)
+  found = search.run(99)
+  (search, found)
+}
+
+fn agrees_with_plain(drawing: Str, budget: Int = plenty) -> Bool {
+  (given, limits) = (puzzle.parse(drawing), solver.Limits { budget })
+  solver.solve(given, limits) == plain.solve(given, limits)
+}
+
+fn Search.has_spilled_large_cost(self) -> Bool {
+  @table.spilled.any((_, costs) => 1 << 15 <= max(costs.to_succeed, costs.to_refute) <= max_cost)
+}
+
+test "a search whose costs are too large for an entry still rules out every chain" {
+  set_time_limit(120s)
+  (search, found) = searched(dead_ends(2, 6))
+  expect search.has_spilled_large_cost() and found == :disproved
+  expect agrees_with_plain(dead_ends(2, 6))
+}
+
+test "the one winning attack is found after hundreds of others have filled its group" {
+  set_time_limit(120s)
+  has_way_out = each(true, false)
+  drawing = crowded_field(at => at % 5 is 1 | 2, has_way_out)
+  (search, found) = searched(drawing)
+  expect search.table.find_group(start_key, :attacker).size == max_group
+  expect found == if has_way_out { :proved(4) } else { :disproved }
+  winner = start_key.after(:attacker, named("e24"))
+  expect search.table.spilled.has(winner.hash()) == has_way_out
+  expect agrees_with_plain(drawing)
+}
+
+test "a win is shortened in a search that has both full groups and large costs" {
+  set_time_limit(120s)
+  drawing = crowded_field(at => at % 3 == 1, true)
+  (search, found) = searched(drawing)
+  expect search.table.find_group(start_key, :attacker).size == max_group
+  expect search.has_spilled_large_cost()
+  limits = solver.Limits { budget: 25_000 }
+  :win(win) = solver.solve(puzzle.parse(drawing), limits).verdict else panic("no win was found")
+  expect found is :proved(first_length) and win.solution.moves() < first_length
+  expect agrees_with_plain(drawing, limits.budget)
+}
+
+test "lists of defenses on either side of the short row's size, and far beyond it" {
+  set_time_limit(120s)
+  fours = each(14, 15, 48)
+  rows = List.filled(fours, "OOO..#").chunks(4).map(row => row.join("").pad_end(24, '#'))
+  drawing = (["..XX..".pad_end(24, '#')] + rows).join("\n{"#".repeat(24)}\n")
+  var board = Board.new(puzzle.parse(drawing).position, :x), lister = Lister.new()
+  _ = board.play(:attacker, named("b1"))
+  expect lister.defenses(board, 99) == :open and lister.count == 3 + 2 * fours
+  expect finding(drawing) == :disproved and agrees_with_plain(drawing)
 }

@@ -109,7 +109,9 @@ pub const nowhere: u8 = max_group
 
 pub type Table {
   groups: Groups = Groups.new(),
-  spilled: Map<u64, Costs> = Map(),  // For costs that are too large, or whose group is full.
+
+  // For costs that are too large, or whose group is full.
+  pub readonly spilled: Map<u64, Costs> = Map(),
 
   // Wins that were too long for a later run. They're the answer if no shorter one is found.
   longer_wins: Map<u64, Int> = Map(),

@@ -13,13 +13,14 @@ import ./referee { shortest_chain }
 // The referee takes hundreds of times as long as the solver, so larger searches are left out.
 const budget = 600
 
-// Each length needs this many wins of five moves or more, and as many failures that took 50 moves.
-// Such wins are rare at 3 and above 6, and above 7 most of the time goes to building pattern
+// Each length needs this many wins of five moves or more, and this many failures that took 50
+// moves. Long wins are rare at 3 and above 6, and above 7 most of the time goes to building pattern
 // tables.
-table quota(length: Length) -> Int {
-  4..=6 => 30
-  8..=9 => 2
-  else  => 6
+table quota(length: Length) -> (Int, Int) {
+  4     => (30, 30)
+  5..=6 => (30, 150)
+  8..=9 => (2, 150)
+  else  => (6, 100)
 }
 
 const max_boards = 2000
@@ -96,7 +97,8 @@ fn compare(given: Puzzle, within: Int, found: Int?) {
 fn main() {
   for length in 3..=9 {
     var rng = random.new(length), seen = Seen {}, boards = 0
-    while min(seen.long_wins, seen.hard_failures) < quota(length) {
+    (long_wins, hard_failures) = quota(length)
+    while seen.long_wins < long_wins or seen.hard_failures < hard_failures {
       if boards == max_boards {
         fail error.other("too few hard positions of length {length}: {seen}")
       }

@@ -142,9 +142,6 @@ pub proof fn unblocked_fork_wins(
   prove forked == board.after(attacker, fork).after(defender, defense)
   opponent_is_unaffected(board.after(attacker, fork), defender, defense, a)
   opponent_is_unaffected(board.after(attacker, fork), defender, defense, b)
-  prove every square: Square { not wins_at(forked, defender, square) } by {
-    opponent_is_unaffected(defended, attacker, fork, square)
-  }
 
   two_lines_win(forked, attacker, a, b)
   prove is_winning_move(defended, attacker, fork, 2)

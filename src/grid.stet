@@ -100,7 +100,5 @@ proof fn runs_are_straight(
   prove every distance in -6..=6 {
     is_friend(board, player, square, direction.step, distance)
       == has_stone(board, player, row, column, direction, distance)
-  } by {
-    cases direction
   }
 }

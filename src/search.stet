@@ -310,21 +310,14 @@ inline fn Search.recall_moves<n>(
     }
 
     prove square >= square_count or @table.is_tagged(node.key.after(mover, square), group, place)
-    prove if @table.is_plain(group, moves_left) {
-      @table.usable(node.key.after(mover, square), group, place, moves_left) == costs
-    }
 
     moves.note(square, place, costs)
   })
 
-  prove is_rough or @table.is_plain(group, moves_left)
   moves.finish_notes()
   if not is_rough { return }
   for index, move in @lister.moves() {
     invariant moves.is_padded() and moves.are_valid_up_to(index, moves_left)
-    invariant every done in 0..index {
-      is_recalled(old @table, old moves, moves, done, mover, node, group)
-    }
 
     known =
       @table.confirm(node.key.after(mover, square_of(move)), group, moves.place(index), moves_left)

@@ -69,31 +69,52 @@ counter-threat that the defender can throw in: 8 of them make 3 MB of text, and 
     python3 bench/time_load.py tmp/load ./forcewin
 
 ## What's proved
-- A move makes a line exactly when it fills a run of `length` squares with its player's own and
-  neutral stones. That the board is read with holes all around it, so that no run crosses an edge, is
-  only tested.
-- Every winning tree is checked as it's found, and the program panics rather than print one that fails.
-  That check is proved: if a tree passes, its first move wins within the stated number of moves against
-  every legal defense, counter-threats included, and every later position in it is won too.
-- Taking back a move restores the packed board, and so the threat counts, exactly.
+- **Lines.** A move makes a line exactly when it fills `length` squares of the board in a straight line
+  with its player's own and neutral stones. So no line crosses a hole or an edge, on any board that was
+  read or that legal moves lead to. This is the rule that wins are checked by. The search's packed
+  lines are only tested.
+- **Wins.** Every winning tree is checked as it's found, and the program panics rather than print one
+  that fails, or that's longer than the search said or than `--within`. That check is proved: if a tree
+  passes, its own moves are legal, and they win within the stated number against every legal defense,
+  counter-threats included.
+- **The printed solution.** It has every answer of the tree and nothing else, with the right squares,
+  move numbers and indents. Each `as in [1]` cites the position that has that label, and a defense is
+  marked as threatening exactly when it threatens a line. All of it is printed, unless the exit code
+  is 4.
+- **The budget.** The verdict is undecided, or a win that may not be the shortest, exactly when the
+  budget refused the search a move. All of the budget has then been used, and more never is. "No chain",
+  exit code 1 and "no chain is shorter" only follow a search that finished, with a limit that's high
+  enough. That such a search missed nothing is only tested.
+- **Costs.** The search's estimates stay in their ranges, and no win that it finds is longer than the
+  moves that are left. Adding up the costs of a position's moves, however large they are, only decides
+  it if one move succeeds or all of them fail. Costs that are put at a place in the table read back from
+  there unchanged, and a move is only given a guess or what's stored under its own position's hash.
+  Finding a group of places, and moving it as the table grows, are only tested.
+- **Taking back.** Whenever the search, or the reading of its tree, takes back a move, the packed board
+  and the threat counts are exactly as they were, whatever was played in between. The table of lines
+  may have grown, but none of the readings that it had has changed.
 
 ## What's only tested
-- That the printed text matches the checked tree. A test reads printed solutions, and plays them against
-  every legal defense.
-- That no chain is missed, and that none is shorter when it says so. The search is compared with a
-  brute-force one on small boards. It tells positions apart by 48 bits of hash within a small group,
-  and finds cached lists of moves by 64 bits, so a collision could hide a win or fail the check, though
-  that's very unlikely.
-- That tuning changed no answer. The untuned solver is kept in src/plain/, and on real and generated
-  positions the two give the same tree and examine the same number of moves.
-- That finding no win is never called a loss, and that a spent budget is never called a finished search.
+- That no chain is missed, and that none is shorter when it says so.
+  - test/referee.stet is a second solver, which has no pattern table, hash or proof number. The two
+    agree on thousands of positions, for every length and on boards of up to 26 by 26. Those searches
+    take at most 600 moves and look for wins of at most 8. Both also meet brute force on small boards.
+  - Positions with known verdicts make a search fill a group of the table, list hundreds of moves,
+    store costs that are too large for an entry, and reach the limit of a sum.
+  - The search tells positions apart by 48 bits of hash within a small group, and finds cached lists of
+    moves by 64 bits. So a collision could hide a win or fail the check, though that's very unlikely.
+- That tuning changed no answer. The untuned solver is kept in src/plain/, and on real, generated and
+  contrived positions the two give the same tree and examine the same number of moves.
 - That the lookup tables, the threat counts and the lists of moves are right, by comparing them with
   plain versions.
+- How the input's characters and settings are read, and how the task and the board are printed.
+- The words of each verdict, which never call finding no win a loss.
 
 ## How it works
 | File in src/ | What it has |
 |-|-|
 | position.stet, puzzle.stet | The plain rules, and the input format |
+| grid.stet | The rule of a line in rows and columns, for proofs |
 | patterns.stet | The table that classifies a square of a packed line |
 | lines.stet | The table that classifies a whole packed line, filled in as lines come up |
 | board.stet | The packed lines, of which a move updates four |
@@ -102,4 +123,5 @@ counter-threat that the defender can throw in: 8 of them make 3 MB of text, and 
 | transpositions.stet, groups.stet | The search's table, which finds all of a position's moves in one lookup |
 | tree.stet, solver.stet | Reading out the winning tree, and shortening the win |
 | solution.stet, crowding.stet, game.stet | The check of a tree, and the meaning of a forced win that it's proved against |
-| report.stet, main.stet | The output and the command line |
+| report.stet, transcript.stet | The output, and what it means for that to tell a whole tree |
+| main.stet | The command line |

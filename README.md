@@ -89,7 +89,8 @@ counter-threat that the defender can throw in: 8 of them make 3 MB of text, and 
   moves that are left. Adding up the costs of a position's moves, however large they are, only decides
   it if one move succeeds or all of them fail. Costs that are put at a place in the table read back from
   there unchanged, and a move is only given a guess or what's stored under its own position's hash.
-  Finding a group of places, and moving it as the table grows, are only tested.
+  Finding a group of places, moving it as the table grows, and that the search puts each move's costs
+  under the right hash, are only tested.
 - **Taking back.** Whenever the search, or the reading of its tree, takes back a move, the packed board
   and the threat counts are exactly as they were, whatever was played in between. The table of lines
   may have grown, but none of the readings that it had has changed.
@@ -107,7 +108,8 @@ counter-threat that the defender can throw in: 8 of them make 3 MB of text, and 
   contrived positions the two give the same tree and examine the same number of moves.
 - That the lookup tables, the threat counts and the lists of moves are right, by comparing them with
   plain versions.
-- How the input's characters and settings are read, and how the task and the board are printed.
+- How the input's characters and settings are read, how the task and the board are printed, and that
+  only `--hide-solution` leaves the solution out.
 - The words of each verdict, which never call finding no win a loss.
 
 ## How it works

@@ -8,6 +8,10 @@ test "settings, comments and spaces are read" {
   expect puzzle.diagram() == "   a b c\n 1 X . #\n 2 * O .\n"
 }
 
+test "rows that end in a carriage return aren't joined into one" {
+  expect parse("XXX\rX..\r").diagram() == "   a b c\n 1 X X X\n 2 X . .\n"
+}
+
 test "by default X is to play, and five in a line wins" {
   puzzle = parse(".")
   expect puzzle.position.length == 5 and puzzle.attacker == :x

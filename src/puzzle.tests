@@ -76,3 +76,36 @@ test "a diagram has each square under its letter and beside its number, and read
 
   expect parse(drawing).position == board
 }
+
+test "a board reads as it was drawn, whatever its spaces, comments and line endings" (
+  seed: u32,
+  side: Side,
+) {
+  var rng = random.new(seed)
+  board = scattered(edit rng, 4, side, side * side / 2)
+  ending = each("\n", "\r\n", "\r")
+  var lines: List<Text> = ["length: 4"]
+  for row in 0..side {
+    if rng.below(3) == 0 { lines.push(["", " \t", "// X.O"][rng.below(3)]) }
+    symbols = List.filled_by(side, column => board.at(square_at(row, column)).symbol)
+    lines.push(symbols.join(["", " ", "\t"][rng.below(3)]) + ["", " // X"][rng.below(2)])
+  }
+
+  drawing = lines.join(ending)
+  expect parse(drawing).position == board and parse(drawing + ending).position == board
+  expect refusal("{drawing}{ending}?")
+    == BadPuzzle { line_number: lines.size + 1, problem: :unknown_symbol }
+}
+
+test "only a space or a tab is passed over between two squares of a row" {
+  for code in 0..=0xffff {
+    between = Char.of(u32(code)) else continue
+    board = parse("X{between}O").position catch _ { continue }
+    expect (board.width == 2) == (between is ' ' | '\t')
+  }
+}
+
+fn refusal(text: Str) -> BadPuzzle? {
+  _ = parse(text) catch bad { return bad }
+  none
+}

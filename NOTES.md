@@ -26,5 +26,5 @@ SPEC.md is a brief, so these were decided here. The owner may want them otherwis
 - A win's length counts the attacker's moves against the longest defense, including forced blocks and
   the move that makes the line. Only the whole win is shortened, so a side branch may not be the
   quickest.
-- In a drawing, spaces and blank lines are ignored, x and o may be in lower case, and `//` begins a
-  comment.
+- In a drawing, spaces, tabs and blank lines are ignored, x and o may be in lower case, and `//`
+  begins a comment. A line ends with LF, CR LF or CR.

@@ -24,6 +24,7 @@ pub fn BadPuzzle.message(self) -> Text {
 }
 
 const default_length = 5
+const line_ends = ascii_set("\r\n")
 
 // What has been read so far.
 type Draft { length: Length? = none, attacker: Player? = none, rows: List<Row> = [] }
@@ -35,12 +36,13 @@ pub fn parse(text: Str) -> Puzzle {
   claim if succeeds { is_framed(result.position) }
 
   var draft = Draft {}
-  for index, line in text.trim_prefix("\u{feff}").lines() {
+  tidied = text.trim_prefix("\u{feff}").replace("\r\n", "\n")
+  for index, line in tidied.split_in(line_ends) {
     (uncommented, _) = line.cut_text("//")
     if uncommented.is_blank() { continue }
     match uncommented.cut(':') {
       (name, some(value)) => draft.set(name.trim(), value.trim())
-      (row, none) => draft.add_row(index + 1, row)
+      (row, none) => draft.add_row(index + 1, row.trim())
     } catch problem {
       fail BadPuzzle { line_number: index + 1, problem }
     }
@@ -68,7 +70,7 @@ fn Draft.set(edit self, name: Str, value: Str) {
 fn Draft.add_row(edit self, line_number: Int, drawing: Str) {
   var contents = List<Content>()
   for symbol in drawing.bytes {
-    if symbol.is_space() { continue }
+    if symbol is ' ' | '\t' { continue }
     content = Content.all.first_where(each => each.symbol[0] == symbol.upper_ascii())
       else fail Problem.unknown_symbol
     contents.push(content)

@@ -25,3 +25,10 @@ grep -q '^1\. X r26, and wins at q26 or z26$' out
 "$PROGRAM" wide > out
 grep -q '^X to play and win in 11 moves' out
 grep -q '^No chain of threats is shorter' out
+
+# That solution is more than a pipe holds, so a reader who stops early never gets all of it.
+{ "$PROGRAM" wide 2> err || echo "$?" > code; } | head -n 1 > out
+if [ "$(cat code)" != 4 ] || [ -s err ]; then
+  echo "expected a quiet exit with 4 after a closed pipe, but got $(cat code err)"
+  exit 1
+fi

@@ -28,3 +28,4 @@ SPEC.md is a brief, so these were decided here. The owner may want them otherwis
   quickest.
 - In a drawing, spaces, tabs and blank lines are ignored, x and o may be in lower case, and `//`
   begins a comment. A line ends with LF, CR LF or CR.
+- If the output's reader stops early, as `head` does, the exit code is 4 and there's no message.

@@ -79,7 +79,9 @@ fn main() -> u8 {
     report.describe(given, limits, outcome)
   }
 
-  io.with_stdout(add => add(text)) catch e {
+  io.write_stdout(text) catch e {
+    // A reader such as `head` stops on purpose, and needs no message.
+    if e.reason is :closed { return Exit.output_failed.code }
     return complain(:output_failed, "the output is incomplete: {e}")
   }
 

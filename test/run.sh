@@ -29,5 +29,8 @@ expect_text out 'No forcing win found'
 expect_exit 2 "$PROGRAM" missing
 expect_text err 'no such file or folder'
 
+expect_exit 4 sh -c '"$PROGRAM" in > /dev/full'
+expect_text err 'the output is incomplete'
+
 expect_exit 0 "$PROGRAM" --help
 expect_text out usage

@@ -53,6 +53,15 @@ fn main() -> u8 {
     every solver.solve returned found { found.verdict is :win(_) }
   }
 
+  // The position that was read is solved once, within the limits that were asked for.
+  claim (read_puzzle returned _) == (solver.solve returned _) and solver.solve.calls.size <= 1
+  claim before solver.solve(solved, used) {
+    last read_puzzle returned drawn
+      and drawn == solved
+      and last cli.read<Options> returned asked
+      and used == solver.Limits { budget: asked.budget, within: asked.within }
+  }
+
   // The report is about the position that was solved, and all of it is printed.
   claim before report.describe(shown, named, reported) {
     last solver.solve(puzzle: solved, limits: used) returned found
@@ -62,6 +71,15 @@ fn main() -> u8 {
   }
 
   claim every report.describe returned described { result == 4 or io.printed() == described }
+
+  // Only --hide-solution leaves the report out, and then all of the win's exercise is printed.
+  claim solver.solve never called
+    or report.describe returned _
+    or (last cli.read<Options> returned asked
+      and asked.hide_solution
+      and last solver.solve(puzzle: solved) returned found
+      and found.verdict is :win(win)
+      and (result == 4 or io.printed() == report.exercise(solved, win.solution)))
 
   options = cli.read<Options>("forcewin") catch e { return cli.report(e) }
   given = read_puzzle(options.file) catch e {

@@ -20,6 +20,12 @@ pub fn describe(puzzle: Puzzle, limits: Limits, outcome: Outcome) -> Text {
     }
   }
 
+  // A failure is only reported as one to find a win, and a spent budget is given as the reason.
+  claim if outcome.verdict is :no_chain { result.starts_with("No forcing win found: ") }
+  claim if outcome.verdict is :undecided {
+    result.starts_with("No forcing win found: the search stopped at its budget of ")
+  }
+
   attacker = puzzle.attacker.symbol
   examined = move_count(outcome.examined)
   within = if limits.within is some(moves) { " within {move_count(moves)}" } else { "" }
@@ -44,6 +50,8 @@ pub fn describe(puzzle: Puzzle, limits: Limits, outcome: Outcome) -> Text {
 }
 
 fn shortness(win: Win) -> Str {
+  claim result.starts_with("No chain") == win.is_shortest
+
   if win.is_shortest {
     "No chain of threats is shorter."
   } else {

@@ -50,6 +50,18 @@ test "a search that was cut short says so" {
     """
 }
 
+const first_example: [u8] = embed "../examples/first.txt"
+
+test "a win that there wasn't the budget to shorten isn't called the shortest" {
+  hurried = report_on(first_example.utf8_lossy(), budget: 100)
+  expect hurried.starts_with("X to play and win in 6 moves.")
+  expect hurried.ends_with(
+    "\n\nThe budget ran out, so there may be a shorter chain. Examined 100 moves.\n"
+  )
+
+  expect report_on(first_example.utf8_lossy()).starts_with("X to play and win in 5 moves.")
+}
+
 // A reader who has only the printed solution, and plays it against every legal defense.
 type Reader { lines: List<Str>, attacker: Player }
 

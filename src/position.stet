@@ -116,6 +116,8 @@ fn Position.run(self, player: Player, square: Square, step: Int) -> Int {
 
 // Returns a square of a line that's already on the board, if there is one.
 pub fn Position.finished_line(self) -> Square? {
+  claim if result is some(square) { is_in_line(self, square) } else { is_unfinished(self) }
+
   for square in 0..square_count {
     for player in Player.all {
       if @squares[square].counts_for(player) and @makes_line(player, square) { return square }
@@ -123,6 +125,17 @@ pub fn Position.finished_line(self) -> Square? {
   }
 
   none
+}
+
+pub spec fn is_unfinished(board: Position) -> Bool {
+  every square: Square { not is_in_line(board, square) }
+}
+
+// The stone on this square is part of a winning line.
+pub spec fn is_in_line(board: Position, square: Square) -> Bool {
+  any player in Player.all {
+    is_friend(board, player, square, 0, 0) and is_line(board, player, square)
+  }
 }
 
 // The rule of the game: some `length` squares in a row include this one, and each of the others has

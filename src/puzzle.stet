@@ -33,7 +33,9 @@ type Draft { length: Length? = none, attacker: Player? = none, rows: List<Row> =
 type Row { line_number: Int, contents: List<Content> }
 
 pub fn parse(text: Str) -> Puzzle {
-  claim if succeeds { is_framed(result.position) }
+  claim if succeeds {
+    is_framed(result.position) and position.is_unfinished(result.position)
+  }
 
   var draft = Draft {}
   tidied = text.trim_prefix("\u{feff}").replace("\r\n", "\n")
@@ -85,7 +87,10 @@ fn Draft.add_row(edit self, line_number: Int, drawing: Str) {
 }
 
 fn Draft.finish(self) -> Puzzle {
-  claim if succeeds { is_framed(result.position) }
+  claim if succeeds {
+    is_framed(result.position) and position.is_unfinished(result.position)
+  }
+
   claim if succeeds {
     result.position.height == @rows.size and every row_index, row in @rows {
       result.position.width == row.contents.size and every column, content in row.contents {

@@ -33,6 +33,11 @@ pub fn solve(puzzle: Puzzle, limits: Limits) -> Outcome {
     :undecided => true
   }
 
+  // No check follows a failure, so it matters that the only search is of this puzzle.
+  claim before Search.new(start, attacker, _) {
+    start == puzzle.position and attacker == puzzle.attacker
+  }
+
   claim if result.verdict is :no_chain { was_ruled_out(limits.within else square_count) }
   claim if result.verdict is :win(win) {
     win.solution.moves() <= (limits.within else square_count)

@@ -28,6 +28,23 @@ test "counter-threats in any order share their stages" {
   expect found.moves() == 9 and found.stages.size < 4 * 3.pow(6) + 10
 }
 
+// X makes two threes at c3, which wins in 3 moves, and each of O's fours delays that by one.
+fn delayed_win(length: Int, fours: Int) -> Text {
+  three = "...{"X".repeat(length - 3)}.."
+  var rows = List.filled_by(three.size, row => "##{three[row..row + 1]}")
+  rows[2] = three
+  for _ in 0..fours { rows.append(["", "{"O".repeat(length - 2)}.."]) }
+  "length: {length}\n{rows.map(row => row.pad_end(three.size, '#')).join("\n")}"
+}
+
+test "a win that's longer than the referee looks for is found at each length, and no sooner" {
+  set_time_limit(120s)
+  given = puzzles.parse(delayed_win(each(3..=9), 6))
+  expect solve(given, plenty).verdict is :win(win) and win.is_shortest and win.solution.moves() == 9
+  expect solve(given, Limits { ..plenty, within: 9 }).verdict is :win(_)
+  expect solve(given, Limits { ..plenty, within: 8 }).verdict == :no_chain
+}
+
 test "no chain and no budget are different verdicts" {
   expect solve(puzzles.parse("XX..."), plenty).verdict == :no_chain
   expect solve(puzzles.parse(double_three), Limits { budget: 0 })

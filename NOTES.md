@@ -8,6 +8,12 @@ SPEC.md is a brief, so these were decided here. The owner may want them otherwis
 - **How large can a game be?** A line is packed into a machine word and columns are named a to z, so
   a board has at most 26 rows and 26 columns. The lookup table grows fourfold with each stone of the
   winning length, so that is from 3 to 9.
+- **Should `--hide-solution` warn that a shorter win may exist?** It doesn't. If the budget runs out
+  while a win is being shortened, a handout can say "win in 6 moves" where 5 are enough, as for
+  examples/first.txt with `--budget 100`. It could warn on standard error, or refuse.
+- **Should a solution's size have a limit?** It has none, since every defense has to be answered, and
+  each separate counter-threat triples it. So a contrived position can need gigabytes within the default
+  budget, even with `--hide-solution`. A limit would need a new verdict, for a win too large to check.
 
 ## Rules that must always hold
 1. A claimed win answers every legal defense, including a defender's own counter-threat, and takes

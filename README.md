@@ -58,7 +58,8 @@ position, it's written out once with a label such as `[1]`, and the others say `
 | `--hide-solution` | Prints just the task and the board, to hand out |
 
 With no file, it reads standard input. It exits with 0 for a win, 1 if no chain of threats wins, 2 for
-bad input, 3 if the budget ran out first, and 4 if the output couldn't be written.
+bad input, 3 if the budget ran out first, and 4 if the output couldn't be written. A panic exits with
+101, and running out of memory with 102.
 
 It examines about four million moves a second. The default budget takes about 2.5 seconds and 90 MB on
 examples/large.txt, and memory grows with the budget. A solution triples in size with each separate
@@ -72,15 +73,18 @@ counter-threat that the defender can throw in: 8 of them make 3 MB of text, and 
 - **Lines.** A move makes a line exactly when it fills `length` squares of the board in a straight line
   with its player's own and neutral stones. So no line crosses a hole or an edge, on any board that was
   read or that legal moves lead to. This is the rule that wins are checked by. The search's packed
-  lines are only tested.
+  lines are only tested. A board that already has a line is refused.
 - **Wins.** Every winning tree is checked as it's found, and the program panics rather than print one
   that fails, or that's longer than the search said or than `--within`. That check is proved: if a tree
   passes, its own moves are legal, and they win within the stated number against every legal defense,
   counter-threats included.
 - **The printed solution.** It has every answer of the tree and nothing else, with the right squares,
   move numbers and indents. Each `as in [1]` cites the position that has that label, and a defense is
-  marked as threatening exactly when it threatens a line. All of it is printed, unless the exit code
-  is 4.
+  marked as threatening exactly when it threatens a line.
+- **The command.** The position that was read is the one that's searched, with the `--budget` and
+  `--within` that were given. Only `--hide-solution` leaves a solution out. If a search ends in exit
+  code 0, 1 or 3, all of its report or exercise was printed. A report of no win begins "No forcing win
+  found".
 - **The budget.** The verdict is undecided, or a win that may not be the shortest, exactly when the
   budget refused the search a move. All of the budget has then been used, and more never is. "No chain",
   exit code 1 and "no chain is shorter" only follow a search that finished, with a limit that's high
@@ -101,16 +105,16 @@ counter-threat that the defender can throw in: 8 of them make 3 MB of text, and 
     agree on thousands of positions, for every length and on boards of up to 26 by 26. Those searches
     take at most 600 moves and look for wins of at most 8. Both also meet brute force on small boards.
   - Positions with known verdicts make a search fill a group of the table, list hundreds of moves,
-    store costs that are too large for an entry, and reach the limit of a sum.
+    store costs that are too large for an entry, and reach the limit of a sum. Others are won in 9
+    moves, at every length.
   - The search tells positions apart by 48 bits of hash within a small group, and finds cached lists of
     moves by 64 bits. So a collision could hide a win or fail the check, though that's very unlikely.
 - That tuning changed no answer. The untuned solver is kept in src/plain/, and on real, generated and
   contrived positions the two give the same tree and examine the same number of moves.
 - That the lookup tables, the threat counts and the lists of moves are right, by comparing them with
   plain versions.
-- How the input's characters and settings are read, how the task and the board are printed, and that
-  only `--hide-solution` leaves the solution out.
-- The words of each verdict, which never call finding no win a loss.
+- How the input's characters and settings are read, and how the task and the board are printed.
+- The rest of the words of each verdict, which never call finding no win a loss.
 
 ## How it works
 | File in src/ | What it has |

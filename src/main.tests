@@ -2,8 +2,14 @@
 import server/scenarios { CommandResult, run_command }
 import ./samples { double_three }
 
+const first_example: [u8] = embed "../examples/first.txt"
+
 fn with_tool(scene: fn()) {
-  files = [("easy", "length: 3\nturn: O\nO*.\n"), ("harder", double_three)]
+  files = [
+    ("easy", "length: 3\nturn: O\nO*.\n"),
+    ("harder", double_three),
+    ("first.txt", first_example.utf8_lossy()),
+  ]
   scenarios.run(main, autostart: false, files: files.map(x => (x.0, x.1.bytes)), scene)
 }
 
@@ -33,6 +39,70 @@ test "--hide-solution prints only the exercise, but still says why there's none"
     expect run_command("easy --hide-solution").stdout
       == "O to play and win in 1 move. A line of 3 wins.\n\n   a b c\n 1 O * .\n"
     expect run_command("harder --hide-solution --within 1") == run_command("harder --within 1")
+  })
+}
+
+const expected_warning = "forcewin: the budget ran out, so there may be a shorter chain. To search further, raise --budget.\n"
+
+fn first_handout(moves: Int) -> Text {
+  """
+    X to play and win in {moves} moves. A line of 5 wins.
+
+       a b c d e f g
+     1 . . O . . . .
+     2 X . . . . X .
+     3 . . . X X O O
+     4 * O . . X X .
+     5 . O . . . O X
+     6 . X . . . O .
+     7 . O . X . . #
+
+    """
+}
+
+test "a handout comes with a warning until every shorter chain has been ruled out" with scenarios {
+  with_tool(() => {
+    expect run_command("first.txt --budget 100 --hide-solution")
+      == CommandResult { stdout: first_handout(6), stderr: expected_warning }
+    expect run_command("first.txt --budget 386 --hide-solution")
+      == CommandResult { stdout: first_handout(5), stderr: expected_warning }
+    expect run_command("first.txt --budget 387 --hide-solution")
+      == CommandResult { stdout: first_handout(5) }
+  })
+}
+
+test "the warning is also given for O, with --within and from standard input" with scenarios {
+  with_tool(() => {
+    input = "length: 5\nturn: O\n..X....\nO....O.\n...OOXX\n*X..OO.\n.X...XO\n.O...X.\n.X.O..#\n"
+    expect run_command("--hide-solution --within 6 --budget 100", input: input) == CommandResult {
+      stdout: """
+        O to play and win in 6 moves. A line of 5 wins.
+
+           a b c d e f g
+         1 . . X . . . .
+         2 O . . . . O .
+         3 . . . O O X X
+         4 * X . . O O .
+         5 . X . . . X O
+         6 . O . . . X .
+         7 . X . O . . #
+
+        """,
+      stderr: expected_warning,
+    }
+  })
+}
+
+test "a report of no win gets no warning, even if the budget ran out" with scenarios {
+  with_tool(() => {
+    expect run_command("first.txt --within 5 --budget 100 --hide-solution") == CommandResult {
+      exit_code: 3,
+      stdout: """
+        No forcing win found: the search stopped at its budget of 100 moves.
+        X may still have one. To search further, raise --budget.
+
+        """,
+    }
   })
 }
 

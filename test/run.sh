@@ -1,6 +1,7 @@
 #!/bin/sh
 # Tests the output and exit codes of the built program, $PROGRAM. It runs in an empty folder.
 set -eu
+examples=$(dirname "$0")/../examples
 
 # Runs a command, saves what it prints in the files out and err, and checks its exit code.
 expect_exit() {
@@ -18,6 +19,17 @@ expect_text() {
   grep -qF -- "$2" "$1" || { echo "expected '$2' in $1, but got: $(cat "$1")"; exit 1; }
 }
 
+# Checks that the file has these lines and no others.
+expect_lines() {
+  file=$1
+  shift
+  for line in "$@"; do printf '%s\n' "$line"; done | diff - "$file"
+}
+
+# Descriptor 4 is a pipe whose reader has already gone.
+mkfifo pipe
+exec 3<> pipe 4> pipe 3<&-
+
 printf '.XX*..\n' > in
 expect_exit 0 "$PROGRAM" in
 expect_text out '1. X e1, and wins at a1 or f1'
@@ -31,6 +43,34 @@ expect_text err 'no such file or folder'
 
 expect_exit 4 sh -c '"$PROGRAM" in > /dev/full'
 expect_text err 'the output is incomplete'
+
+# The default budget runs out on this board, which has a win in 9.
+warning='forcewin: the budget ran out, so there may be a shorter chain. To search further, raise --budget.'
+expect_exit 0 "$PROGRAM" "$examples/scattered.txt" --hide-solution
+expect_lines out 'X to play and win in 18 moves. A line of 6 wins.' '' \
+  '   a b c d e f g h i j k l m n o p q r s t u v w x y z' \
+  "$(tail -n 26 "$examples/scattered.txt" | nl -w 2 -s ' ')"
+expect_lines err "$warning"
+
+# The warning follows the handout.
+cp "$examples/first.txt" first
+hurried='"$PROGRAM" first --budget 100 --hide-solution'
+expect_exit 0 sh -c "$hurried"
+mv out handout
+expect_exit 0 sh -c "$hurried 2>&1"
+expect_lines out "$(cat handout)" "$warning"
+
+# Losing the warning doesn't spoil the handout.
+for lost in '2> /dev/full' '2>&4' '2>&-'; do
+  expect_exit 0 sh -c "$hurried $lost"
+  diff handout out
+done
+
+# A handout that's lost gets no warning.
+expect_exit 4 sh -c "$hurried >&4"
+expect_lines err
+expect_exit 4 sh -c "$hurried > /dev/full"
+expect_lines err 'forcewin: the output is incomplete: "standard output": the disk is full'
 
 expect_exit 0 "$PROGRAM" --help
 expect_text out usage

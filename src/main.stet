@@ -7,6 +7,7 @@ import io
 import system
 import ./puzzle { Puzzle }
 import ./report
+import ./search { was_cut_short }
 import ./solver
 
 // Looks for a win by an unbroken chain of threats, in a game of making lines.
@@ -29,6 +30,8 @@ table Exit      | code: u8 {
   undecided     | 3
   output_failed | 4
 }
+
+const budget_warning: LogLine = "forcewin: the budget ran out, so there may be a shorter chain. To search further, raise --budget."
 
 fn read_puzzle(file: cli.File?) -> Puzzle {
   input = io.reader_or_stdin(file?.path())
@@ -80,6 +83,16 @@ fn main() -> u8 {
       and last solver.solve(puzzle: solved) returned found
       and found.verdict is :win(win)
       and (result == 4 or io.printed() == report.exercise(solved, win.solution)))
+
+  // A report says for itself that the budget cut the search short. Any other answer is followed by
+  // a warning exactly when it did, and nothing else is logged with an answer.
+  claim if result is 0 | 1 | 3 {
+    Log.line.calls.size == Int(was_cut_short() and report.describe never called)
+      and every Log.line(line) returned _ { line == budget_warning }
+  }
+
+  claim before io.write_stdout(_) { Log.line never called }
+  claim never uses Log except [Log.line]
 
   options = cli.read<Options>("forcewin") catch e { return cli.report(e) }
   given = read_puzzle(options.file) catch e {

@@ -106,6 +106,32 @@ test "a report of no win gets no warning, even if the budget ran out" with scena
   })
 }
 
+// Returns how many moves a report says were examined.
+fn examined_in(printed: Str) -> Int {
+  words = printed.words().list()
+  words[words.size - 2].to_int() else panic("the report ends with a count")
+}
+
+type SmallBudget = Int where 0 <= it <= 500
+type ShortWithin = Int where 4 <= it <= 8
+
+test "a shorter chain is mentioned once if a win needed more budget, and otherwise never" (
+  budget: SmallBudget,
+  within: ShortWithin,
+) with scenarios {
+  with_tool(() => {
+    needed = examined_in(run_command("first.txt --within {within}").stdout)
+    full = run_command("first.txt --within {within} --budget {budget}")
+    hidden = run_command("first.txt --within {within} --budget {budget} --hide-solution")
+    is_unsure_win = full.exit_code == 0 and budget < needed
+
+    expect full.stdout.contains("may be a shorter chain") == is_unsure_win and full.stderr == ""
+    expect hidden.stderr == if is_unsure_win { expected_warning } else { "" }
+    expect hidden.exit_code == full.exit_code
+    expect hidden.stdout == full.stdout.cut_text("\nSolution\n").0
+  })
+}
+
 test "each verdict has its own exit code" with scenarios {
   with_tool(() => {
     expect run_command("harder").exit_code == 0

@@ -51,6 +51,7 @@ pub fn describe(puzzle: Puzzle, limits: Limits, outcome: Outcome) -> Text {
 
 fn shortness(win: Win) -> Str {
   claim result.starts_with("No chain") == win.is_shortest
+  claim result.contains("may be a shorter chain") == not win.is_shortest
 
   if win.is_shortest {
     "No chain of threats is shorter."

@@ -8,9 +8,6 @@ SPEC.md is a brief, so these were decided here. The owner may want them otherwis
 - **How large can a game be?** A line is packed into a machine word and columns are named a to z, so
   a board has at most 26 rows and 26 columns. The lookup table grows fourfold with each stone of the
   winning length, so that is from 3 to 9.
-- **Should `--hide-solution` warn that a shorter win may exist?** It doesn't. If the budget runs out
-  while a win is being shortened, a handout can say "win in 6 moves" where 5 are enough, as for
-  examples/first.txt with `--budget 100`. It could warn on standard error, or refuse.
 - **Should a solution's size have a limit?** It has none, since every defense has to be answered, and
   each separate counter-threat triples it. So a contrived position can need gigabytes within the default
   budget, even with `--hide-solution`. A limit would need a new verdict, for a win too large to check.
@@ -23,6 +20,9 @@ SPEC.md is a brief, so these were decided here. The owner may want them otherwis
 3. The threat counts after taking back a move equal those before it.
 4. A neutral stone counts for both players, and no line crosses a hole or the edge of the board.
 5. If there's a winning chain of threats, a search with enough budget finds it.
+6. Whenever a win is printed with exit code 0, the user is told that a shorter chain may exist exactly
+   when the budget cut the search short, with or without `--hide-solution`, so long as standard error
+   can be written.
 
 ## Other rules
 - A position that already has a winning line, even one of only neutral stones, is refused.
@@ -34,4 +34,6 @@ SPEC.md is a brief, so these were decided here. The owner may want them otherwis
   quickest.
 - In a drawing, spaces, tabs and blank lines are ignored, x and o may be in lower case, and `//`
   begins a comment. A line ends with LF, CR LF or CR.
+- A handout's warning is given even if its number of moves happens to be the least. It's left out if
+  the handout couldn't be written. If only the warning can't be written, the exit code is still 0.
 - If the output's reader stops early, as `head` does, the exit code is 4 and there's no message.

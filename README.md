@@ -57,6 +57,12 @@ position, it's written out once with a label such as `[1]`, and the others say `
 | `--budget N` | Examines at most N moves, 10,000,000 by default. What's left after a win goes to finding a shorter one |
 | `--hide-solution` | Prints just the task and the board, to hand out |
 
+If the budget runs out before every shorter chain is ruled out, a win may take fewer moves than it says.
+The full report then ends by saying so. With `--hide-solution`, the handout stays as it is, the exit code
+is still 0, and this line follows on standard error:
+
+    forcewin: the budget ran out, so there may be a shorter chain. To search further, raise --budget.
+
 With no file, it reads standard input. It exits with 0 for a win, 1 if no chain of threats wins, 2 for
 bad input, 3 if the budget ran out first, and 4 if the output couldn't be written. A panic exits with
 101, and running out of memory with 102.
@@ -89,6 +95,10 @@ counter-threat that the defender can throw in: 8 of them make 3 MB of text, and 
   budget refused the search a move. All of the budget has then been used, and more never is. "No chain",
   exit code 1 and "no chain is shorter" only follow a search that finished, with a limit that's high
   enough. That such a search missed nothing is only tested.
+- **The warning.** A win with exit code 0 says that there may be a shorter chain exactly when the budget
+  refused the search a move: in the full report, or else once on standard error, after the handout.
+  Nothing else goes to standard error with exit code 0, 1 or 3. That a lost handout gets no warning, and
+  that a lost warning does no harm, are only tested.
 - **Costs.** The search's estimates stay in their ranges, and no win that it finds is longer than the
   moves that are left. Adding up the costs of a position's moves, however large they are, only decides
   it if one move succeeds or all of them fail. Costs that are put at a place in the table read back from

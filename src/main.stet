@@ -116,6 +116,11 @@ fn main() -> u8 {
     return complain(:output_failed, "the output is incomplete: {e}")
   }
 
+  // Pupils get the handout, so this goes to standard error. A line that's lost there is ignored.
+  if options.hide_solution and outcome.verdict is :win(win) and not win.is_shortest {
+    Log.line(budget_warning)
+  }
+
   match outcome.verdict {
     :win(_) => Exit.win.code
     :no_chain => Exit.no_chain.code

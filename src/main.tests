@@ -161,3 +161,23 @@ test "bad input is refused with a reason" with scenarios {
     expect run_command("easy --within 0").exit_code == 2
   })
 }
+
+test "--help and -h list the options, and a bad option points to them" with scenarios {
+  with_tool(() => {
+    expect run_command(each("--help", "-h", "easy --help")) == CommandResult {
+      stdout: """
+        usage: forcewin [options] [FILE]
+        Looks for a win by an unbroken chain of threats, in a game of making lines.
+          FILE             the position, which is otherwise read from standard input
+          --budget N       examine at most N moves (10000000 by default)
+          --within N       only look for wins in at most N moves
+          --hide-solution  print a win as just the exercise, to hand out
+          -h, --help
+
+        """,
+    }
+
+    expect run_command("--bad")
+      == CommandResult { exit_code: 2, stderr: "forcewin: unknown option --bad (see --help)\n" }
+  })
+}

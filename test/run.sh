@@ -74,3 +74,14 @@ expect_lines err 'forcewin: the output is incomplete: "standard output": the dis
 
 expect_exit 0 "$PROGRAM" --help
 expect_text out usage
+
+# Help that can't be written is reported as any other output is.
+for option in --help -h; do
+  for lost in '> /dev/full' '>&-'; do
+    expect_exit 4 sh -c "\"\$PROGRAM\" $option $lost"
+    expect_text err 'the output is incomplete'
+  done
+
+  expect_exit 4 sh -c "\"\$PROGRAM\" $option >&4"
+  expect_lines err
+done

@@ -5,6 +5,7 @@
 import cli
 import io
 import system
+import tasks
 import ./puzzle { Puzzle }
 import ./report
 import ./search { was_cut_short }
@@ -93,6 +94,14 @@ fn main() -> u8 {
 
   claim before io.write_stdout(_) { Log.line never called }
   claim never uses Log except [Log.line]
+
+  // Whatever was asked for, the exit code is 4 exactly when some of the output was lost.
+  claim (result == 4) == (io.write_stdout failed _)
+  claim result == 2 or io.write_stdout called
+
+  // Any other way to print, or to end the program, would choose the exit code itself.
+  claim Console.print never called and Console.line never called and tasks.Exit.quit never called
+  claim never uses Stdout except [io.write_stdout, cli.read, cli.report]
 
   options = cli.read<Options>("forcewin") catch e { return cli.report(e) }
   given = read_puzzle(options.file) catch e {

@@ -23,6 +23,8 @@ SPEC.md is a brief, so these were decided here. The owner may want them otherwis
 6. Whenever a win is printed with exit code 0, the user is told that a shorter chain may exist exactly
    when the budget cut the search short, with or without `--hide-solution`, so long as standard error
    can be written.
+7. Whatever was asked for, even the help, if it couldn't all be written to standard output, the exit
+   code is 4.
 
 ## Other rules
 - A position that already has a winning line, even one of only neutral stones, is refused.
@@ -36,4 +38,5 @@ SPEC.md is a brief, so these were decided here. The owner may want them otherwis
   begins a comment. A line ends with LF, CR LF or CR.
 - A handout's warning is given even if its number of moves happens to be the least. It's left out if
   the handout couldn't be written. If only the warning can't be written, the exit code is still 0.
-- If the output's reader stops early, as `head` does, the exit code is 4 and there's no message.
+- If the output's reader stops early, as `head` does, the exit code is 4 and there's no message. Any other
+  failure to write it says "the output is incomplete" on standard error.

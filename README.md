@@ -63,9 +63,9 @@ is still 0, and this line follows on standard error:
 
     forcewin: the budget ran out, so there may be a shorter chain. To search further, raise --budget.
 
-With no file, it reads standard input. It exits with 0 for a win, 1 if no chain of threats wins, 2 for
-bad input, 3 if the budget ran out first, and 4 if the output couldn't be written. A panic exits with
-101, and running out of memory with 102.
+With no file, it reads standard input. It exits with 0 for a win or for `--help`, 1 if no chain of threats
+wins, 2 for bad input, 3 if the budget ran out first, and 4 if the output couldn't be written. A panic
+exits with 101, and running out of memory with 102.
 
 It examines about four million moves a second. The default budget takes about 2.5 seconds and 90 MB on
 examples/large.txt, and memory grows with the budget. A solution triples in size with each separate
@@ -91,6 +91,9 @@ counter-threat that the defender can throw in: 8 of them make 3 MB of text, and 
   `--within` that were given. Only `--hide-solution` leaves a solution out. If a search ends in exit
   code 0, 1 or 3, all of its report or exercise was printed. A report of no win begins "No forcing win
   found".
+- **Lost output.** Short of a panic or running out of memory, the exit code is 4 exactly when a write to
+  standard output failed, whether of a report, a handout or the help. The message that goes with it, and
+  the help's text, are only tested.
 - **The budget.** The verdict is undecided, or a win that may not be the shortest, exactly when the
   budget refused the search a move. All of the budget has then been used, and more never is. "No chain",
   exit code 1 and "no chain is shorter" only follow a search that finished, with a limit that's high

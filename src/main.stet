@@ -43,6 +43,12 @@ fn complain(exit: Exit, message: Str) -> u8 {
   io.report(exit.code, "forcewin: {system.unquoted_line(message)}")
 }
 
+fn report_lost(lost: io.Error) -> u8 {
+  // A reader such as `head` stops on purpose, and needs no message.
+  if lost.reason is :closed { return Exit.output_failed.code }
+  complain(:output_failed, "the output is incomplete: {lost}")
+}
+
 fn main() -> u8 {
   // The exit code tells a finished search from one that was cut short.
   claim if result == 1 {
@@ -103,7 +109,13 @@ fn main() -> u8 {
   claim Console.print never called and Console.line never called and tasks.Exit.quit never called
   claim never uses Stdout except [io.write_stdout, cli.read, cli.report]
 
-  options = cli.read<Options>("forcewin") catch e { return cli.report(e) }
+  options = cli.read<Options>("forcewin", prints_help: false) catch e {
+    if e.reason is not :help { return cli.report(e) }
+    help = e.help.map(line => "{line}\n").join("")
+    io.write_stdout(help) catch lost { return report_lost(lost) }
+    return 0
+  }
+
   given = read_puzzle(options.file) catch e {
     return complain(:bad_input, match e {
       io.Error(reason) => "{reason}"
@@ -119,11 +131,7 @@ fn main() -> u8 {
     report.describe(given, limits, outcome)
   }
 
-  io.write_stdout(text) catch e {
-    // A reader such as `head` stops on purpose, and needs no message.
-    if e.reason is :closed { return Exit.output_failed.code }
-    return complain(:output_failed, "the output is incomplete: {e}")
-  }
+  io.write_stdout(text) catch lost { return report_lost(lost) }
 
   // Pupils get the handout, so this goes to standard error. A line that's lost there is ignored.
   if options.hide_solution and outcome.verdict is :win(win) and not win.is_shortest {

@@ -1,16 +1,7 @@
 # Notes
 
 ## Open questions
-SPEC.md is a brief, so these were decided here. The owner may want them otherwise.
-- **What is a threat?** A move after which the attacker could make a line at once, or could play a
-  fork, which is a move that leaves two squares to make a line on. Slower threats aren't followed.
-- **Does a line that's too long win?** Yes.
-- **How large can a game be?** A line is packed into a machine word and columns are named a to z, so
-  a board has at most 26 rows and 26 columns. The lookup table grows fourfold with each stone of the
-  winning length, so that is from 3 to 9.
-- **Should a solution's size have a limit?** It has none, since every defense has to be answered, and
-  each separate counter-threat triples it. So a contrived position can need gigabytes within the default
-  budget, even with `--hide-solution`. A limit would need a new verdict, for a win too large to check.
+None.
 
 ## Rules that must always hold
 1. A claimed win answers every legal defense, including a defender's own counter-threat, and takes
@@ -27,6 +18,12 @@ SPEC.md is a brief, so these were decided here. The owner may want them otherwis
    code is 4.
 
 ## Other rules
+- A threat is a move after which the attacker could make a line at once, or play a fork, which is a
+  move that leaves two squares to make a line on. Slower threats aren't followed.
+- A line that's too long wins.
+- A board is at most 26 by 26, and the length is from 3 to 9.
+- A solution's size has no limit, since every defense has to be answered.
+- The input's size has no limit.
 - A position that already has a winning line, even one of only neutral stones, is refused.
 - Players can't pass, and a full board is a win for nobody. The numbers of X's and O's needn't match.
 - An attacker who has to block a counter-threat keeps the chain only if a threat of their own is on

@@ -16,6 +16,12 @@ None.
    can be written.
 7. Whatever was asked for, even the help, if it couldn't all be written to standard output, the exit
    code is 4.
+8. A move is listed in a key, marked as winning or offered as better only if it wins in the stated
+   moves against every legal defense, whatever reply the pupil gave.
+9. The budget never changes a mark or a key. One budget covers the whole run, and if it's too small,
+   the opening lines of the full answer are followed by a notice, with exit code 3.
+10. Given enough budget, the key lists a move exactly when marking it alone exits with 0 and names
+    nothing better.
 
 ## Other rules
 - A threat is a move after which the attacker could make a line at once, or play a fork, which is a
@@ -30,10 +36,17 @@ None.
   the board after the block.
 - A win's length counts the attacker's moves against the longest defense, including forced blocks and
   the move that makes the line. Only the whole win is shortened, so a side branch may not be the
-  quickest.
+  quickest, and marking one may name a better move.
 - In a drawing, spaces, tabs and blank lines are ignored, x and o may be in lower case, and `//`
   begins a comment. A line ends with LF, CR LF or CR.
 - A handout's warning is given even if its number of moves happens to be the least. It's left out if
   the handout couldn't be written. If only the warning can't be written, the exit code is still 0.
 - If the output's reader stops early, as `head` does, the exit code is 4 and there's no message. Any other
   failure to write it says "the output is incomplete" on standard error.
+- A square in `--mark` is written as the program prints it, in either case. So `d04`, a space beside a
+  comma and a comma at the end are refused. The message gives the item as it was typed, and its number.
+- A reply of the pupil's may be any legal move, even one that ignores a threat or makes a line.
+- A mark is printed once it's certain, even if the budget then runs out in the search for a better move.
+  The exit code is then 3, even if that move broke the chain.
+- The budget counts the moves that a search chooses. It doesn't count the move that's being marked or
+  tried for the key, or the reply to a marked move that a search starts from.

@@ -25,6 +25,13 @@ data Node { key: Key, moves_left: Int }
 // A proof has the number of the attacker's moves that it takes.
 pub type Finding = proved(Int) | disproved | out_of_budget
 
+// The moves that a win has to begin with. Their squares have to be empty, and neither may make a
+// line. They aren't the search's own choice, so they don't count against its budget.
+pub type Opening =
+  | free
+  | attack(Square)
+  | exchange(Square, Square)  // An attack, and the defense to it.
+
 pub type Search {
   board: Board,
   lister: Lister = Lister.new(),
@@ -41,7 +48,7 @@ pub fn Search.new(start: Position, attacker: Player, budget: Int) -> Search {
 
 // Looks for a win in at most this many of the attacker's moves. A later run builds on an earlier
 // one's work, so it can't allow more moves, or it would trust disproofs that no longer hold.
-pub fn Search.run(edit self, max_moves: Int) -> Finding {
+pub fn Search.run(edit self, max_moves: Int, opening: Opening = :free) -> Finding {
   require 1 <= max_moves <= @max_moves
   claim @is_restored(old self)
   claim if result is :proved(moves) { moves <= max_moves }
@@ -52,9 +59,33 @@ pub fn Search.run(edit self, max_moves: Int) -> Finding {
 
   // No game has this many moves, and the table relies on a bound to tell its rare entries apart.
   root = Node { key: start_key, moves_left: min(max_moves, square_count) }
-  costs = @attack(root, Costs { to_succeed: no_limit, to_refute: no_limit })
-  if costs.to_succeed == 0 { return :proved(costs.win_moves()) }
+  costs = @decide(root, opening)
+  if costs.to_succeed == 0 {
+    return :proved(costs.win_moves() + Int(opening is not :free))
+  }
+
   if costs.to_refute == 0 { :disproved } else { :out_of_budget }
+}
+
+// Returns the attacker's costs after the opening.
+fn Search.decide(edit self, root: Node, opening: Opening) -> Costs {
+  unlimited = Costs { to_succeed: no_limit, to_refute: no_limit }
+  :attack(attack) | :exchange(attack, _) = opening else return @attack(root, unlimited)
+  if root.moves_left == 1 { return settled(:attacker, 0) }
+
+  attacked = root.after(:attacker, attack)
+  undo_attack = @board.play(:attacker, attack)
+  costs = if opening is :exchange(_, defense) {
+    undo_defense = @board.play(:defender, defense)
+    defended = @attack(attacked.after(:defender, defense), unlimited)
+    @board.take_back(undo_defense)
+    defended
+  } else {
+    @defend(attacked, unlimited).swapped()
+  }
+
+  @board.take_back(undo_attack)
+  costs
 }
 
 // Returns the shortest win that a run has proved. It uses up the search, so the table is freed.

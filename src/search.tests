@@ -1,9 +1,9 @@
 import random
 import ./groups { max_group }
-import ./model { has_chain, has_threat }
+import ./model { has_chain, has_threat, line_squares }
 import ./plain/solver as plain
 import ./puzzle
-import ./samples { crowded_field, dead_ends, double_three, named, scattered }
+import ./samples { crowded_field, dead_ends, double_three, empty_squares, named, scattered }
 import ./solver
 
 const plenty = 1_000_000
@@ -38,12 +38,44 @@ test "a search stops at its budget, and doesn't call that a disproof" {
   }
 }
 
+test "an opening is played first, and counts toward the win's length but not the budget" {
+  var search = Search.new(puzzle.parse(".XX*...").position, :x, 0)
+  expect search.run(9, :exchange(named("g1"), named("a1"))) == :out_of_budget
+  expect search.run(9, :exchange(named("e1"), named("a1"))) == :proved(2)
+  expect search.run(9, :attack(named("e1"))) == :proved(2)
+  expect search.run(1, :attack(named("e1"))) == :disproved
+}
+
 // Returns a small position in which X has no threat yet.
 fn small_position(edit rng: random.Rng) -> Position {
   loop {
     board = scattered(edit rng, 4, 5, 5 + rng.below(10))
     if not has_threat(board, :x) { return board }
   }
+}
+
+test "runs with different openings share a table, and each agrees with the plain version" {
+  set_time_limit(120s)
+  var rng = random.new(4), wins = 0, failures = 0
+  for _ in 0..25 {
+    start = small_position(edit rng)
+    var search = Search.new(start, :x, plenty)
+    for attack in empty_squares(start) {
+      attacked = start.after(:x, attack)
+      var is_won = has_threat(attacked, :x) and line_squares(attacked, :o).is_empty()
+      for defense in if is_won { empty_squares(attacked) } else { [] } {
+        has_win = has_chain(attacked.after(:o, defense), 3)
+        expect (search.run(4, :exchange(attack, defense)) is :proved(_)) == has_win
+        is_won = is_won and has_win
+        failures += Int(not has_win)
+      }
+
+      expect (search.run(4, :attack(attack)) is :proved(_)) == is_won
+      wins += Int(is_won)
+    }
+  }
+
+  expect wins >= 10 and failures >= 10
 }
 
 test "it finds a chain exactly when the plain version does" {

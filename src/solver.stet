@@ -2,7 +2,7 @@
 import ./game { is_winning_move }
 import ./position { square_count }
 import ./puzzle { Puzzle }
-import ./search { Search, was_cut_short }
+import ./search { Opening, Search, was_cut_short }
 import ./solution { Solution }
 
 // There's no case for a loss. A search that only follows threats can't show one.
@@ -38,10 +38,10 @@ pub fn solve(puzzle: Puzzle, limits: Limits) -> Outcome {
     start == puzzle.position and attacker == puzzle.attacker
   }
 
-  claim if result.verdict is :no_chain { was_ruled_out(limits.within else square_count) }
+  claim if result.verdict is :no_chain { was_ruled_out(limits.within else square_count, :free) }
   claim if result.verdict is :win(win) {
     win.solution.moves() <= (limits.within else square_count)
-      and (not win.is_shortest or was_ruled_out(win.solution.moves() - 1))
+      and (not win.is_shortest or was_ruled_out(win.solution.moves() - 1, :free))
   }
 
   claim result.examined <= max(limits.budget, 0)
@@ -50,7 +50,7 @@ pub fn solve(puzzle: Puzzle, limits: Limits) -> Outcome {
   var search = Search.new(puzzle.position, puzzle.attacker, limits.budget)
   match search.run(limits.within else square_count) {
     :proved(moves) => {
-      (length, is_shortest) = shorten(edit search, moves)
+      (length, is_shortest) = shorten(edit search, moves, :free)
       examined = search.examined
       solution = checked_solution(take search, puzzle, length)
       Outcome { verdict: :win(Win { solution, is_shortest }), examined }
@@ -60,24 +60,24 @@ pub fn solve(puzzle: Puzzle, limits: Limits) -> Outcome {
   }
 }
 
-// A search for wins of this many moves, or of more, finished and found none.
-spec fn was_ruled_out(moves: Int) -> Bool {
+// A search for wins with this opening, of this many moves or of more, finished and found none.
+spec fn was_ruled_out(moves: Int, opening: Opening) -> Bool {
   moves < 1
-    or any Search.run(_, max_moves) returned finding {
-      finding is :disproved and max_moves >= moves
+    or any Search.run(_, max_moves, tried) returned finding {
+      finding is :disproved and max_moves >= moves and tried == opening
     }
 }
 
 // The first win that's found tends to wander, which makes a poor exercise. This looks for shorter
 // ones, and returns the length that it got to and whether that's the shortest.
-fn shorten(edit search: Search, first_length: Int) -> (Int, Bool) {
+fn shorten(edit search: Search, first_length: Int, opening: Opening) -> (Int, Bool) {
   claim result.0 <= first_length and result.1 == not was_cut_short()
-  claim if result.1 { was_ruled_out(result.0 - 1) }
+  claim if result.1 { was_ruled_out(result.0 - 1, opening) }
   claim search.is_restored(old search) and (result.1 or search.is_spent())
 
   var length = first_length
   while length > 1 {
-    match search.run(length - 1) {
+    match search.run(length - 1, opening) {
       :proved(shorter) => length = shorter
       :disproved => break
       :out_of_budget => return (length, false)

@@ -69,6 +69,11 @@ pub fn Search.run(edit self, max_moves: Int, opening: Opening = :free) -> Findin
 
 // Returns the attacker's costs after the opening.
 fn Search.decide(edit self, root: Node, opening: Opening) -> Costs {
+  proved require 1 <= root.moves_left <= square_count
+  claim @is_restored(old self) and result.is_valid(root.moves_left - Int(opening is not :free))
+  claim result.is_open() == was_cut_short()
+  claim if was_cut_short() { @is_spent() }
+
   unlimited = Costs { to_succeed: no_limit, to_refute: no_limit }
   :attack(attack) | :exchange(attack, _) = opening else return @attack(root, unlimited)
   if root.moves_left == 1 { return settled(:attacker, 0) }

@@ -9,7 +9,7 @@ import tasks
 import ./puzzle { Puzzle }
 import ./report
 import ./search { was_cut_short }
-import ./solver
+import ./solver { Limits }
 
 // Looks for a win by an unbroken chain of threats, in a game of making lines.
 data Options {
@@ -44,12 +44,14 @@ fn complain(exit: Exit, message: Str) -> u8 {
 }
 
 fn report_lost(lost: io.Error) -> u8 {
+  claim result == 4
+
   // A reader such as `head` stops on purpose, and needs no message.
   if lost.reason is :closed { return Exit.output_failed.code }
   complain(:output_failed, "the output is incomplete: {lost}")
 }
 
-fn main() -> u8 {
+fn give_solution(given: Puzzle, limits: Limits, hides_solution: Bool) -> u8 {
   // The exit code tells a finished search from one that was cut short.
   claim if result == 1 {
     last solver.solve returned found and found.verdict is :no_chain
@@ -63,14 +65,9 @@ fn main() -> u8 {
     every solver.solve returned found { found.verdict is :win(_) }
   }
 
-  // The position that was read is solved once, within the limits that were asked for.
-  claim (read_puzzle returned _) == (solver.solve returned _) and solver.solve.calls.size <= 1
-  claim before solver.solve(solved, used) {
-    last read_puzzle returned drawn
-      and drawn == solved
-      and last cli.read<Options> returned asked
-      and used == solver.Limits { budget: asked.budget, within: asked.within }
-  }
+  // The position is solved once, within the limits.
+  claim solver.solve returned _ and solver.solve.calls.size <= 1
+  claim before solver.solve(solved, used) { solved == given and used == limits }
 
   // The report is about the position that was solved, and all of it is printed.
   claim before report.describe(shown, named, reported) {
@@ -83,13 +80,48 @@ fn main() -> u8 {
   claim every report.describe returned described { result == 4 or io.printed() == described }
 
   // Only --hide-solution leaves the report out, and then all of the win's exercise is printed.
-  claim solver.solve never called
-    or report.describe returned _
-    or (last cli.read<Options> returned asked
-      and asked.hide_solution
-      and last solver.solve(puzzle: solved) returned found
+  claim report.describe returned _
+    or (hides_solution
+      and last solver.solve returned found
       and found.verdict is :win(win)
-      and (result == 4 or io.printed() == report.exercise(solved, win.solution)))
+      and (result == 4 or io.printed() == report.exercise(given, win.solution)))
+
+  outcome = solver.solve(given, limits)
+  text = if hides_solution and outcome.verdict is :win(win) {
+    report.exercise(given, win.solution)
+  } else {
+    report.describe(given, limits, outcome)
+  }
+
+  io.write_stdout(text) catch lost { return report_lost(lost) }
+
+  // Pupils get the handout, so this goes to standard error. A line that's lost there is ignored.
+  if hides_solution and outcome.verdict is :win(win) and not win.is_shortest {
+    Log.line(budget_warning)
+  }
+
+  match outcome.verdict {
+    :win(_) => Exit.win.code
+    :no_chain => Exit.no_chain.code
+    :undecided => Exit.undecided.code
+  }
+}
+
+fn main() -> u8 {
+  // The position that was read gets one answer, which is the one that was asked for.
+  claim give_solution.calls.size == Int(read_puzzle returned _)
+  claim before give_solution(given, limits, hides_solution) {
+    last read_puzzle returned drawn
+      and drawn == given
+      and last cli.read<Options> returned asked
+      and limits == Limits { budget: asked.budget, within: asked.within }
+      and hides_solution == asked.hide_solution
+  }
+
+  // That answer chooses the exit code, and nothing else is printed with it.
+  claim every give_solution returned code { result == code }
+  claim read_puzzle returned _ or result is 0 | 2 | 4
+  claim io.write_stdout.calls.size <= 1
 
   // A report says for itself that the budget cut the search short. Any other answer is followed by
   // a warning exactly when it did, and nothing else is logged with an answer.
@@ -123,24 +155,6 @@ fn main() -> u8 {
     })
   }
 
-  limits = solver.Limits { budget: options.budget, within: options.within }
-  outcome = solver.solve(given, limits)
-  text = if options.hide_solution and outcome.verdict is :win(win) {
-    report.exercise(given, win.solution)
-  } else {
-    report.describe(given, limits, outcome)
-  }
-
-  io.write_stdout(text) catch lost { return report_lost(lost) }
-
-  // Pupils get the handout, so this goes to standard error. A line that's lost there is ignored.
-  if options.hide_solution and outcome.verdict is :win(win) and not win.is_shortest {
-    Log.line(budget_warning)
-  }
-
-  match outcome.verdict {
-    :win(_) => Exit.win.code
-    :no_chain => Exit.no_chain.code
-    :undecided => Exit.undecided.code
-  }
+  limits = Limits { budget: options.budget, within: options.within }
+  give_solution(given, limits, options.hide_solution)
 }

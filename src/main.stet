@@ -6,6 +6,8 @@ import cli
 import io
 import system
 import tasks
+import ./key
+import ./marksheet
 import ./puzzle { Puzzle }
 import ./report
 import ./search { was_cut_short }
@@ -17,7 +19,8 @@ data Options {
   budget: Budget = 10_000_000,  // examine at most N moves
   within: Within?,              // only look for wins in at most N moves
   hide_solution: Bool,          // print a win as just the exercise, to hand out
-}
+  key: Bool,                    // list every first move that wins in the fewest moves
+} where not (key and hide_solution), "give only one of --key and --hide-solution"
 
 type Budget = Int where it >= 0, "can't be negative"
 type Within = Int where it >= 1, "has to be at least 1"
@@ -107,6 +110,18 @@ fn give_solution(given: Puzzle, limits: Limits, hides_solution: Bool) -> u8 {
   }
 }
 
+fn give_key(given: Puzzle, limits: Limits) -> u8 {
+  var budget = limits.budget
+  (text, exit) = match key.find(given, limits.within, :all, edit budget) {
+    :wins(quickest) => (marksheet.key_line(given.attacker, quickest), Exit.win)
+    :no_chain(outcome) => (report.describe(given, limits, outcome), Exit.no_chain)
+    :unfinished => (marksheet.notice, Exit.undecided)
+  }
+
+  io.write_stdout(text) catch lost { return report_lost(lost) }
+  exit.code
+}
+
 fn main() -> u8 {
   // The position that was read gets one answer, which is the one that was asked for.
   claim give_solution.calls.size == Int(read_puzzle returned _)
@@ -156,5 +171,6 @@ fn main() -> u8 {
   }
 
   limits = Limits { budget: options.budget, within: options.within }
+  if options.key { return give_key(given, limits) }
   give_solution(given, limits, options.hide_solution)
 }

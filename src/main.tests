@@ -3,6 +3,7 @@ import server/scenarios { CommandResult, run_command }
 import ./samples { double_three }
 
 const first_example: [u8] = embed "../examples/first.txt"
+const played_example: [u8] = embed "../examples/played.txt"
 
 fn with_tool(scene: fn()) {
   files = [
@@ -172,6 +173,7 @@ test "--help and -h list the options, and a bad option points to them" with scen
           --budget N       examine at most N moves (10000000 by default)
           --within N       only look for wins in at most N moves
           --hide-solution  print a win as just the exercise, to hand out
+          --key            list every first move that wins in the fewest moves
           -h, --help
 
         """,
@@ -179,5 +181,47 @@ test "--help and -h list the options, and a bad option points to them" with scen
 
     expect run_command("--bad")
       == CommandResult { exit_code: 2, stderr: "forcewin: unknown option --bad (see --help)\n" }
+  })
+}
+
+const notice =
+  "The budget ran out, so this answer is unfinished. To search further, raise --budget.\n"
+
+test "--key lists every first move that wins in the fewest moves" with scenarios {
+  set_time_limit(120s)
+  with_tool(() => {
+    expect run_command("first.txt --key")
+      == CommandResult { stdout: "X wins in 5 moves, starting at e2, a3, c4, d4, d5 or e6.\n" }
+    expect run_command("--key", input: played_example)
+      == CommandResult { stdout: "X wins in 8 moves, starting at f9 only.\n" }
+    expect run_command("easy --key --budget 0")
+      == CommandResult { stdout: "O wins in 1 move, starting at c1 only.\n" }
+    expect run_command("--key --budget 0", input: "..XXX..")
+      == CommandResult { stdout: "X wins in 2 moves, starting at b1 or f1.\n" }
+  })
+}
+
+test "if no chain wins, --key gives the usual report" with scenarios {
+  with_tool(() => {
+    command = each("first.txt --within 4", "harder --within 1")
+    expect run_command("{command} --key") == run_command(command)
+    expect run_command("{command} --key").exit_code == 1
+  })
+}
+
+// A win is found within 100 moves, and is known to be the shortest after 387.
+test "a key that's cut short at any stage is just the notice" with scenarios {
+  with_tool(() => {
+    expect run_command("first.txt --key --budget {each(0, 100, 387, 500)}")
+      == CommandResult { exit_code: 3, stdout: notice }
+  })
+}
+
+test "only one kind of answer can be asked for" with scenarios {
+  with_tool(() => {
+    expect run_command("easy --key --hide-solution") == CommandResult {
+      exit_code: 2,
+      stderr: "forcewin: give only one of --key and --hide-solution (see --help)\n",
+    }
   })
 }

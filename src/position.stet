@@ -75,6 +75,16 @@ pub fn Position.is_empty(self, index: Int) -> Bool {
   @at(index) is :empty
 }
 
+// They're in reading order, which is by row and then by column.
+pub fn Position.empty_squares(self) -> List<Square> {
+  var squares = List<Square>()
+  for square in 0..square_count {
+    if @is_empty(square) { squares.push(square) }
+  }
+
+  squares
+}
+
 pub fn Position.after(self, player: Player, square: Square) -> Position {
   claim result.squares[square] == if player is :x { Content.x } else { Content.o }
   claim every other: Square { other == square or result.squares[other] == @squares[other] }

@@ -60,7 +60,7 @@ fn shortness(win: Win) -> Str {
   }
 }
 
-fn move_count(count: Int) -> Text {
+pub fn move_count(count: Int) -> Text {
   if count == 1 { "1 move" } else { "{count.with_commas()} moves" }
 }
 

@@ -95,7 +95,17 @@ fn Search.decide(edit self, root: Node, opening: Opening) -> Costs {
 
 // Returns the shortest win that a run has proved. It uses up the search, so the table is freed.
 pub fn Search.into_solution(take self, start: Position, attacker: Player) -> Solution {
-  tree.read_solution(@table, take @board, take @lister, start, attacker)
+  tree.read_solution(@table, take @board, take @lister, start, attacker, none)
+}
+
+// Returns the shortest win that runs have proved after this move, and leaves the table for more.
+pub fn Search.solution_after(
+  self,
+  start: Position,
+  attacker: Player,
+  first_move: Square,
+) -> Solution {
+  tree.read_solution(@table, @board, Lister.new(), start, attacker, first_move)
 }
 
 // This is the only test of the budget. It's made just when the search wants to play another move.

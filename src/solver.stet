@@ -1,6 +1,6 @@
 // Runs the search, and lets no win out until its tree has been checked.
 import ./game { is_winning_move }
-import ./position { square_count }
+import ./position { Square, square_count }
 import ./puzzle { Puzzle }
 import ./search { Opening, Search, was_cut_short }
 import ./solution { Solution }
@@ -91,11 +91,19 @@ fn checked_solution(take search: Search, puzzle: Puzzle, length: Int) -> Solutio
   claim result.is_win(puzzle.position, puzzle.attacker) and result.moves() <= length
 
   found = search.into_solution(puzzle.position, puzzle.attacker)
+  check(found, puzzle, length)
+  found
+}
+
+// Panics unless the search's tree shows that this move wins within the length.
+pub fn check_move(search: Search, puzzle: Puzzle, move: Square, length: Int) {
+  check(search.solution_after(puzzle.position, puzzle.attacker, move), puzzle, length)
+}
+
+fn check(found: Solution, puzzle: Puzzle, length: Int) {
   if not found.is_win(puzzle.position, puzzle.attacker) {
     panic("the search's winning tree leaves a defense unanswered")
   }
 
   if found.moves() > length { panic("the winning tree is longer than the search said") }
-
-  found
 }

@@ -14,16 +14,17 @@ type Builder {
   stage_by_key: Map<Key, Size> = Map(),
 }
 
-// The board has to be at the start.
+// The board has to be at the start. If no first move is given, it's that of the shortest known win.
 pub fn read_solution(
   table: Table,
   take board: Board,
   take lister: Lister,
   start: Position,
   attacker: Player,
+  given_move: Square?,
 ) -> Solution {
   var builder = Builder { table, attacker, board, lister }
-  first_move = builder.best_attack(start_key)
+  first_move = given_move else builder.best_attack(start_key)
   if not start.makes_line(attacker, first_move) {
     _ = builder.stage_after(start_key, start, first_move)
   }

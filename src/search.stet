@@ -8,7 +8,7 @@ import ./choices { Choices, Rank, cost_in, guess, index_in, rank_of }
 import ./groups { Group }
 import ./lines { Role }
 import ./position { Player, Position, Square, square_count }
-import ./solution { Solution }
+import ./solution { Solution, Threat }
 import ./threats { Lister, list_size, merit_of, square_of }
 import ./transpositions { Costs, Key, Table, impossible, max_cost, nowhere, start_key }
 import ./tree
@@ -91,6 +91,17 @@ fn Search.decide(edit self, root: Node, opening: Opening) -> Costs {
 
   @board.take_back(undo_attack)
   costs
+}
+
+// Returns the quickest threat that's on the board after this move, whether or not the move made it.
+pub fn Search.threat_after(edit self, attack: Square) -> Threat? {
+  claim @is_restored(old self)
+
+  undo = @board.play(:attacker, attack)
+  found = threats.main_threat(@board)
+  @board.take_back(undo)
+  (threat, _) = try found
+  threat
 }
 
 // Returns the shortest win that a run has proved. It uses up the search, so the table is freed.

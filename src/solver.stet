@@ -70,7 +70,7 @@ spec fn was_ruled_out(moves: Int, opening: Opening) -> Bool {
 
 // The first win that's found tends to wander, which makes a poor exercise. This looks for shorter
 // ones, and returns the length that it got to and whether that's the shortest.
-fn shorten(edit search: Search, first_length: Int, opening: Opening) -> (Int, Bool) {
+pub fn shorten(edit search: Search, first_length: Int, opening: Opening) -> (Int, Bool) {
   claim result.0 <= first_length and result.1 == not was_cut_short()
   claim if result.1 { was_ruled_out(result.0 - 1, opening) }
   claim search.is_restored(old search) and (result.1 or search.is_spent())

@@ -1,12 +1,14 @@
 // forcewin [OPTIONS] [FILE]
 //
 // Reads a position from the named file, or from standard input, and prints a forcing win as an
-// exercise with its solution.
+// exercise with its solution. It can also print an answer key, or mark a pupil's moves.
 import cli
 import io
 import system
 import tasks
+import ./attempt
 import ./key
+import ./marks
 import ./marksheet
 import ./puzzle { Puzzle }
 import ./report
@@ -20,12 +22,15 @@ data Options {
   within: Within?,              // only look for wins in at most N moves
   hide_solution: Bool,          // print a win as just the exercise, to hand out
   key: Bool,                    // list every first move that wins in the fewest moves
-} where not (key and hide_solution), "give only one of --key and --hide-solution"
+  mark: Text?,                  // mark a pupil's moves and the replies, such as d4,c5,c4
+}
+  where Int(key) + Int(mark is not none) + Int(hide_solution) <= 1,
+    "give only one of --key, --mark and --hide-solution"
 
 type Budget = Int where it >= 0, "can't be negative"
 type Within = Int where it >= 1, "has to be at least 1"
 
-Options is cli.Cli { file as "FILE" }
+Options is cli.Cli { file as "FILE", mark as "--mark MOVES" }
 
 table Exit      | code: u8 {
   win           | 0
@@ -122,6 +127,19 @@ fn give_key(given: Puzzle, limits: Limits) -> u8 {
   exit.code
 }
 
+fn give_marks(given: Puzzle, limits: Limits, list: Str) -> u8 {
+  line = attempt.parse(given, list) catch bad { return complain(:bad_input, bad.message()) }
+  marking = marks.mark_line(given, line, limits)
+  text = marksheet.mark_lines(given.attacker, limits.within, marking)
+  io.write_stdout(text) catch lost { return report_lost(lost) }
+
+  match marking.status {
+    :unbroken => Exit.win.code
+    :broken => Exit.no_chain.code
+    :unfinished => Exit.undecided.code
+  }
+}
+
 fn main() -> u8 {
   // The position that was read gets one answer, which is the one that was asked for.
   claim give_solution.calls.size == Int(read_puzzle returned _)
@@ -172,5 +190,6 @@ fn main() -> u8 {
 
   limits = Limits { budget: options.budget, within: options.within }
   if options.key { return give_key(given, limits) }
+  if options.mark is some(list) { return give_marks(given, limits, list) }
   give_solution(given, limits, options.hide_solution)
 }

@@ -85,3 +85,11 @@ for option in --help -h; do
   expect_exit 4 sh -c "\"\$PROGRAM\" $option >&4"
   expect_lines err
 done
+
+# So is a key or a mark, whatever the exit code would have been.
+for options in --key '--key --within 4' '--mark d4' '--mark a1' '--mark d4 --budget 1'; do
+  expect_exit 4 sh -c "\"\$PROGRAM\" first $options > /dev/full"
+  expect_text err 'the output is incomplete'
+  expect_exit 4 sh -c "\"\$PROGRAM\" first $options >&4"
+  expect_lines err
+done

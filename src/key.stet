@@ -1,8 +1,9 @@
 // Finds the first moves that win in the fewest moves.
-import ./position { Square }
+import ./game { is_winning_move }
+import ./position { Square, square_count }
 import ./puzzle { Puzzle }
-import ./search { Search }
-import ./solver { Limits, Outcome }
+import ./search { Search, was_cut_short }
+import ./solver { Limits, Outcome, was_ruled_out }
 
 // The moves are in reading order, and there's at least one.
 pub data Quickest { length: Int, moves: List<Square> }
@@ -17,6 +18,32 @@ pub type Wanted = all | first
 
 // Takes the moves that it examines out of the budget.
 pub fn find(puzzle: Puzzle, within: Int?, wanted: Wanted, edit budget: Int) -> Key {
+  claim if result is :wins(quickest) {
+    all_win(puzzle, quickest.moves, quickest.length)
+      and quickest.moves.size > 0
+      and quickest.length <= (within else square_count)
+  }
+
+  // Only a search that finished leaves a move out, or says that nothing wins or wins sooner.
+  claim if result is :wins(quickest) {
+    was_ruled_out(quickest.length - 1, :free)
+      and (wanted is :first
+        or every move: Square { was_tried(puzzle, quickest.moves, quickest.length, move) })
+  }
+
+  claim if result is :no_chain(outcome) {
+    outcome.verdict is :no_chain and was_ruled_out(within else square_count, :free)
+  }
+
+  claim before Search.new(start, attacker, _) {
+    start == puzzle.position and attacker == puzzle.attacker
+  }
+
+  claim (result is :unfinished) == was_cut_short()
+  claim if old budget >= 0 {
+    0 <= budget <= old budget and (budget == 0 or not was_cut_short())
+  }
+
   outcome = solver.solve(puzzle, Limits { budget, within })
   budget -= outcome.examined
   length = match outcome.verdict {
@@ -36,8 +63,20 @@ pub fn find(puzzle: Puzzle, within: Int?, wanted: Wanted, edit budget: Int) -> K
 
 // Returns the moves that win within the length, or none if the budget ran out.
 fn list_wins(edit search: Search, puzzle: Puzzle, length: Int, wanted: Wanted) -> List<Square>? {
+  proved require length >= 1
+  claim if result is some(moves) { all_win(puzzle, moves, length) }
+  claim if result is some(moves) and wanted is :all {
+    every move: Square { was_tried(puzzle, moves, length, move) }
+  }
+
+  claim (result is none) == was_cut_short()
+  claim search.is_restored(old search) and (result is not none or search.is_spent())
+
   var moves = List<Square>()
-  for move in puzzle.position.empty_squares() {
+  candidates = puzzle.position.empty_squares()
+  for index, move in candidates {
+    invariant every tried in candidates[..index] { was_tried(puzzle, moves, length, tried) }
+
     if not puzzle.position.makes_line(puzzle.attacker, move) {
       match search.run(length, :attack(move)) {
         :proved(_) => solver.check_move(search, puzzle, move, length)
@@ -51,4 +90,15 @@ fn list_wins(edit search: Search, puzzle: Puzzle, length: Int, wanted: Wanted) -
   }
 
   moves
+}
+
+pub spec fn all_win(puzzle: Puzzle, moves: [Square], length: Int) -> Bool {
+  every move in moves {
+    is_winning_move(puzzle.position, puzzle.attacker, move, length)
+  }
+}
+
+// If the move is legal, it's listed, or else a search found no win of this length after it.
+spec fn was_tried(puzzle: Puzzle, listed: [Square], length: Int, move: Square) -> Bool {
+  not puzzle.position.is_empty(move) or listed.has(move) or was_ruled_out(length, :attack(move))
 }

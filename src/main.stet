@@ -116,6 +116,22 @@ fn give_solution(given: Puzzle, limits: Limits, hides_solution: Bool) -> u8 {
 }
 
 fn give_key(given: Puzzle, limits: Limits) -> u8 {
+  claim key.find.calls.size == 1
+  claim before key.find(puzzle, within, wanted, budget) {
+    puzzle == given and wanted is :all and limits == Limits { budget, within }
+  }
+
+  claim every key.find returned found {
+    result == 4 or match found {
+      :wins(quickest) =>
+        result == 0 and io.printed() == marksheet.key_line(given.attacker, quickest)
+      :no_chain(outcome) => result == 1 and io.printed() == report.describe(given, limits, outcome)
+      :unfinished => result == 3 and io.printed() == marksheet.notice
+    }
+  }
+
+  claim result == 4 or (result == 3) == was_cut_short()
+
   var budget = limits.budget
   (text, exit) = match key.find(given, limits.within, :all, edit budget) {
     :wins(quickest) => (marksheet.key_line(given.attacker, quickest), Exit.win)
@@ -128,6 +144,28 @@ fn give_key(given: Puzzle, limits: Limits) -> u8 {
 }
 
 fn give_marks(given: Puzzle, limits: Limits, list: Str) -> u8 {
+  // A list is marked unless it's refused, and then nothing is printed.
+  claim (result == 2) == (attempt.parse failed _) and (result != 2 or io.write_stdout never called)
+  claim marks.mark_line.calls.size == Int(result != 2)
+  claim before marks.mark_line(puzzle, line, used) {
+    last attempt.parse(given, list) returned parsed
+      and line == parsed
+      and puzzle == given
+      and used == limits
+  }
+
+  claim every marks.mark_line returned marking {
+    result == 4
+      or (io.printed() == marksheet.mark_lines(given.attacker, limits.within, marking)
+        and result == match marking.status {
+          :unbroken => 0
+          :broken => 1
+          :unfinished => 3
+        })
+  }
+
+  claim result == 4 or (result == 3) == was_cut_short()
+
   line = attempt.parse(given, list) catch bad { return complain(:bad_input, bad.message()) }
   marking = marks.mark_line(given, line, limits)
   text = marksheet.mark_lines(given.attacker, limits.within, marking)
@@ -140,27 +178,49 @@ fn give_marks(given: Puzzle, limits: Limits, list: Str) -> u8 {
   }
 }
 
+spec fn was_given(given: Puzzle, limits: Limits) -> Bool {
+  last read_puzzle returned drawn
+    and drawn == given
+    and last cli.read<Options> returned asked
+    and limits == Limits { budget: asked.budget, within: asked.within }
+}
+
 fn main() -> u8 {
   // The position that was read gets one answer, which is the one that was asked for.
-  claim give_solution.calls.size == Int(read_puzzle returned _)
+  claim give_solution.calls.size + give_key.calls.size + give_marks.calls.size
+    == Int(read_puzzle returned _)
   claim before give_solution(given, limits, hides_solution) {
-    last read_puzzle returned drawn
-      and drawn == given
+    was_given(given, limits)
       and last cli.read<Options> returned asked
-      and limits == Limits { budget: asked.budget, within: asked.within }
+      and not asked.key
+      and asked.mark is none
       and hides_solution == asked.hide_solution
+  }
+
+  claim before give_key(given, limits) {
+    was_given(given, limits) and last cli.read<Options> returned asked and asked.key
+  }
+
+  claim before give_marks(given, limits, list) {
+    was_given(given, limits) and last cli.read<Options> returned asked and asked.mark == list
   }
 
   // That answer chooses the exit code, and nothing else is printed with it.
   claim every give_solution returned code { result == code }
+  claim every give_key returned code { result == code }
+  claim every give_marks returned code { result == code }
   claim read_puzzle returned _ or result is 0 | 2 | 4
   claim io.write_stdout.calls.size <= 1
 
-  // A report says for itself that the budget cut the search short. Any other answer is followed by
-  // a warning exactly when it did, and nothing else is logged with an answer.
+  // A report, a key or a marking says for itself that the budget cut the search short. Any other
+  // answer is followed by a warning exactly when it did, and nothing else is logged with an answer.
   claim if result is 0 | 1 | 3 {
-    Log.line.calls.size == Int(was_cut_short() and report.describe never called)
-      and every Log.line(line) returned _ { line == budget_warning }
+    Log.line.calls.size == Int(
+      was_cut_short()
+        and report.describe never called
+        and give_key never called
+        and give_marks never called
+    ) and every Log.line(line) returned _ { line == budget_warning }
   }
 
   claim before io.write_stdout(_) { Log.line never called }

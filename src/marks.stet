@@ -1,9 +1,11 @@
 // Marks each of the attacker's moves in a pupil's line.
+import ./attempt
+import ./game { has_no_line_square, is_winning_move, wins_at }
 import ./key
-import ./position { Square, square_count }
+import ./position { Player, Position, Square, square_count }
 import ./puzzle { Puzzle }
-import ./search { Search }
-import ./solver { Limits }
+import ./search { Search, was_cut_short }
+import ./solver { Limits, was_ruled_out }
 
 // A move gets the first of these that applies. Lengths count from the exercise's first move.
 pub type Ending =
@@ -30,9 +32,51 @@ data Turn { puzzle: Puzzle, played: Size, moves_left: Int }
 
 // The line has both players' moves, as `attempt.parse` returns them.
 pub fn mark_line(puzzle: Puzzle, line: [Square], limits: Limits) -> Marking {
+  proved require attempt.is_legal(puzzle, line)
+  claim every played, mark in result.marks {
+    2 * played < line.size
+      and mark.move == line[2 * played]
+      and mark.is_true(
+        attempt.position_after(puzzle, line, 2 * played),
+        puzzle.attacker,
+        played,
+        limits.within else square_count,
+      )
+  }
+
+  claim (result.status is :unfinished) == was_cut_short()
+
+  // Marking stops at the first move that breaks the chain, and otherwise at the end of the line.
+  claim every played, mark in result.marks {
+    played == result.marks.size - 1 or mark.ending is :wins(_)
+  }
+
+  claim match result.status {
+    :unbroken => 2 * result.marks.size >= line.size
+      and every mark in result.marks { mark.ending is :makes_line | :wins(_) }
+    :broken => result.marks.last() is some(mark) and mark.ending is not :makes_line | :wins(_)
+    :unfinished => true
+  }
+
   var turn = Turn { puzzle, played: 0, moves_left: limits.within else square_count }
   var marks = List<Mark>(), budget = limits.budget
   while 2 * turn.played < line.size {
+    invariant marks.size == turn.played and turn.puzzle.attacker == puzzle.attacker
+    invariant turn.puzzle.position == attempt.position_after(puzzle, line, 2 * turn.played)
+    invariant turn.played + turn.moves_left == (limits.within else square_count)
+    invariant not was_cut_short()
+    invariant every played, mark in marks {
+      2 * played < line.size
+        and mark.ending is :wins(_)
+        and mark.move == line[2 * played]
+        and mark.is_true(
+          attempt.position_after(puzzle, line, 2 * played),
+          puzzle.attacker,
+          played,
+          limits.within else square_count,
+        )
+    }
+
     move = line[2 * turn.played]
     ending = turn.judge(move, edit budget) else return Marking { marks, status: :unfinished }
     marks.push(Mark { move, ending })
@@ -56,6 +100,33 @@ pub fn mark_line(puzzle: Puzzle, line: [Square], limits: Limits) -> Marking {
   Marking { marks, status: :unbroken }
 }
 
+// What a mark says of a move, in a position that the attacker has taken `played` moves to reach.
+spec fn Mark.is_true(self, board: Position, attacker: Player, played: Int, within: Int) -> Bool {
+  @ending.is_true(board, attacker, @move, played, within)
+    and if @better is some(better) {
+      is_winning_move(board, attacker, better.move, better.length - played)
+        and better.length <= if @ending is :wins(length) { length - 1 } else { within }
+    }
+}
+
+spec fn Ending.is_true(
+  self,
+  board: Position,
+  attacker: Player,
+  move: Square,
+  played: Int,
+  within: Int,
+) -> Bool {
+  attacked = board.after(attacker, move)
+  (self is :makes_line) == wins_at(board, attacker, move) and match self {
+    :makes_line => true
+    :allows_line(first) => wins_at(attacked, attacker.opponent(), first)
+      and every earlier in 0..first { not wins_at(attacked, attacker.opponent(), earlier) }
+    :no_threat | :too_slow | :refuted(_) => has_no_line_square(attacked, attacker.opponent())
+    :wins(length) => is_winning_move(board, attacker, move, length - played) and length <= within
+  }
+}
+
 fn Turn.after(self, move: Square, reply: Square) -> Turn {
   attacker = @puzzle.attacker
   position = @puzzle.position.after(attacker, move).after(attacker.opponent(), reply)
@@ -64,6 +135,21 @@ fn Turn.after(self, move: Square, reply: Square) -> Turn {
 
 // Returns none if the budget ran out.
 fn Turn.judge(self, move: Square, edit budget: Int) -> Ending? {
+  proved require @puzzle.position.is_empty(move)
+  claim if result is some(ending) {
+    ending.is_true(@puzzle.position, @puzzle.attacker, move, @played, @played + @moves_left)
+      and @was_searched(move, ending)
+  }
+
+  claim before Search.new(start, attacker, _) {
+    start == @puzzle.position and attacker == @puzzle.attacker
+  }
+
+  claim (result is none) == was_cut_short()
+  claim if old budget >= 0 {
+    0 <= budget <= old budget and (budget == 0 or not was_cut_short())
+  }
+
   if @puzzle.position.makes_line(@puzzle.attacker, move) { return :makes_line }
   attacked = @puzzle.position.after(@puzzle.attacker, move)
   defenses = attacked.empty_squares()
@@ -83,6 +169,18 @@ fn Turn.judge(self, move: Square, edit budget: Int) -> Ending? {
 // The search would go to the most promising defense, so they're put to it one by one to find the
 // first that holds. A win has to be proved against all of them anyway.
 fn Turn.try_defenses(self, edit search: Search, move: Square, defenses: [Square]) -> Ending? {
+  proved require @moves_left >= 1
+  claim if result is some(ending) {
+    @was_searched(move, ending)
+      and (ending is :refuted(_)
+        or (ending is :wins(length)
+          and is_winning_move(@puzzle.position, @puzzle.attacker, move, length - @played)
+          and length - @played <= @moves_left))
+  }
+
+  claim (result is none) == was_cut_short()
+  claim search.is_restored(old search) and (result is not none or search.is_spent())
+
   var longest = 1
   for defense in defenses {
     match search.run(@moves_left, :exchange(move, defense)) {
@@ -95,4 +193,13 @@ fn Turn.try_defenses(self, edit search: Search, move: Square, defenses: [Square]
   (length, true) = solver.shorten(edit search, longest, :attack(move)) else return none
   solver.check_move(search, @puzzle, move, length)
   :wins(@played + length)
+}
+
+// Only a search that finished says that a defense holds, or that a move wins no sooner.
+spec fn Turn.was_searched(self, move: Square, ending: Ending) -> Bool {
+  match ending {
+    :refuted(defense) => was_ruled_out(@moves_left, :exchange(move, defense))
+    :wins(length) => was_ruled_out(length - @played - 1, :attack(move))
+    :makes_line | :allows_line(_) | :no_threat | :too_slow => true
+  }
 }

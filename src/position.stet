@@ -77,8 +77,13 @@ pub fn Position.is_empty(self, index: Int) -> Bool {
 
 // They're in reading order, which is by row and then by column.
 pub fn Position.empty_squares(self) -> List<Square> {
+  claim every square: Square { result.has(square) == @is_empty(square) }
+  claim result.is_sorted()
+
   var squares = List<Square>()
   for square in 0..square_count {
+    invariant squares.is_sorted() and every earlier in squares { earlier < square }
+
     if @is_empty(square) { squares.push(square) }
   }
 

@@ -116,6 +116,8 @@ pub fn Search.solution_after(
   attacker: Player,
   first_move: Square,
 ) -> Solution {
+  claim result.first_move == first_move
+
   tree.read_solution(@table, @board, Lister.new(), start, attacker, first_move)
 }
 

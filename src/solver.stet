@@ -61,7 +61,7 @@ pub fn solve(puzzle: Puzzle, limits: Limits) -> Outcome {
 }
 
 // A search for wins with this opening, of this many moves or of more, finished and found none.
-spec fn was_ruled_out(moves: Int, opening: Opening) -> Bool {
+pub spec fn was_ruled_out(moves: Int, opening: Opening) -> Bool {
   moves < 1
     or any Search.run(_, max_moves, tried) returned finding {
       finding is :disproved and max_moves >= moves and tried == opening
@@ -97,10 +97,23 @@ fn checked_solution(take search: Search, puzzle: Puzzle, length: Int) -> Solutio
 
 // Panics unless the search's tree shows that this move wins within the length.
 pub fn check_move(search: Search, puzzle: Puzzle, move: Square, length: Int) {
-  check(search.solution_after(puzzle.position, puzzle.attacker, move), puzzle, length)
+  claim is_winning_move(puzzle.position, puzzle.attacker, move, length)
+
+  found = search.solution_after(puzzle.position, puzzle.attacker, move)
+  check(found, puzzle, length)
+  proof if not puzzle.position.makes_line(puzzle.attacker, move) {
+    game.more_moves_help(
+      puzzle.position.after(puzzle.attacker, move),
+      puzzle.attacker,
+      found.moves() - 1,
+      length - 1,
+    )
+  }
 }
 
 fn check(found: Solution, puzzle: Puzzle, length: Int) {
+  claim found.is_win(puzzle.position, puzzle.attacker) and found.moves() <= length
+
   if not found.is_win(puzzle.position, puzzle.attacker) {
     panic("the search's winning tree leaves a defense unanswered")
   }

@@ -23,6 +23,8 @@ pub fn read_solution(
   attacker: Player,
   given_move: Square?,
 ) -> Solution {
+  claim given_move is none or given_move == result.first_move
+
   var builder = Builder { table, attacker, board, lister }
   first_move = given_move else builder.best_attack(start_key)
   if not start.makes_line(attacker, first_move) {

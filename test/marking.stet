@@ -2,8 +2,9 @@
 // defense, and asks the referee about the rest. It's a script because those are optimized.
 import error
 import random
+import /src/attempt
 import /src/key
-import /src/marks { Status }
+import /src/marks { Marking, Status }
 import /src/marksheet
 import /src/position { Content, Player, Position, Square, square_at, square_count, square_name }
 import /src/puzzle { Puzzle }
@@ -104,7 +105,7 @@ fn Model.key_line(self) -> Text {
 
 // Plays as a pupil who mostly finds a win and a defense. Returns the line, its marks and its
 // status.
-fn attempt(edit rng: random.Rng, start: Model) -> (List<Square>, Text, Status) {
+fn play_pupil(edit rng: random.Rng, start: Model) -> (List<Square>, Text, Status) {
   var model = start, line = List<Square>(), text = ""
   loop {
     wins = model.wins()
@@ -168,6 +169,11 @@ fn require_that(holds: Bool, given: Puzzle, problem: Str) {
   fail error.other("{problem}")
 }
 
+fn mark(given: Puzzle, list: Str, limits: Limits) -> Marking {
+  line = attempt.parse(given, list) catch bad { fail error.other("{bad.message()}") }
+  marks.mark_line(given, line, limits)
+}
+
 // Returns the key's line, which is empty if no chain wins.
 fn compare_key(given: Puzzle, model: Model) -> Text {
   var budget = plenty
@@ -181,7 +187,7 @@ fn compare_key(given: Puzzle, model: Model) -> Text {
   expected = model.key_line()
   require_that(text == expected, given, "the key is {text} and not {expected}")
   for move in open_squares(given.position) {
-    alone = marks.mark_line(given, [move], Limits { budget: plenty, within: model.within })
+    alone = mark(given, square_name(move), Limits { budget: plenty, within: model.within })
     is_best = alone.status is :unbroken and alone.marks[0].better is none
     is_listed = found is :wins(quickest) and quickest.moves.has(move)
     require_that(is_listed == is_best, given, "key and mark differ on {square_name(move)}")
@@ -192,12 +198,12 @@ fn compare_key(given: Puzzle, model: Model) -> Text {
 
 // Raises the budget until the answer is finished, and returns that.
 fn compare_marks(edit rng: random.Rng, given: Puzzle, model: Model) -> Text {
-  (line, expected, status) = attempt(edit rng, model)
+  (line, expected, status) = play_pupil(edit rng, model)
+  moves = line.map(move => square_name(move)).join(",")
   var budget = 0
   loop {
-    marking = marks.mark_line(given, line, Limits { budget, within: model.within })
+    marking = mark(given, moves, Limits { budget, within: model.within })
     text = marksheet.mark_lines(given.attacker, model.within, marking)
-    moves = line.map(move => square_name(move)).join(",")
     problem = "{moves} within {model.within else 0}, budget {budget}: {text} and not {expected}"
     if marking.status is not :unfinished {
       require_that(text == expected and marking.status == status, given, problem)

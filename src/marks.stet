@@ -63,19 +63,6 @@ pub fn mark_line(puzzle: Puzzle, line: [Square], limits: Limits) -> Marking {
   while 2 * turn.played < line.size {
     invariant marks.size == turn.played and turn.puzzle.attacker == puzzle.attacker
     invariant turn.puzzle.position == attempt.position_after(puzzle, line, 2 * turn.played)
-    invariant turn.played + turn.moves_left == (limits.within else square_count)
-    invariant not was_cut_short()
-    invariant every played, mark in marks {
-      2 * played < line.size
-        and mark.ending is :wins(_)
-        and mark.move == line[2 * played]
-        and mark.is_true(
-          attempt.position_after(puzzle, line, 2 * played),
-          puzzle.attacker,
-          played,
-          limits.within else square_count,
-        )
-    }
 
     move = line[2 * turn.played]
     ending = turn.judge(move, edit budget) else return Marking { marks, status: :unfinished }

@@ -70,3 +70,21 @@ test "a mark that's certain is kept if the budget runs out on a better move" {
   expect marking(double_three, "a1")
     == Marking { marks: [Mark { ..mark, better: better("e3", 3) }], status: :broken }
 }
+
+// Returns the least budget that finishes the marking.
+fn budget_needed(drawing: Str, list: Str) -> Int {
+  var budget = 0
+  while marking(drawing, list, budget: budget).status is :unfinished { budget += 1 }
+  budget
+}
+
+test "one budget covers all of a line's moves" {
+  first = budget_needed("{double_three}\n#######\n#OOO..#\n#######\n#OOO..#", "e3")
+  second = budget_needed(
+    "{double_three.replace(".X*....", ".X*.X..")}\n#######\n#OOOO.#\n#######\n#OOO..#",
+    "f9",
+  )
+
+  whole = budget_needed("{double_three}\n#######\n#OOO..#\n#######\n#OOO..#", "e3,e9,f9")
+  expect first > 0 and second > 0 and whole == first + second
+}

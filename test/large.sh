@@ -32,3 +32,27 @@ if [ "$(cat code)" != 4 ] || [ -s err ]; then
   echo "expected a quiet exit with 4 after a closed pipe, but got $(cat code err)"
   exit 1
 fi
+
+"$PROGRAM" wide --key > out
+grep -qx 'X wins in 11 moves, starting at e3 only.' out
+"$PROGRAM" wide --mark e3 > out
+grep -qx '1\. X e3 wins in 11 moves.' out
+
+# The longest line to mark. X puts off making a line until the largest board is almost full, and
+# the stones go in pairs so that they make no other.
+{
+  echo 'length: 9'
+  for _ in $(seq 25); do echo '..........................'; done
+  echo '.XXXXXXXX.................'
+} > patient
+moves=$(awk 'BEGIN {
+  for (row = 1; row <= 26; row++) for (column = row < 26 ? 0 : 10; column < 26; column++) {
+    player = (int(column / 2) + row + 1) % 2
+    squares[player, count[player]++] = sprintf("%c%d", 97 + column, row)
+  }
+  for (turn = 0; turn < 332; turn++) printf "%s,%s,", squares[1, turn], squares[0, turn]
+}')
+"$PROGRAM" patient --mark "${moves}j26" > out
+tail -n 3 out > last
+printf '%s\n' '332. X z26 wins in 333 moves.' '  Better is a26, which wins in 332 moves.' \
+  '333. X j26 makes a line.' | diff - last

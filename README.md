@@ -1,6 +1,7 @@
 # forcewin
 Finds forcing wins in invented games of making lines, and prints each as an exercise with every
-defense answered. A board can have holes, and neutral stones that count for both players.
+defense answered. It also gives an answer key, and marks a pupil's moves. A board can have holes, and
+neutral stones that count for both players.
 
     stet build -o forcewin
     ./forcewin examples/first.txt
@@ -56,6 +57,10 @@ position, it's written out once with a label such as `[1]`, and the others say `
 | `--within N` | Only looks for wins in at most N of the attacker's moves |
 | `--budget N` | Examines at most N moves, 10,000,000 by default. What's left after a win goes to finding a shorter one |
 | `--hide-solution` | Prints just the task and the board, to hand out |
+| `--key` | Lists every first move that wins in the fewest moves |
+| `--mark d4,c5,c4` | Marks each of the attacker's moves in a pupil's line |
+
+Only one of the last three can be given.
 
 If the budget runs out before every shorter chain is ruled out, a win may take fewer moves than it says.
 The full report then ends by saying so. With `--hide-solution`, the handout stays as it is, the exit code
@@ -75,6 +80,48 @@ counter-threat that the defender can throw in: 8 of them make 3 MB of text, and 
     python3 bench/make_load.py tmp/load
     python3 bench/time_load.py tmp/load ./forcewin
 
+## Keys and marks
+Here X is the player to move, and "first" means by row and then by column. A move wins in N if that's the
+length of the shortest chain of threats that goes on with it, counted from the exercise's first move. With
+`--within N`, only chains that end by X's Nth move count.
+
+    $ ./forcewin examples/first.txt --key
+    X wins in 5 moves, starting at e2, a3, c4, d4, d5 or e6.
+
+If no chain wins, `--key` gives the usual report and exits with 1.
+
+`--mark` takes X's move, O's reply and so on, in either letter case, and the line may stop anywhere.
+
+    $ ./forcewin examples/first.txt --mark d4,c5,c4,g4,e6,d5,d6,e5
+    1. X d4 wins in 5 moves.
+    2. X c4 wins in 5 moves.
+    3. X e6 wins in 5 moves.
+    4. X d6 breaks the chain: it lets O make a line at e5.
+      Better is e5, which wins in 5 moves.
+
+Each of X's moves gets the first of these endings that applies.
+
+| Ending | When |
+|-|-|
+| `makes a line.` | |
+| `breaks the chain: it lets O make a line at e5.` | It names the first such square |
+| `breaks the chain: it leaves no threat.` | A threat that was already there counts |
+| `is too slow to win within 4 moves.` | With `--within`, X's quickest threat is too late even if it's unanswered |
+| `breaks the chain: after O d5, no chain of threats wins.` | It names the first such reply, and any `--within` |
+| `wins in 5 moves.` | That's against O's best defense, whatever the pupil replied |
+
+If another move wins sooner, or wins where this one doesn't, `Better is` names the first of the quickest.
+Marking stops with exit code 1 at a move that breaks the chain or is too slow, and otherwise exits with 0.
+The whole list is checked first. If it's empty, or an item isn't a square, isn't empty when it's played or
+follows a line, the message names the first such item and the exit code is 2.
+
+One `--budget` covers the whole run. If it runs out, the lines that are certain are followed by this one,
+and the exit code is 3:
+
+    The budget ran out, so this answer is unfinished. To search further, raise --budget.
+
+A key or a mark has to rule out every quicker win, so it can need more budget than a solution does.
+
 ## What's proved
 - **Lines.** A move makes a line exactly when it fills `length` squares of the board in a straight line
   with its player's own and neutral stones. So no line crosses a hole or an edge, on any board that was
@@ -87,17 +134,27 @@ counter-threat that the defender can throw in: 8 of them make 3 MB of text, and 
 - **The printed solution.** It has every answer of the tree and nothing else, with the right squares,
   move numbers and indents. Each `as in [1]` cites the position that has that label, and a defense is
   marked as threatening exactly when it threatens a line.
+- **Keys and marks.** A move that's listed, marked as winning or offered as better wins within the stated
+  number against every legal defense, and within any `--within`. That's because its own tree is checked
+  on every call, as above. A marked line is legal, and each mark is about the position that it has
+  reached. "Makes a line" and "lets O make a line" are only said when true, the latter of the first
+  square. A better move has a lower number than a winning move that it's offered for. Marking stops at
+  the first move that breaks the chain or is too slow, and otherwise goes on to the end or until the
+  budget runs out. Putting all this into words is only tested.
+- **Unfinished keys and marks.** Unless output is lost, the exit code is 3 exactly when the budget refused
+  a search a move. No key, mark or better move comes from such a search. An empty square is only left out
+  of a key, and a reply is only said to break a chain, after a search that finished and found no win.
 - **The command.** The position that was read is the one that's searched, with the `--budget` and
-  `--within` that were given. Only `--hide-solution` leaves a solution out. If a search ends in exit
-  code 0, 1 or 3, all of its report or exercise was printed. A report of no win begins "No forcing win
-  found".
+  `--within` that were given, and it gets the kind of answer that was asked for. Without `--key` or
+  `--mark`, only `--hide-solution` leaves a solution out. With exit code 0, 1 or 3, all of the answer was
+  printed. A report of no win begins "No forcing win found". A list that's refused prints no marks.
 - **Lost output.** Short of a panic or running out of memory, the exit code is 4 exactly when a write to
-  standard output failed, whether of a report, a handout or the help. The message that goes with it, and
-  the help's text, are only tested.
+  standard output failed, whether of a report, a handout, a key, marks or the help. The message that goes
+  with it, and the help's text, are only tested.
 - **The budget.** The verdict is undecided, or a win that may not be the shortest, exactly when the
-  budget refused the search a move. All of the budget has then been used, and more never is. "No chain",
-  exit code 1 and "no chain is shorter" only follow a search that finished, with a limit that's high
-  enough. That such a search missed nothing is only tested.
+  budget refused the search a move. All of the budget has then been used, and more never is. A report of
+  "no chain", its exit code 1 and "no chain is shorter" only follow a search that finished, with a limit
+  that's high enough. That such a search missed nothing is only tested.
 - **The warning.** A win with exit code 0 says that there may be a shorter chain exactly when the budget
   refused the search a move: in the full report, or else once on standard error, after the handout.
   Nothing else goes to standard error with exit code 0, 1 or 3. That a lost handout gets no warning, and
@@ -122,6 +179,13 @@ counter-threat that the defender can throw in: 8 of them make 3 MB of text, and 
     moves, at every length.
   - The search tells positions apart by 48 bits of hash within a small group, and finds cached lists of
     moves by 64 bits. So a collision could hide a win or fail the check, though that's very unlikely.
+- That a key has all the quickest moves in order, that a mark's number is the least, that the first reply
+  or better move is named and none is missed, and when a move leaves no threat or is too slow.
+  test/marking.stet compares hundreds of answers, word for word, with a slow marker that asks the referee,
+  on boards of up to 9 by 8. It also checks that a key agrees with marking each move alone, and that a
+  smaller budget gives the opening lines of the full answer.
+- That the searches for a key or a marking share one budget, how a list's squares are read, and which
+  lists are refused.
 - That tuning changed no answer. The untuned solver is kept in src/plain/, and on real, generated and
   contrived positions the two give the same tree and examine the same number of moves.
 - That the lookup tables, the threat counts and the lists of moves are right, by comparing them with
@@ -143,4 +207,6 @@ counter-threat that the defender can throw in: 8 of them make 3 MB of text, and 
 | tree.stet, solver.stet | Reading out the winning tree, and shortening the win |
 | solution.stet, crowding.stet, game.stet | The check of a tree, and the meaning of a forced win that it's proved against |
 | report.stet, transcript.stet | The output, and what it means for that to tell a whole tree |
+| key.stet, marks.stet | The quickest first moves, and the mark for each of a pupil's moves |
+| attempt.stet, marksheet.stet | Reading a pupil's line, and the words of a key or a mark |
 | main.stet | The command line |

@@ -1,7 +1,12 @@
 # Notes
 
 ## Open questions
-None.
+- Should defenses share a line if they get the same reply, but different moves after it? Today they
+  don't, since one line could then give a win that doesn't work, against rule 1. After
+  `X e4: 2. O e3, and wins at f2 or b6`, the defense f2 also gets e3, but f2 is then taken. About one
+  solution in ten has such a pair. For about a third of the pairs, one defense's moves would also beat
+  the other, though often more slowly. Those are kept apart too, so that each defense gets the answer
+  that the search found for it and that was checked.
 
 ## Rules that must always hold
 1. A claimed win answers every legal defense, including a defender's own counter-threat, and takes
@@ -22,6 +27,8 @@ None.
    the opening lines of the full answer are followed by a notice, with exit code 3.
 10. Given enough budget, the key lists a move exactly when marking it alone exits with 0 and names
     nothing better.
+11. Sharing lines never gives a solution more lines than it would have with one for each defense.
+12. Labels count from 1 in the order they're printed, and each is cited further down.
 
 ## Other rules
 - A threat is a move after which the attacker could make a line at once, or play a fork, which is a
@@ -37,6 +44,10 @@ None.
 - A win's length counts the attacker's moves against the longest defense, including forced blocks and
   the move that makes the line. Only the whole win is shortened, so a side branch may not be the
   quickest, and marking one may name a better move.
+- Defenses to one move share a line if they get the same reply and all that follows it is the same,
+  down to which later defenses are marked `threatening`. One that's marked itself never shares a line.
+- A shared line is written out, or says `as in`, as its first defense's line would. A label on it or
+  below it stands for the position after any of its defenses.
 - In a drawing, spaces, tabs and blank lines are ignored, x and o may be in lower case, and `//`
   begins a comment. A line ends with LF, CR LF or CR.
 - A handout's warning is given even if its number of moves happens to be the least. It's left out if

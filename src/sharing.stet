@@ -1,0 +1,66 @@
+// Decides which of a solution's defenses share a line.
+//
+// The same reply isn't enough, since one defense may take a square that the win against another
+// needs. So all that follows the reply has to be the same too.
+import ./position { Player, Square }
+import ./solution { Answer, Stage, counter_threat }
+
+pub type Matcher {
+  pub readonly stages: [Stage],
+  pub readonly defender: Player,
+  alike: Set<(Size, Size)> = Set(),  // Many branches can lead to the same pair of stages.
+}
+
+pub fn Matcher.new(stages: [Stage], defender: Player) -> Matcher { Matcher { stages, defender } }
+
+// Removes and returns the answers that go on the line of `first`. All of them are the stage's.
+pub fn Matcher.take_sharers(
+  edit self,
+  stage: Stage,
+  first: Answer,
+  edit left: List<Answer>,
+) -> List<Answer> {
+  if not left.any(other => other.reply == first.reply)
+      or threat_of(stage, @defender, first) is not none {
+    return []
+  }
+
+  var sharers = List<Answer>(), others = List<Answer>()
+  for other in left {
+    if other.reply == first.reply
+        and threat_of(stage, @defender, other) is none
+        and @are_alike(first.next, other.next) {
+      sharers.push(other)
+    } else {
+      others.push(other)
+    }
+  }
+
+  left = others
+  sharers
+}
+
+// Returns whether the two stages would be written out in the same words, all the way down.
+fn Matcher.are_alike(edit self, a: Size, b: Size) -> Bool {
+  one = @stages[a]
+  other = @stages[b]
+  if one.threat != other.threat or one.answers.size != other.answers.size { return false }
+  if one.answers.is_empty() or @alike.has((a, b)) { return true }
+
+  for nth, answer in one.answers {
+    twin = other.answers[nth]
+    if answer.defense != twin.defense
+        or answer.reply != twin.reply
+        or threat_of(one, @defender, answer) != threat_of(other, @defender, twin)
+        or not @are_alike(answer.next, twin.next) {
+      return false
+    }
+  }
+
+  @alike.add((a, b))
+  true
+}
+
+fn threat_of(stage: Stage, defender: Player, answer: Answer) -> Square? {
+  counter_threat(stage.position, defender, answer.defense)
+}

@@ -1,6 +1,8 @@
 // Words a search's outcome: a win as an exercise and its solution, or else why there's none.
+import ./labels { Citations, citations }
 import ./position { Player, Square, square_name }
 import ./puzzle { Puzzle }
+import ./sharing { Matcher }
 import ./solution { Answer, Solution, Stage, Threat, counter_threat }
 import ./solver { Limits, Outcome, Win }
 import ./transcript { Due, Phrase, Progress, Transcript, progress_after, wording }
@@ -83,20 +85,16 @@ fn add_tree(edit text: Text, puzzle: Puzzle, found: Solution) {
     return
   }
 
-  var arrivals = List.filled(found.stages.size, 0)
-  for stage in found.stages {
-    for answer in stage.answers { arrivals[answer.next] += 1 }
-  }
-
+  var matcher = Matcher.new(found.stages, puzzle.attacker.opponent())
   var writer = Writer {
     stages: found.stages,
     attacker: puzzle.attacker,
-    arrivals,
+    citations: citations(edit matcher),
     heading: proof_only(text.bytes),
     text: replace(edit text, ""),
   }
 
-  writer.add_stage(found.stages.size - 1, 1)
+  writer.add_stage(found.stages.size - 1, 1, edit matcher)
   text = take writer.text
 }
 
@@ -105,11 +103,11 @@ spec fn tree_text(said: Transcript, found: Solution, attacker: Player) -> [u8] {
   "\nSolution\n1. " + attacker.symbol + " " + square_name(found.first_move) + rest
 }
 
-// A stage that several answers lead to is written out once, with a label for the others to cite.
+// A stage that several lines lead to is written out once, with a label for the others to cite.
 type Writer {
   stages: [Stage],
   attacker: Player,
-  arrivals: List<Int>,
+  citations: Citations,
   labels: Map<Size, Int> = Map(),
   text: Text,
   heading: ProofOnly<List<u8>>,
@@ -132,10 +130,10 @@ spec fn Writer.due_later(self) -> [Due] {
   progress.due[..max(progress.due.size - 1, 0)]
 }
 
-// Finishes the line of the move that led to the stage, and adds a line for each defense.
-fn Writer.add_stage(edit self, index: Size, number: Int) {
+// Finishes the line of the move that led to the stage, and adds the lines of its defenses.
+fn Writer.add_stage(edit self, index: Size, number: Int, edit matcher: Matcher) {
   spec later = (old self).due_later()
-  proved require @is_at(@due_later() + [Due { stage: index, number, nth: none }])
+  proved require @is_at(@due_later() + [Due { stage: index, number, left: none }])
   claim @is_at(later)
   claim @stages == old @stages and @attacker == old @attacker and @heading == old @heading
 
@@ -143,14 +141,17 @@ fn Writer.add_stage(edit self, index: Size, number: Int) {
   if stage.threat is :two_lines(a, b) { return @say(:wins_at(a, b)) }
   if @labels.get(index) is some(label) { return @say(:as_in(label)) }
 
-  if @arrivals[index] > 1 { @labels[index] = @labels.size + 1 }
+  if @citations.is_cited[index] { @labels[index] = @labels.size + 1 }
   @say(:threatening(stage.threat, @labels.get(index)))
-  for nth, answer in stage.answers {
-    invariant @is_at(later + [Due { stage: index, number, nth }])
+  var left = copy stage.answers
+  while not left.is_empty() {
+    invariant @is_at(later + [Due { stage: index, number, left }])
 
+    answer = left.remove(0)
+    others = matcher.take_sharers(stage, answer, edit left).map(other => other.defense)
     counter = counter_threat(stage.position, @attacker.opponent(), answer.defense)
-    @say(:answer(number, answer.defense, counter, answer.reply))
-    @add_stage(answer.next, number + 1)
+    @say(:answer(number, answer.defense, others, counter, answer.reply))
+    @add_stage(answer.next, number + 1, edit matcher)
   }
 
   @say(:elsewhere(number, stage.threat))
@@ -177,8 +178,9 @@ fn add_phrase(edit text: Text, phrase: Phrase, attacker: Player) {
     }
     :wins_at(a, b) => text.add(", and wins at {square_name(a)} or {square_name(b)}\n")
     :as_in(label) => text.add(", as in [{label}]\n")
-    :answer(number, defense, counter, reply) => {
+    :answer(number, defense, others, counter, reply) => {
       text.add("{"  ".repeat(number)}{defender.symbol} {square_name(defense)}")
+      add_alternatives(edit text, others)
       if counter is some(square) { text.add(", threatening {square_name(square)}") }
       text.add(": {number + 1}. {attacker.symbol} {square_name(reply)}")
     }
@@ -187,6 +189,14 @@ fn add_phrase(edit text: Text, phrase: Phrase, attacker: Player) {
       text.add("{attacker.symbol} {carried_out(threat)}\n")
     }
   }
+}
+
+fn add_alternatives(edit text: Text, others: [Square]) {
+  claim text.bytes == old text.bytes + transcript.alternatives(others)
+
+  last = others.last() else return
+  for square in others[..others.size - 1] { text.add(", {square_name(square)}") }
+  text.add(" or {square_name(last)}")
 }
 
 fn plan(threat: Threat) -> Text {

@@ -25,11 +25,10 @@ test "an exercise shows its board, and its solution answers blocks and counter-t
 
     Solution
     1. X e3, threatening a fork at e6
-      O e6: 2. X d3, and wins at a3 or f3
-      O e2: 2. X d3, and wins at a3 or f3
+      O e6 or e2: 2. X d3, and wins at a3 or f3
       O e7: 2. X e2, and wins at e1 or e6
       O e9, threatening f9: 2. X f9, threatening a fork at e6
-        O e6: 3. X d3, and wins at a3 or f3
+        O e6 or e2: 3. X d3, and wins at a3 or f3
     """)
 }
 
@@ -97,11 +96,16 @@ fn Reader.line_for(self, at: Int, defense: Str) -> Int {
   for child in parent + 1..@lines.size {
     if indent_of(@lines[child]) <= indent_of(@lines[parent]) { break }
     if indent_of(@lines[child]) != indent_of(@lines[parent]) + 2 { continue }
-    name = @lines[child].words().list()[1].trim_suffix(",").trim_suffix(":")
-    if name == defense or name == "elsewhere" { return child }
+    names = defenses_on(@lines[child])
+    if names.has(defense) or names == ["elsewhere"] { return child }
   }
 
   panic("{defense} has no answer")
+}
+
+fn defenses_on(line: Str) -> List<Str> {
+  listed = line.trim_start()[2..].cut(':').0.cut_text(", threatening").0
+  listed.words().map(word => word.trim_suffix(",")).filter(word => word != "or")
 }
 
 fn indent_of(line: Str) -> Int { line.size - line.trim_start().size }
@@ -133,4 +137,29 @@ test "each printed solution beats every legal defense" {
   }
 
   expect long_wins >= 20
+}
+
+// Only after b2 does the block at c3 threaten d4, along the diagonal from a1.
+test "defenses keep their own lines if only a later `threatening` differs" {
+  report = report_on("length: 4\nturn: O\n...*..\nO...X.\n......\n......\n...X..\n...#.X", 10_000)
+  expect report.contains("\n      X c2 or b3: 4. O e1, threatening f1\n")
+  expect report.contains("\n      X b2: 4. O e1, threatening f1\n")
+}
+
+// Only the defense c3 leads back to an earlier position, and it shares the line of g7.
+test "a label goes if sharing lines leaves nothing to cite it" {
+  report = report_on("""
+    ....X.....
+    ..X...XO..
+    .......XO.
+    ..XX...O.X
+    ....*.....
+    .O....X..O
+    .XXOO#...O
+    ......O...
+    ..........
+    .#O.X....*
+    """)
+  expect report.count("\n    O g7 or c3: 3. X f4, threatening a fork at d6\n") == 2
+  expect not report.contains("[")
 }

@@ -5,6 +5,37 @@
 import ./position { Player, Square }
 import ./solution { Answer, Stage, counter_threat }
 
+pub spec fn share_line(
+  stages: [Stage],
+  defender: Player,
+  stage: Stage,
+  a: Answer,
+  b: Answer,
+) -> Bool {
+  a.reply == b.reply
+    and threat_of(stage, defender, a) is none
+    and threat_of(stage, defender, b) is none
+    and are_alike(stages, defender, a.next, b.next)
+}
+
+// The two stages have the same threat, and the same defenses, counter-threats and replies in the
+// same order, and so on all the way down. So what's printed for one is just as true of the other.
+pub spec fn are_alike(stages: [Stage], defender: Player, a: Int, b: Int) -> Bool {
+  decreases a
+
+  one = stages.get(a) else return false
+  other = stages.get(b) else return false
+  one.threat == other.threat
+    and one.answers.size == other.answers.size
+    and every nth, answer in one.answers {
+      answer.defense == other.answers[nth].defense
+        and answer.reply == other.answers[nth].reply
+        and threat_of(one, defender, answer) == threat_of(other, defender, other.answers[nth])
+        and answer.next < a
+        and are_alike(stages, defender, answer.next, other.answers[nth].next)
+    }
+}
+
 pub type Matcher {
   pub readonly stages: [Stage],
   pub readonly defender: Player,
@@ -40,7 +71,6 @@ pub fn Matcher.take_sharers(
   sharers
 }
 
-// Returns whether the two stages would be written out in the same words, all the way down.
 fn Matcher.are_alike(edit self, a: Size, b: Size) -> Bool {
   one = @stages[a]
   other = @stages[b]

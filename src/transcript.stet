@@ -1,15 +1,22 @@
 // The phrases that a solution is printed in, and what it means for them to tell a whole tree.
 import ./game { has_no_line_square, wins_at }
 import ./position { Player, Square, square_name }
-import ./solution { Stage, Threat }
+import ./sharing { share_line }
+import ./solution { Answer, Stage, Threat }
 
 // It holds just what's printed. The number is that of the attacker's move that is being defended
-// against, and also says how far the line is indented.
+// against, and also says how far the line is indented. `others` are the defenses that share a line.
 pub type Phrase =
   | threatening(Threat, label: Int?)
   | wins_at(Square, Square)
   | as_in(label: Int)
-  | answer(number: Int, defense: Square, counter_threat: Square?, reply: Square)
+  | answer(
+    number: Int,
+    defense: Square,
+    others: List<Square>,
+    counter_threat: Square?,
+    reply: Square,
+  )
   | elsewhere(number: Int, Threat)
 
 // All that's printed after the first move.
@@ -19,8 +26,8 @@ pub spec data Transcript { phrases: List<Phrase> }
 // last in this list. Label 1 stands for the first stage in `labeled`, and so on.
 pub spec data Progress { due: List<Due>, labeled: List<Int> }
 
-// The stage that a move has led to, or else that stage's defenses from the nth on.
-pub spec data Due { stage: Int, number: Int, nth: Int? }
+// The stage that a move has led to, or else those of its answers that are left to tell.
+pub spec data Due { stage: Int, number: Int, left: List<Answer>? }
 
 // The phrases have all of the tree and nothing else.
 pub spec fn Transcript.tells(self, stages: [Stage], attacker: Player) -> Bool {
@@ -30,7 +37,7 @@ pub spec fn Transcript.tells(self, stages: [Stage], attacker: Player) -> Bool {
 // This is none if any phrase isn't the one that was due.
 pub spec fn progress_after(phrases: [Phrase], stages: [Stage], attacker: Player) -> Progress? {
   last = phrases.last() else return Progress {
-    due: [Due { stage: stages.size - 1, number: 1, nth: none }],
+    due: [Due { stage: stages.size - 1, number: 1, left: none }],
     labeled: [],
   }
 
@@ -42,8 +49,8 @@ pub spec fn Progress.after(self, phrase: Phrase, stages: [Stage], attacker: Play
   next = try @due.last()
   stage = try stages.get(next.stage)
   rest = Progress { due: @due[..@due.size - 1], labeled: @labeled }
-  if next.nth is some(nth) {
-    rest.after_defense(phrase, stage, next, nth, attacker.opponent())
+  if next.left is some(left) {
+    rest.after_defense(phrase, stages, stage, next, left, attacker.opponent())
   } else {
     rest.after_stage(phrase, stage, next)
   }
@@ -56,7 +63,7 @@ spec fn Progress.after_stage(self, phrase: Phrase, stage: Stage, next: Due) -> P
     :threatening(threat, label) if threat == stage.threat => {
       if label is some(number) and number != @labeled.size + 1 { return none }
       Progress {
-        due: @due + [Due { ..next, nth: 0 }],
+        due: @due + [Due { ..next, left: stage.answers }],
         labeled: if label is none { @labeled } else { @labeled + [next.stage] },
       }
     }
@@ -64,21 +71,26 @@ spec fn Progress.after_stage(self, phrase: Phrase, stage: Stage, next: Due) -> P
   }
 }
 
+// A line tells the first answer that's left, and each other that would be told in the same words.
 spec fn Progress.after_defense(
   self,
   phrase: Phrase,
+  stages: [Stage],
   stage: Stage,
   next: Due,
-  nth: Int,
+  left: [Answer],
   defender: Player,
 ) -> Progress? {
-  match (phrase, stage.answers.get(nth)) {
+  match (phrase, left.first()) {
     (:elsewhere(number, threat), none) if number == next.number and threat == stage.threat => self
-    (:answer(number, defense, counter, reply), some(answer)) if number == next.number => {
+    (:answer(number, defense, others, counter, reply), some(answer)) if number == next.number => {
       if defense != answer.defense or reply != answer.reply { return none }
       if not is_counter_threat(counter, stage, defender, defense) { return none }
-      deeper = Due { stage: answer.next, number: number + 1, nth: none }
-      Progress { due: @due + [Due { ..next, nth: nth + 1 }, deeper], labeled: @labeled }
+      sharers = left[1..].filter(other => share_line(stages, defender, stage, answer, other))
+      if others != sharers.map(other => other.defense) { return none }
+      untold = left[1..].filter(other => not share_line(stages, defender, stage, answer, other))
+      deeper = Due { stage: answer.next, number: number + 1, left: none }
+      Progress { due: @due + [Due { ..next, left: untold }, deeper], labeled: @labeled }
     }
     else => none
   }
@@ -108,8 +120,9 @@ pub spec fn wording(phrase: Phrase, attacker: Player) -> [u8] {
       + "\n"
     :wins_at(a, b) => ", and wins at " + either(a, b) + "\n"
     :as_in(label) => ", as in [" + signed_decimal(label) + "]\n"
-    :answer(number, defense, counter_threat, reply) => defender_turn(number, attacker)
+    :answer(number, defense, others, counter_threat, reply) => defender_turn(number, attacker)
       + name(defense)
+      + alternatives(others)
       + (if counter_threat is some(square) { ", threatening " + name(square) } else { "" })
       + attacker_turn(number + 1, attacker)
       + name(reply)
@@ -135,6 +148,12 @@ pub spec fn finish(threat: Threat) -> [u8] {
     :two_lines(a, b) => either(a, b) + " wins"
     :fork(square, a, b) => name(square) + ", and wins at " + either(a, b)
   }
+}
+
+// What follows the first square in "c4, c3 or b3".
+pub spec fn alternatives(others: [Square]) -> [u8] {
+  last = others.last() else return []
+  others[..others.size - 1].flat_map(square => ", " + name(square)) + " or " + name(last)
 }
 
 spec fn defender_turn(number: Int, attacker: Player) -> [u8] {

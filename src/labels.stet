@@ -1,13 +1,14 @@
 // Goes through a solution in the order it's printed, to find the stages that need a label.
 import ./sharing { Matcher }
 
-// A stage is written out where it's first reached, and cited if it's reached again.
-pub type Citations { is_reached: List<Bool>, pub readonly is_cited: List<Bool> }
+// A stage is written out where it's first reached, and cited if it's reached again. Below a shared
+// line, only the first defense's stages are written out, and they stand for those of the others.
+pub type Citations { pub readonly written_as: List<Size?>, pub readonly is_cited: List<Bool> }
 
 pub fn citations(edit matcher: Matcher) -> Citations {
   count = matcher.stages.size
   var found = Citations {
-    is_reached: List.filled(count, false),
+    written_as: List.filled(count, none),
     is_cited: List.filled(count, false),
   }
 
@@ -16,19 +17,29 @@ pub fn citations(edit matcher: Matcher) -> Citations {
 }
 
 fn Citations.reach(edit self, index: Size, edit matcher: Matcher) {
-  if @is_reached[index] {
-    @is_cited[index] = true
+  if @written_as[index] is some(written) {
+    @is_cited[written] = true
     return
   }
 
-  @is_reached[index] = true
+  @written_as[index] = index
 
   // A stage with no answers only ends a line, so it's never cited.
   stage = matcher.stages[index]
   var left = stage.answers.filter(answer => not matcher.stages[answer.next].answers.is_empty())
   while not left.is_empty() {
     first = left.remove(0)
-    _ = matcher.take_sharers(stage, first, edit left)
+    sharers = matcher.take_sharers(stage, first, edit left)
     @reach(first.next, edit matcher)
+    for other in sharers { @stand_in(first.next, other.next, matcher) }
+  }
+}
+
+// Has what was written for one stage and those below it serve for a stage that's alike.
+fn Citations.stand_in(edit self, told: Size, untold: Size, matcher: Matcher) {
+  if @written_as[untold] is not none { return }
+  @written_as[untold] = @written_as[told]
+  for nth, answer in matcher.stages[untold].answers {
+    @stand_in(matcher.stages[told].answers[nth].next, answer.next, matcher)
   }
 }

@@ -139,7 +139,8 @@ fn Writer.add_stage(edit self, index: Size, number: Int, edit matcher: Matcher) 
 
   stage = @stages[index]
   if stage.threat is :two_lines(a, b) { return @say(:wins_at(a, b)) }
-  if @labels.get(index) is some(label) { return @say(:as_in(label)) }
+  written = @citations.written_as[index] else panic("each line's stage was reached")
+  if @labels.get(written) is some(label) { return @say(:as_in(label)) }
 
   if @citations.is_cited[index] { @labels[index] = @labels.size + 1 }
   @say(:threatening(stage.threat, @labels.get(index)))

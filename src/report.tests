@@ -163,3 +163,31 @@ test "a label goes if sharing lines leaves nothing to cite it" {
   expect report.count("\n    O g7 or c3: 3. X f4, threatening a fork at d6\n") == 2
   expect not report.contains("[")
 }
+
+// The last line reaches a position that was only written out as b6's part of the first.
+test "a label below a shared line is cited for any of its defenses" {
+  report = report_on(
+    """
+      ....X.XO..O
+      ..X....X#..
+      ...........
+      .......*...
+      ......O....
+      ..XX...XXO.
+      ...........
+      #....X...X.
+      ..OO.......
+      #OOX......X
+      ....X.O....
+      """,
+    10_000,
+  )
+  expect report.lines().filter(line => line.contains("X e7") or line.contains("[")) == [
+    "    O f6 or b6: 3. X e7, threatening a fork at g9",
+    "      O j2, threatening i3: 4. X i3, threatening a fork at g9 [1]",
+    "      O i3, threatening j2: 4. X j2, threatening a fork at g9 [2]",
+    "      O f6 or b6: 4. X e7, as in [1]",
+    "      O f6, threatening e7: 4. X e7, as in [2]",
+    "      O b6: 4. X e7, as in [2]",
+  ]
+}

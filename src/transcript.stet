@@ -1,7 +1,7 @@
 // The phrases that a solution is printed in, and what it means for them to tell a whole tree.
 import ./game { has_no_line_square, wins_at }
 import ./position { Player, Square, square_name }
-import ./sharing { share_line }
+import ./sharing { are_alike, share_line }
 import ./solution { Answer, Stage, Threat }
 
 // It holds just what's printed. The number is that of the attacker's move that is being defended
@@ -52,14 +52,23 @@ pub spec fn Progress.after(self, phrase: Phrase, stages: [Stage], attacker: Play
   if next.left is some(left) {
     rest.after_defense(phrase, stages, stage, next, left, attacker.opponent())
   } else {
-    rest.after_stage(phrase, stage, next)
+    rest.after_stage(phrase, stages, stage, next, attacker.opponent())
   }
 }
 
-spec fn Progress.after_stage(self, phrase: Phrase, stage: Stage, next: Due) -> Progress? {
+spec fn Progress.after_stage(
+  self,
+  phrase: Phrase,
+  stages: [Stage],
+  stage: Stage,
+  next: Due,
+  defender: Player,
+) -> Progress? {
   match phrase {
     :wins_at(a, b) if stage.threat == :two_lines(a, b) => self
-    :as_in(label) if @labeled.get(label - 1) == next.stage => self
+    :as_in(label)
+      if @labeled.get(label - 1) is some(cited)
+        and are_alike(stages, defender, cited, next.stage) => self
     :threatening(threat, label) if threat == stage.threat => {
       if label is some(number) and number != @labeled.size + 1 { return none }
       Progress {

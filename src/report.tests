@@ -1,7 +1,7 @@
 import random
 import ./position { Position }
 import ./puzzle as puzzles
-import ./samples { double_three, empty_squares, named, promising }
+import ./samples { double_three, empty_squares, named, promising, scattered }
 
 fn report_on(drawing: Str, budget: Int = 1000) -> Text {
   given = puzzles.parse(drawing)
@@ -190,4 +190,135 @@ test "a label below a shared line is cited for any of its defenses" {
     "      O f6, threatening e7: 4. X e7, as in [2]",
     "      O b6: 4. X e7, as in [2]",
   ]
+}
+
+// A slow model of what follows a move, with no labels. It words each defense's answer in full, and
+// joins the defenses whose words are the same.
+fn modeled(stages: [Stage], attacker: Player, index: Size, number: Int) -> Text {
+  stage = stages[index]
+  if stage.threat is :two_lines(_, _) { return ", and wins at {plan(stage.threat)}\n" }
+
+  defender = attacker.opponent()
+  turn = ": {number + 1}. {attacker.symbol}"
+  var defenses = Map<Text, List<Text>>()
+  for answer in stage.answers {
+    name = square_name(answer.defense)
+    rest = "{turn} {square_name(answer.reply)}{modeled(stages, attacker, answer.next, number + 1)}"
+    if counter_threat(stage.position, defender, answer.defense) is some(square) {
+      defenses["{name}, threatening {square_name(square)}{rest}"] = []
+    } else {
+      defenses.get_or_insert(rest, []).push(name)
+    }
+  }
+
+  start = "{"  ".repeat(number)}{defender.symbol} "
+  var text = ", threatening {plan(stage.threat)}\n"
+  for rest, names in defenses {
+    text.add(start)
+    for nth, name in names {
+      if nth > 0 {
+        text.add(if nth == names.size - 1 { " or " } else { ", " })
+      }
+
+      text.add(name)
+    }
+
+    text.add(rest)
+  }
+
+  "{text}{start}elsewhere{turn} {carried_out(stage.threat)}\n"
+}
+
+// Replaces each `as in` with what it cites. The labels have to count from 1, and be cited later.
+fn without_labels(printed: Str) -> Text {
+  var text = "", sequels = List<Text>(), cited = Set<Int>()
+  var open = List<(Int, Int, Int)>()  // The indent, label and start of each unfinished sequel.
+  for line in printed.lines() {
+    while open.last() is some((indent, label, start)) and indent >= indent_of(line) {
+      sequels[label - 1] = text[start..]
+      _ = open.pop()
+    }
+
+    (words, bracketed) = line.cut_text(" [")
+    digits = bracketed else {
+      text.add("{line}\n")
+      continue
+    }
+
+    label = digits.trim_suffix("]").to_int() else panic("{line} ends with a label")
+    if words.strip_suffix(", as in") is some(move) {
+      _ = cited.add(label)
+      text.add(move + sequels[label - 1])
+    } else {
+      expect label == sequels.size + 1
+      sequels.push("")
+      open.push((indent_of(line), label, text.size + words.cut_last(',').0.size))
+      text.add("{words}\n")
+    }
+  }
+
+  expect cited.size == sequels.size
+  text
+}
+
+// Checks a win's printed lines against the model, and returns them.
+fn checked_lines(given: Puzzle) -> Text? {
+  limits = Limits { budget: 2000 }
+  outcome = solver.solve(given, limits)
+  :win(win) = outcome.verdict else return none
+  stages = win.solution.stages
+  if stages.is_empty() { return none }
+
+  report = describe(given, limits, outcome)
+  printed = (try report.cut_text("Solution\n").1).cut_text("\n\n").0
+  first = "1. {given.attacker.symbol} {square_name(win.solution.first_move)}"
+  expect without_labels(printed) == first + modeled(stages, given.attacker, stages.size - 1, 1)
+  expect reader_wins(given, report)
+
+  // With no sharing, each stage that has answers takes a line for each, and one for `elsewhere`.
+  unshared = stages.sum(stage => stage.answers.size + Int(not stage.answers.is_empty()))
+  expect printed.lines().size <= 1 + unshared
+  printed
+}
+
+test "lines are shared as in the slow model, and no solution gets longer" {
+  set_time_limit(120s)
+  var rng = random.new(11), with_shared_lines = 0, with_labels = 0
+  for round in 0..2000 {
+    (length, side, attacker) = (4 + round % 2, 7 + round % 3, Player.all[round / 2 % 2])
+
+    // Labels come from counter-threats, which are likelier if the defender has as many stones.
+    given = if round < 300 {
+      promising(edit rng, length, side, attacker)
+    } else {
+      Puzzle {
+        position: scattered(edit rng, length, side, side * side * (length - 3) / 6),
+        attacker,
+      }
+    }
+
+    printed = checked_lines(given) else continue
+    with_shared_lines += Int(printed.lines()[1..].any(line => defenses_on(line).size > 1))
+    with_labels += Int(printed.contains("[1]"))
+  }
+
+  expect with_shared_lines >= 150 and with_labels >= 15
+}
+
+// X can throw in d5 or d6 before or after the defenses g4 and c4.
+test "a shared line can cite a label" {
+  printed = checked_lines(puzzles.parse("""
+    turn: O
+    .........
+    .XX.O.X..
+    .....XO..
+    ...*.O...
+    .....#*..
+    .....O...
+    XOXX.....
+    .OOX.....
+    .X*...#..
+    """))
+    else panic("O wins")
+  expect printed.contains("\n    X g4 or c4: 3. O e5, as in [1]\n")
 }

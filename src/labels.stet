@@ -23,15 +23,16 @@ fn Citations.reach(edit self, index: Size, edit matcher: Matcher) {
   }
 
   @written_as[index] = index
+  answers = matcher.stages[index].answers
+  var left = List.filled_by(answers.size, nth => nth)
 
-  // A stage with no answers only ends a line, so it's never cited.
-  stage = matcher.stages[index]
-  var left = stage.answers.filter(answer => not matcher.stages[answer.next].answers.is_empty())
+  // A stage with no defenses only ends a line, so it's never cited.
+  left.retain(nth => not matcher.counters[answers[nth].next].is_empty())
   while not left.is_empty() {
     first = left.remove(0)
-    sharers = matcher.take_sharers(stage, first, edit left)
-    @reach(first.next, edit matcher)
-    for other in sharers { @stand_in(first.next, other.next, matcher) }
+    sharers = matcher.take_sharers(index, first, edit left)
+    @reach(answers[first].next, edit matcher)
+    for other in sharers { @stand_in(answers[first].next, answers[other].next, matcher) }
   }
 }
 

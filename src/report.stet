@@ -1,9 +1,9 @@
 // Words a search's outcome: a win as an exercise and its solution, or else why there's none.
 import ./labels { Citations, citations }
-import ./position { Player, Square, square_name }
+import ./position { Player, Square, square_count, square_name }
 import ./puzzle { Puzzle }
 import ./sharing { Matcher }
-import ./solution { Answer, Solution, Stage, Threat, counter_threat }
+import ./solution { Solution, Stage, Threat }
 import ./solver { Limits, Outcome, Win }
 import ./transcript { Due, Phrase, Progress, Transcript, progress_after, wording }
 
@@ -137,20 +137,22 @@ fn Writer.add_stage(edit self, index: Size, number: Int, edit matcher: Matcher) 
   claim @is_at(later)
   claim @stages == old @stages and @attacker == old @attacker and @heading == old @heading
 
+  if @citations.written_as[index] is some(written) and @labels.get(written) is some(label) {
+    return @say(:as_in(label))
+  }
+
   stage = @stages[index]
   if stage.threat is :two_lines(a, b) { return @say(:wins_at(a, b)) }
-  written = @citations.written_as[index] else panic("each line's stage was reached")
-  if @labels.get(written) is some(label) { return @say(:as_in(label)) }
 
   if @citations.is_cited[index] { @labels[index] = @labels.size + 1 }
   @say(:threatening(stage.threat, @labels.get(index)))
-  var left = copy stage.answers
+  var left = List.filled_by(stage.answers.size, nth => nth)
   while not left.is_empty() {
     invariant @is_at(later + [Due { stage: index, number, left }])
 
-    answer = left.remove(0)
-    others = matcher.take_sharers(stage, answer, edit left).map(other => other.defense)
-    counter = counter_threat(stage.position, @attacker.opponent(), answer.defense)
+    first = left.remove(0)
+    others = matcher.take_sharers(index, first, edit left).map(nth => stage.answers[nth].defense)
+    (answer, counter) = (stage.answers[first], matcher.counters[index][first])
     @say(:answer(number, answer.defense, others, counter, answer.reply))
     @add_stage(answer.next, number + 1, edit matcher)
   }
@@ -180,16 +182,25 @@ fn add_phrase(edit text: Text, phrase: Phrase, attacker: Player) {
     :wins_at(a, b) => text.add(", and wins at {square_name(a)} or {square_name(b)}\n")
     :as_in(label) => text.add(", as in [{label}]\n")
     :answer(number, defense, others, counter, reply) => {
-      text.add("{"  ".repeat(number)}{defender.symbol} {square_name(defense)}")
+      text.add("{indent(number)}{defender.symbol} {square_name(defense)}")
       add_alternatives(edit text, others)
       if counter is some(square) { text.add(", threatening {square_name(square)}") }
       text.add(": {number + 1}. {attacker.symbol} {square_name(reply)}")
     }
     :elsewhere(number, threat) => {
-      text.add("{"  ".repeat(number)}{defender.symbol} elsewhere: {number + 1}. ")
+      text.add("{indent(number)}{defender.symbol} elsewhere: {number + 1}. ")
       text.add("{attacker.symbol} {carried_out(threat)}\n")
     }
   }
+}
+
+// Each level takes two squares of the board, so this is enough for the deepest.
+const blanks = " ".repeat(square_count)
+
+fn indent(level: Int) -> Str {
+  claim result == "  ".repeat(level)
+
+  blanks[..2 * level]
 }
 
 fn add_alternatives(edit text: Text, others: [Square]) {

@@ -2,6 +2,7 @@ import random
 import ./position { Position }
 import ./puzzle as puzzles
 import ./samples { double_three, empty_squares, named, promising, scattered }
+import ./solution { counter_threat }
 
 fn report_on(drawing: Str, budget: Int = 1000) -> Text {
   given = puzzles.parse(drawing)

@@ -5,17 +5,14 @@
 import ./position { Player, Square }
 import ./solution { Answer, Stage, counter_threat }
 
-pub spec fn share_line(
-  stages: [Stage],
-  defender: Player,
-  stage: Stage,
-  a: Answer,
-  b: Answer,
-) -> Bool {
-  a.reply == b.reply
-    and threat_of(stage, defender, a) is none
-    and threat_of(stage, defender, b) is none
-    and are_alike(stages, defender, a.next, b.next)
+// Whether the stage's answers at these two places go on one line.
+pub spec fn share_line(stages: [Stage], defender: Player, stage: Stage, a: Int, b: Int) -> Bool {
+  one = stage.answers.get(a) else return false
+  other = stage.answers.get(b) else return false
+  one.reply == other.reply
+    and threat_of(stage, defender, one) is none
+    and threat_of(stage, defender, other) is none
+    and are_alike(stages, defender, one.next, other.next)
 }
 
 // The two stages have the same threat, and the same defenses, counter-threats and replies in the
@@ -38,36 +35,33 @@ pub spec fn are_alike(stages: [Stage], defender: Player, a: Int, b: Int) -> Bool
 
 pub type Matcher {
   pub readonly stages: [Stage],
-  pub readonly defender: Player,
-  alike: Set<(Size, Size)> = Set(),  // Many branches can lead to the same pair of stages.
+  pub readonly counters: List<List<Square?>>,  // What each defense of each stage threatens.
+  alike: Set<(Size, Size)> = Set(),            // Many branches can lead to the same pair of stages.
 }
 
-pub fn Matcher.new(stages: [Stage], defender: Player) -> Matcher { Matcher { stages, defender } }
+pub fn Matcher.new(stages: [Stage], defender: Player) -> Matcher {
+  counters = stages.map(stage => stage.answers.map(answer => threat_of(stage, defender, answer)))
+  Matcher { stages, counters }
+}
 
-// Removes and returns the answers that go on the line of `first`. All of them are the stage's.
-pub fn Matcher.take_sharers(
-  edit self,
-  stage: Stage,
-  first: Answer,
-  edit left: List<Answer>,
-) -> List<Answer> {
-  if not left.any(other => other.reply == first.reply)
-      or threat_of(stage, @defender, first) is not none {
-    return []
-  }
+// Removes and returns those of the stage's answers that go on the line of `first`. Each is given by
+// its place in the stage.
+pub fn Matcher.take_sharers(edit self, index: Size, first: Int, edit left: List<Int>) -> List<Int> {
+  var sharers = List<Int>(), at = 0
+  if @counters[index][first] is not none { return sharers }
 
-  var sharers = List<Answer>(), others = List<Answer>()
-  for other in left {
-    if other.reply == first.reply
-        and threat_of(stage, @defender, other) is none
-        and @are_alike(first.next, other.next) {
-      sharers.push(other)
+  answers = @stages[index].answers
+  while at < left.size {
+    other = left[at]
+    if answers[other].reply == answers[first].reply
+        and @counters[index][other] is none
+        and @are_alike(answers[first].next, answers[other].next) {
+      sharers.push(left.remove(at))
     } else {
-      others.push(other)
+      at += 1
     }
   }
 
-  left = others
   sharers
 }
 
@@ -81,7 +75,7 @@ fn Matcher.are_alike(edit self, a: Size, b: Size) -> Bool {
     twin = other.answers[nth]
     if answer.defense != twin.defense
         or answer.reply != twin.reply
-        or threat_of(one, @defender, answer) != threat_of(other, @defender, twin)
+        or @counters[a][nth] != @counters[b][nth]
         or not @are_alike(answer.next, twin.next) {
       return false
     }

@@ -2,7 +2,7 @@
 import ./game { has_no_line_square, wins_at }
 import ./position { Player, Square, square_name }
 import ./sharing { are_alike, share_line }
-import ./solution { Answer, Stage, Threat }
+import ./solution { Stage, Threat }
 
 // It holds just what's printed. The number is that of the attacker's move that is being defended
 // against, and also says how far the line is indented. `others` are the defenses that share a line.
@@ -26,8 +26,8 @@ pub spec data Transcript { phrases: List<Phrase> }
 // last in this list. Label 1 stands for the first stage in `labeled`, and so on.
 pub spec data Progress { due: List<Due>, labeled: List<Int> }
 
-// The stage that a move has led to, or else those of its answers that are left to tell.
-pub spec data Due { stage: Int, number: Int, left: List<Answer>? }
+// The stage that a move has led to, or else the places of its answers that are left to tell.
+pub spec data Due { stage: Int, number: Int, left: List<Int>? }
 
 // The phrases have all of the tree and nothing else.
 pub spec fn Transcript.tells(self, stages: [Stage], attacker: Player) -> Bool {
@@ -72,7 +72,7 @@ spec fn Progress.after_stage(
     :threatening(threat, label) if threat == stage.threat => {
       if label is some(number) and number != @labeled.size + 1 { return none }
       Progress {
-        due: @due + [Due { ..next, left: stage.answers }],
+        due: @due + [Due { ..next, left: range_list(0, stage.answers.size) }],
         labeled: if label is none { @labeled } else { @labeled + [next.stage] },
       }
     }
@@ -87,22 +87,28 @@ spec fn Progress.after_defense(
   stages: [Stage],
   stage: Stage,
   next: Due,
-  left: [Answer],
+  left: [Int],
   defender: Player,
 ) -> Progress? {
   match (phrase, left.first()) {
     (:elsewhere(number, threat), none) if number == next.number and threat == stage.threat => self
-    (:answer(number, defense, others, counter, reply), some(answer)) if number == next.number => {
+    (:answer(number, defense, others, counter, reply), some(first)) if number == next.number => {
+      answer = try stage.answers.get(first)
       if defense != answer.defense or reply != answer.reply { return none }
       if not is_counter_threat(counter, stage, defender, defense) { return none }
-      sharers = left[1..].filter(other => share_line(stages, defender, stage, answer, other))
-      if others != sharers.map(other => other.defense) { return none }
-      untold = left[1..].filter(other => not share_line(stages, defender, stage, answer, other))
+      sharers = left[1..].filter(other => share_line(stages, defender, stage, first, other))
+      if not are_defenses(others, stage, sharers) { return none }
+      untold = left[1..].filter(other => not share_line(stages, defender, stage, first, other))
       deeper = Due { stage: answer.next, number: number + 1, left: none }
       Progress { due: @due + [Due { ..next, left: untold }, deeper], labeled: @labeled }
     }
     else => none
   }
+}
+
+spec fn are_defenses(squares: [Square], stage: Stage, places: [Int]) -> Bool {
+  squares.size == places.size
+    and every at, nth in places { stage.answers.get(nth)?.defense == squares[at] }
 }
 
 // A defense is said to threaten a square exactly when it threatens to make a line.

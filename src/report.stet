@@ -120,7 +120,9 @@ spec fn Writer.is_at(self, due: [Due]) -> Bool {
   @progress() is some(progress)
     and progress.due == due
     and progress.labeled.size == @labels.size
-    and every index, label in @labels { progress.labeled.get(label - 1) == index }
+    and every index, label in @labels {
+      progress.labeled.get(label - 1) == index and @citations.is_cited.get(index) == true
+    }
 }
 
 spec fn Writer.progress(self) -> Progress? { progress_after(@said.phrases, @stages, @attacker) }
@@ -134,7 +136,10 @@ spec fn Writer.due_later(self) -> [Due] {
 fn Writer.add_stage(edit self, index: Size, number: Int, edit matcher: Matcher) {
   spec later = (old self).due_later()
   proved require @is_at(@due_later() + [Due { stage: index, number, left: none }])
+  proved require matcher.is_for(@stages, @attacker.opponent())
+    and @citations.are_true(@stages, @attacker.opponent())
   claim @is_at(later)
+  claim matcher.is_for(@stages, @attacker.opponent()) and @citations == old @citations
   claim @stages == old @stages and @attacker == old @attacker and @heading == old @heading
 
   if @citations.written_as[index] is some(written) and @labels.get(written) is some(label) {
@@ -147,6 +152,7 @@ fn Writer.add_stage(edit self, index: Size, number: Int, edit matcher: Matcher) 
   if @citations.is_cited[index] { @labels[index] = @labels.size + 1 }
   @say(:threatening(stage.threat, @labels.get(index)))
   var left = List.filled_by(stage.answers.size, nth => nth)
+  prove left == range_list(0, stage.answers.size)
   while not left.is_empty() {
     invariant @is_at(later + [Due { stage: index, number, left }])
 

@@ -33,25 +33,73 @@ pub spec fn are_alike(stages: [Stage], defender: Player, a: Int, b: Int) -> Bool
     }
 }
 
+pub proof fn likeness_carries(stages: [Stage], defender: Player, a: Int, b: Int, c: Int) {
+  require are_alike(stages, defender, a, b), are_alike(stages, defender, b, c)
+  claim are_alike(stages, defender, a, c)
+  decreases a
+
+  prove every nth, answer in stages[a].answers {
+    are_alike(stages, defender, answer.next, stages[c].answers[nth].next)
+  } by {
+    likeness_carries(
+      stages,
+      defender,
+      answer.next,
+      stages[b].answers[nth].next,
+      stages[c].answers[nth].next,
+    )
+  }
+}
+
 pub type Matcher {
   pub readonly stages: [Stage],
+  pub readonly defender: Player,
   pub readonly counters: List<List<Square?>>,  // What each defense of each stage threatens.
   alike: Set<(Size, Size)> = Set(),            // Many branches can lead to the same pair of stages.
 }
+  claim @counters.size == @stages.size and every index, stage in @stages {
+    @counters[index].size == stage.answers.size and every nth, answer in stage.answers {
+      @counters[index][nth] == threat_of(stage, @defender, answer)
+    }
+  }
+
+  claim every pair in @alike { are_alike(@stages, @defender, pair.0, pair.1) }
+
+pub spec fn Matcher.is_for(self, stages: [Stage], defender: Player) -> Bool {
+  @stages == stages and @defender == defender
+}
 
 pub fn Matcher.new(stages: [Stage], defender: Player) -> Matcher {
+  claim result.is_for(stages, defender)
+
   counters = stages.map(stage => stage.answers.map(answer => threat_of(stage, defender, answer)))
-  Matcher { stages, counters }
+  Matcher { stages, defender, counters }
 }
 
 // Removes and returns those of the stage's answers that go on the line of `first`. Each is given by
 // its place in the stage.
 pub fn Matcher.take_sharers(edit self, index: Size, first: Int, edit left: List<Int>) -> List<Int> {
+  claim @is_for(old @stages, old @defender) and index < @stages.size
+  claim result
+    == (old left).filter(nth => share_line(@stages, @defender, @stages[index], first, nth))
+  claim left
+    == (old left).filter(nth => not share_line(@stages, @defender, @stages[index], first, nth))
+
   var sharers = List<Int>(), at = 0
   if @counters[index][first] is not none { return sharers }
 
   answers = @stages[index].answers
   while at < left.size {
+    invariant @is_for(old @stages, old @defender)
+    invariant 0 <= at <= left.size and left.size + sharers.size == (old left).size
+    invariant left[at..] == (old left)[at + sharers.size..]
+    invariant sharers == (old left)[..at + sharers.size].filter(
+      nth => share_line(@stages, @defender, @stages[index], first, nth)
+    )
+    invariant left[..at] == (old left)[..at + sharers.size].filter(
+      nth => not share_line(@stages, @defender, @stages[index], first, nth)
+    )
+
     other = left[at]
     if answers[other].reply == answers[first].reply
         and @counters[index][other] is none
@@ -66,12 +114,16 @@ pub fn Matcher.take_sharers(edit self, index: Size, first: Int, edit left: List<
 }
 
 fn Matcher.are_alike(edit self, a: Size, b: Size) -> Bool {
+  claim @is_for(old @stages, old @defender)
+  claim result == are_alike(@stages, @defender, a, b)
+
   one = @stages[a]
   other = @stages[b]
   if one.threat != other.threat or one.answers.size != other.answers.size { return false }
   if one.answers.is_empty() or @alike.has((a, b)) { return true }
 
   for nth, answer in one.answers {
+    if answer.next >= a { panic("a stage only leads to earlier ones") }
     twin = other.answers[nth]
     if answer.defense != twin.defense
         or answer.reply != twin.reply

@@ -68,7 +68,7 @@ spec fn Progress.after_stage(
     :wins_at(a, b) if stage.threat == :two_lines(a, b) => self
     :as_in(label)
       if @labeled.get(label - 1) is some(cited)
-        and are_alike(stages, defender, cited, next.stage) => self
+        and (cited == next.stage or are_alike(stages, defender, cited, next.stage)) => self
     :threatening(threat, label) if threat == stage.threat => {
       if label is some(number) and number != @labeled.size + 1 { return none }
       Progress {

@@ -38,6 +38,21 @@ grep -qx 'X wins in 11 moves, starting at e3 only.' out
 "$PROGRAM" wide --mark e3 > out
 grep -qx '1\. X e3 wins in 11 moves.' out
 
+# Three defenses to the first move share a line, with all 8 counter-threats still to come after it.
+# Comparing what follows them is only manageable if no pair of stages is compared twice.
+{
+  printf '%s\n' '*.....X' '.......' '..O.X..' '.X.....' '...*..X' '....X..' '.......'
+  for _ in $(seq 8); do printf '%s\n' '#######' '#OOO..#'; done
+} > alike
+"$PROGRAM" alike > out
+grep -q '^  O b3, a2 or f7: 2\. X e4, threatening a fork at e5' out
+
+# Each label is cited, and they count from 1. With a line for each defense, there were 244,975.
+grep -v 'as in' out | grep -o '\[[0-9]*' | tr -d '[' > labels
+grep -o 'as in \[[0-9]*' out | tr -dc '0-9\n' | sort -nu | diff labels -
+seq "$(wc -l < labels)" | diff labels -
+[ "$(wc -l < out)" -eq 96259 ]
+
 # The longest line to mark. X puts off making a line until the largest board is almost full, and
 # the stones go in pairs so that they make no other.
 {

@@ -39,8 +39,7 @@ to 9, and a board is at most 26 by 26. Both settings may be left out, and then a
       O c5: 2. X c4, threatening g4
         O g4: 3. X e6, threatening a fork at d5
           O d5, threatening e5: 4. X e5, and wins at e2 or e7
-          O d6: 4. X e5, and wins at e2 or e7
-          O b3: 4. X e5, and wins at e2 or e7
+          O d6 or b3: 4. X e5, and wins at e2 or e7
           O e5, threatening d5: 4. X d5, and wins at d6 or b3
           O elsewhere: 4. X d5, and wins at d6 or b3
         O elsewhere: 3. X g4 wins
@@ -49,8 +48,15 @@ to 9, and a board is at most 26 by 26. Both settings may be left out, and then a
     No chain of threats is shorter. Examined 387 moves.
 
 Each of the attacker's moves leaves a threat: to make a line, or to play a *fork*, which leaves two
-squares to make one on. Each indented line is a defense and its answer. Where branches reach the same
-position, it's written out once with a label such as `[1]`, and the others say `as in [1]`.
+squares to make one on. Each indented line is a defense and its answer.
+
+Defenses to one move share a line if they get the same reply and the same moves after it, as in
+`O d6 or b3` or `O c4, c3 or b3`. If the moves after the reply differ, each keeps its own line. So does
+a defense that's marked `threatening`, and so does `elsewhere`.
+
+Where branches reach the same position, it's written out once with a label such as `[1]`, and the others
+say `as in [1]`. A shared line is written out or cites a label as its first defense would, and a label on
+it or below it holds for each of its defenses.
 
 | Option | What it does |
 |-|-|
@@ -74,8 +80,8 @@ exits with 101, and running out of memory with 102.
 
 It examines about four million moves a second. The default budget takes about 2.5 seconds and 90 MB on
 examples/large.txt, and memory grows with the budget. A solution triples in size with each separate
-counter-threat that the defender can throw in: 8 of them make 3 MB of text, and 12 make 400 MB and need
-2.5 GB of memory. To time it on a collection of 300 positions, run
+counter-threat that the defender can throw in: 8 of them make 3 MB of text, and 12 make 380 MB and need
+2.6 GB of memory. To time it on a collection of 300 positions, run
 
     python3 bench/make_load.py tmp/load
     python3 bench/time_load.py tmp/load ./forcewin
@@ -132,8 +138,10 @@ A key or a mark has to rule out every quicker win, so it can need more budget th
   passes, its own moves are legal, and they win within the stated number against every legal defense,
   counter-threats included.
 - **The printed solution.** It has every answer of the tree and nothing else, with the right squares,
-  move numbers and indents. Each `as in [1]` cites the position that has that label, and a defense is
-  marked as threatening exactly when it threatens a line.
+  move numbers and indents. A defense joins an earlier one's line exactly when neither threatens a line,
+  and the tree gives both the same reply and the same moves and counter-threats after it, all the way
+  down. Labels count from 1. Each `as in [1]` cites the position that has that label, or one that goes on
+  in just the same way. A defense is marked as threatening exactly when it threatens a line.
 - **Keys and marks.** A move that's listed, marked as winning or offered as better wins within the stated
   number against every legal defense, and within any `--within`. That's because its own tree is checked
   on every call, as above. A marked line is legal, and each mark is about the position that it has
@@ -184,6 +192,8 @@ A key or a mark has to rule out every quicker win, so it can need more budget th
   test/marking.stet compares hundreds of answers, word for word, with a slow marker that asks the referee,
   on boards of up to 9 by 8. It also checks that a key agrees with marking each move alone, and that a
   smaller budget gives the opening lines of the full answer.
+- Which lines get a label, that each label is cited, and that sharing lines never makes a solution longer.
+  Hundreds of printed solutions are compared with a slow model, and played against every legal defense.
 - That the searches for a key or a marking share one budget, how a list's squares are read, and which
   lists are refused.
 - That tuning changed no answer. The untuned solver is kept in src/plain/, and on real, generated and
@@ -207,6 +217,7 @@ A key or a mark has to rule out every quicker win, so it can need more budget th
 | tree.stet, solver.stet | Reading out the winning tree, and shortening the win |
 | solution.stet, crowding.stet, game.stet | The check of a tree, and the meaning of a forced win that it's proved against |
 | report.stet, transcript.stet | The output, and what it means for that to tell a whole tree |
+| sharing.stet, labels.stet | Which defenses share a line, and which lines need a label |
 | key.stet, marks.stet | The quickest first moves, and the mark for each of a pupil's moves |
 | attempt.stet, marksheet.stet | Reading a pupil's line, and the words of a key or a mark |
 | main.stet | The command line |

@@ -129,53 +129,49 @@ and the exit code is 3:
 A key or a mark has to rule out every quicker win, so it can need more budget than a solution does.
 
 ## What's proved
-- **Lines.** A move makes a line exactly when it fills `length` squares of the board in a straight line
-  with its player's own and neutral stones. So no line crosses a hole or an edge, on any board that was
-  read or that legal moves lead to. This is the rule that wins are checked by. The search's packed
-  lines are only tested. A board that already has a line is refused.
-- **Wins.** Every winning tree is checked as it's found, and the program panics rather than print one
-  that fails, or that's longer than the search said or than `--within`. That check is proved: if a tree
-  passes, its own moves are legal, and they win within the stated number against every legal defense,
-  counter-threats included.
-- **The printed solution.** It has every answer of the tree and nothing else, with the right squares,
-  move numbers and indents. A defense joins an earlier one's line exactly when neither threatens a line,
-  and the tree gives both the same reply and the same moves and counter-threats after it, all the way
-  down. Labels count from 1. Each `as in [1]` cites the position that has that label, or one that goes on
-  in just the same way. A defense is marked as threatening exactly when it threatens a line.
-- **Keys and marks.** A move that's listed, marked as winning or offered as better wins within the stated
-  number against every legal defense, and within any `--within`. That's because its own tree is checked
-  on every call, as above. A marked line is legal, and each mark is about the position that it has
-  reached. "Makes a line" and "lets O make a line" are only said when true, the latter of the first
-  square. A better move has a lower number than a winning move that it's offered for. Marking stops at
-  the first move that breaks the chain or is too slow, and otherwise goes on to the end or until the
-  budget runs out. Putting all this into words is only tested.
-- **Unfinished keys and marks.** Unless output is lost, the exit code is 3 exactly when the budget refused
-  a search a move. No key, mark or better move comes from such a search. An empty square is only left out
-  of a key, and a reply is only said to break a chain, after a search that finished and found no win.
-- **The command.** The position that was read is the one that's searched, with the `--budget` and
-  `--within` that were given, and it gets the kind of answer that was asked for. Without `--key` or
-  `--mark`, only `--hide-solution` leaves a solution out. With exit code 0, 1 or 3, all of the answer was
-  printed. A report of no win begins "No forcing win found". A list that's refused prints no marks.
-- **Lost output.** Short of a panic or running out of memory, the exit code is 4 exactly when a write to
-  standard output failed, whether of a report, a handout, a key, marks or the help. The message that goes
-  with it, and the help's text, are only tested.
-- **The budget.** The verdict is undecided, or a win that may not be the shortest, exactly when the
-  budget refused the search a move. All of the budget has then been used, and more never is. A report of
-  "no chain", its exit code 1 and "no chain is shorter" only follow a search that finished, with a limit
-  that's high enough. That such a search missed nothing is only tested.
-- **The warning.** A win with exit code 0 says that there may be a shorter chain exactly when the budget
-  refused the search a move: in the full report, or else once on standard error, after the handout.
-  Nothing else goes to standard error with exit code 0, 1 or 3. That a lost handout gets no warning, and
-  that a lost warning does no harm, are only tested.
-- **Costs.** The search's estimates stay in their ranges, and no win that it finds is longer than the
-  moves that are left. Adding up the costs of a position's moves, however large they are, only decides
-  it if one move succeeds or all of them fail. Costs that are put at a place in the table read back from
-  there unchanged, and a move is only given a guess or what's stored under its own position's hash.
-  Finding a group of places, moving it as the table grows, and that the search puts each move's costs
-  under the right hash, are only tested.
-- **Taking back.** Whenever the search, or the reading of its tree, takes back a move, the packed board
-  and the threat counts are exactly as they were, whatever was played in between. The table of lines
-  may have grown, but none of the readings that it had has changed.
+In short, a win that's printed is a real win. That the search misses no chain of threats is only tested,
+as is all else in the next section. These rules don't cover a run that panics or runs out of memory.
+
+- **Lines.** A move makes a line exactly when it completes `length` squares in a straight line, all with
+  the player's own or neutral stones. No line crosses a hole or an edge. A board that already has a line
+  is refused.
+- **Wins.** A solution's moves are legal, and win within the stated number of moves and any `--within`.
+  They beat every legal defense, counter-threats included. A move that's listed in a key, marked as winning
+  or offered as better wins in the same way. This is checked on every run, by a check that's proved right,
+  and the program panics rather than print a win that fails it.
+- **The printed solution.** It has every answer that was checked and no others, with the right squares,
+  move numbers and indents.
+  - A listed defense is marked `threatening` exactly when it threatens to make a line.
+  - Two defenses to a move share a line exactly when neither is `threatening`, they get the same reply,
+    and all that follows is the same.
+  - Labels count from 1. After `as in [1]`, play goes on just as it does at `[1]`.
+- **Keys.** An empty square is only left out after a search finished and found no win as quick from there.
+- **Marks.** A pupil's moves are only marked if they're all legal, and each is judged in the position where
+  it was played.
+  - "Makes a line" and "lets O make a line" are only said when true. The second names the first such square.
+  - A better move that's offered for a winning one has a lower number of moves.
+  - Marking stops at the first move that's marked as breaking the chain or as too slow. Otherwise it goes
+    on to the pupil's last move, or until the budget runs out.
+- **Running out of budget.** A search is cut short when the budget refuses it a move.
+  - A report of no win begins "No forcing win found". It only exits with 1 after a search finished, and
+    that search allowed as many moves as `--within`, or any number without it.
+  - "No chain of threats is shorter" only follows a finished search for a shorter one.
+  - A win with exit code 0 says that there may be a shorter chain exactly when the search was cut short.
+    It says so in the report, or once on standard error after a handout.
+  - A key or a marking exits with 3 exactly when a search was cut short, unless output is lost. An
+    unfinished key lists no moves.
+  - When a position is solved, the count of moves examined never passes `--budget`, and the search is
+    only cut short once the count has reached it.
+- **The command.** The position that was read is the one that's solved, given a key or marked, whichever
+  was asked for. A win's solution is only left out with `--hide-solution`, `--key` or `--mark`. A list of
+  moves that's refused gets no marks.
+- **Output.** The exit code is 4 exactly when a write to standard output failed, even a write of the help.
+  With exit code 0, 1 or 3, the whole answer was printed, and standard error has at most the handout's
+  warning.
+- **Taking back.** When the search takes back a move, its board and threat counts are exactly as they were
+  before that move.
+- **The search's estimates.** They stay in range, and one that's stored reads back unchanged from the same
+  place. No sum of them, however large, passes for a win or for a finished search.
 
 ## What's only tested
 - That no chain is missed, and that none is shorter when it says so.
@@ -187,21 +183,26 @@ A key or a mark has to rule out every quicker win, so it can need more budget th
     moves, at every length.
   - The search tells positions apart by 48 bits of hash within a small group, and finds cached lists of
     moves by 64 bits. So a collision could hide a win or fail the check, though that's very unlikely.
-- That a key has all the quickest moves in order, that a mark's number is the least, that the first reply
-  or better move is named and none is missed, and when a move leaves no threat or is too slow.
+- That a key has all the quickest moves in order, that a mark's number is the least, and that the first
+  reply or better move is named and none is missed. Also that a move which is marked as leaving no threat,
+  as too slow or as failing to a reply really is so, and that the budget never changes a mark.
   test/marking.stet compares hundreds of answers, word for word, with a slow marker that asks the referee,
   on boards of up to 9 by 8. It also checks that a key agrees with marking each move alone, and that a
   smaller budget gives the opening lines of the full answer.
+- That `--hide-solution` keeps the solution out of a handout.
 - Which lines get a label, that each label is cited, and that sharing lines never makes a solution longer.
   Hundreds of printed solutions are compared with a slow model, and played against every legal defense.
-- That the searches for a key or a marking share one budget, how a list's squares are read, and which
-  lists are refused.
+- That each move which a search examines is counted against the budget. That the searches for a key or a
+  marking share the whole of one `--budget`, and that a marking looks as far ahead as `--within` allows.
 - That tuning changed no answer. The untuned solver is kept in src/plain/, and on real, generated and
   contrived positions the two give the same tree and examine the same number of moves.
-- That the lookup tables, the threat counts and the lists of moves are right, by comparing them with
-  plain versions.
-- How the input's characters and settings are read, and how the task and the board are printed.
-- The rest of the words of each verdict, which never call finding no win a loss.
+- That the packed lines, the lookup tables, the threat counts and the lists of moves are right, by
+  comparing them with plain versions. That the search files each estimate under the right position, and
+  finds it again as its table grows.
+- How a position and a pupil's line are read, and that good ones aren't refused and cause no panic.
+- The words of the task, the board, keys, marks, the help and error messages. The rest of the words of each
+  verdict, which never call finding no win a loss.
+- That a lost handout gets no warning, and that a lost warning does no harm.
 
 ## How it works
 | File in src/ | What it has |

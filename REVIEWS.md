@@ -46,3 +46,55 @@ program has none of them, and README.md now calls these things only tested.
 - `--hide-solution` prints the full solution.
 - The defender's moves aren't counted against the budget.
 - `--mark` uses half of `--budget`, or looks only 3 moves ahead whatever `--within` is.
+
+## 2027-01-07, at 45a019b: no bug found, though a board can be built to panic
+
+This review looked where the one above didn't. That one's five points are still open.
+
+### What was tried
+- **A hash collision,** built on purpose. See point 1.
+- **40,000 sparse positions** like those of a club's games, from 8 by 8 to 19 by 19, with a key for each of
+  the 19,700 wins. Then 67,000 first moves were marked, more than half of them wrong ones. Nothing panicked or
+  took over 3 seconds, and no finished mark disagreed with its key. See point 2.
+- **The ticket's promises,** against a build of c47f39a on 300 positions from bench/make_load.py, 58 of them
+  wins. The task, board, first move, last line and exit code were the same, no solution had more lines, and
+  the total time was within 1%.
+- **Odd characters:** each control, space and invisible character up to U+3000, in nine places in a file.
+  Also UTF-16, odd file names, control characters in `--mark`, 200 MB of comments and a row of 300 MB.
+- **Input and output:** a limit on file size, non-blocking pipes with a slow other end, typing at a terminal,
+  a terminal or a socket that hangs up, a read-only descriptor, and signals while reading, searching and
+  writing. Lost output gave exit code 4, unless a signal ended the program.
+- **Checking that the budget doesn't count:** a key of six moves, each with 10 counter-threats, took 3 seconds.
+- Not tried: a collision that hides a win without a panic, or one in the cached lists of moves.
+
+### For the owner to decide
+1. **A hash collision can end in a panic.** README.md names this gap, though rule 5 in NOTES.md makes no
+   exception for it. On this board X wins in 10 moves, starting at k5 only. The program says so if the board
+   is mirrored, or moved down or right by a row or column of holes, with the square renamed to match.
+
+       length: 7
+       ################
+       .######.##.#####
+       #X######XX##.###
+       ##X#####XX#X####
+       ###.###X##.#####
+       ####X#.##X#X.###
+       ####..##.###.##.
+       ###..X.XX..#..X#
+       ###.X#X.####XX.#
+       ####X.######.###
+       ####.######.X###
+       ####X#####X#X###
+       ###..XX.X..#.###
+       ####.###.#######
+
+   As it stands, it exits with 101 and `Panic at src/tree.stet:44 "a won position has a winning move"`. So do
+   `--hide-solution`, `--key` and `--mark k5`, and a larger budget doesn't help. No false win is printed.
+   It took minutes of searching the program's own hashes to build this board, and no other kind of board
+   panicked, so it isn't counted as a bug. Should such a board be solved, or should rule 5 name the exception?
+2. **A wrong move in an easy exercise can be too dear to mark.** Take `length: 5` and an empty 15 by 15 board,
+   with X at h6, i6, i7, j7, f8, h9 and h10, O at j4, i5, j6, e7, f7, j8, j9, f10 and g10, and holes at f9
+   and i9. The key is "X wins in 3 moves, starting at h7 only", at once. `--mark h11` prints only that the
+   budget ran out, and exits with 3. With `--within 3` it's marked at once, and h7 is offered. A budget of
+   300,000,000 also does it, in 4 seconds, but a like case took 21 seconds and 1.3 GB. The budget ran out on
+   12 of 47,700 moves picked at random beside X's or neutral stones. Should the notice suggest `--within` too?

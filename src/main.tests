@@ -282,6 +282,34 @@ test "--hide-solution prints only the exercise, but still says why there's none"
   })
 }
 
+// d5 wins in 5 but leaves no threat, so the task is only fair if it rules that out.
+test "a handout gives the rule that its pupils are marked by" with scenarios {
+  with_tool(() => {
+    input = "length: 4\n......\n......\n......\n.....X\n..O...\nX.X...\n"
+    expect run_command("--hide-solution", input: input) == CommandResult {
+      stdout: """
+        X to play and win in 6 moves. A line of 4 wins.
+        Every move before the last must leave a threat: to make a line, or to play a fork.
+        A fork is a move that leaves two squares to make a line on.
+
+           a b c d e f
+         1 . . . . . .
+         2 . . . . . .
+         3 . . . . . .
+         4 . . . . . X
+         5 . . O . . .
+         6 X . X . . .
+
+        """,
+    }
+
+    expect run_command("--mark d5", input: input) == CommandResult {
+      exit_code: 1,
+      stdout: "1. X d5 breaks the chain: it leaves no threat.\n  Better is f3, which wins in 6 moves.\n",
+    }
+  })
+}
+
 const expected_warning = "forcewin: the budget ran out, so there may be a shorter chain. To search further, raise --budget.\n"
 
 fn first_handout(moves: Int) -> Text {

@@ -1,6 +1,8 @@
 // These tests run the real main on a simulated machine.
+import random
 import server/scenarios { CommandResult, run_command }
-import ./samples { double_three }
+import ./position { Player }
+import ./samples { double_three, drawing_of, scattered }
 
 const first_example: [u8] = embed "../examples/first.txt"
 const played_example: [u8] = embed "../examples/played.txt"
@@ -306,6 +308,31 @@ test "a handout gives the rule that its pupils are marked by" with scenarios {
     expect run_command("--mark d5", input: input) == CommandResult {
       exit_code: 1,
       stdout: "1. X d5 breaks the chain: it leaves no threat.\n  Better is f3, which wins in 6 moves.\n",
+    }
+  })
+}
+
+const marking_rule: List<Text> = [
+  "Every move before the last must leave a threat: to make a line, or to play a fork.",
+  "A fork is a move that leaves two squares to make a line on.",
+]
+
+test "whenever a task is set, the rule follows its first line, and nothing else gives the rule" (
+  seed: u32,
+  attacker: Player,
+  budget: SmallBudget,
+) with scenarios {
+  var rng = random.new(seed)
+  board = scattered(edit rng, rng.between(3, 5), 6, rng.below(25))
+  input = drawing_of(Puzzle { position: board, attacker })
+  with_tool(() => {
+    for option in ["", "--hide-solution", "--key"] {
+      run = run_command("--budget {budget} {option}", input: input)
+      is_task = run.exit_code == 0 and option != "--key"
+      expect marking_rule.map(line => run.stdout.count(line)) == [Int(is_task), Int(is_task)]
+      if is_task {
+        expect run.stdout.lines()[1..3].join("\n") == marking_rule.join("\n")
+      }
     }
   })
 }

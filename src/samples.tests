@@ -37,6 +37,12 @@ pub fn scattered(edit rng: random.Rng, length: Length, side: Side, count: Int) -
   plain
 }
 
+// Returns a file that has the puzzle.
+pub fn drawing_of(given: Puzzle) -> Text {
+  rows = given.diagram().lines()[1..].map(row => row[3..]).join("\n")
+  "length: {given.position.length}\nturn: {given.attacker.symbol}\n{rows}\n"
+}
+
 // Returns the square that has a name such as c12.
 pub fn named(name: Str) -> Square {
   row = name[1..].to_int() else panic("{name} isn't a square")

@@ -29,6 +29,7 @@
     nothing better.
 11. Sharing lines never gives a solution more lines than it would have with one for each defense.
 12. Labels count from 1 in the order they're printed, and each is cited further down.
+13. Every task, in a handout or a report of a win, gives the rule that pupils are marked by.
 
 ## Other rules
 - A threat is a move after which the attacker could make a line at once, or play a fork, which is a

@@ -24,6 +24,8 @@ That file is
 to 9, and a board is at most 26 by 26. Both settings may be left out, and then are as above. It prints
 
     X to play and win in 5 moves. A line of 5 wins.
+    Every move before the last must leave a threat: to make a line, or to play a fork.
+    A fork is a move that leaves two squares to make a line on.
 
        a b c d e f g
      1 . . O . . . .
@@ -47,8 +49,8 @@ to 9, and a board is at most 26 by 26. Both settings may be left out, and then a
 
     No chain of threats is shorter. Examined 387 moves.
 
-Each of the attacker's moves leaves a threat: to make a line, or to play a *fork*, which leaves two
-squares to make one on. Each indented line is a defense and its answer.
+Every task gives that rule about threats, even for a win in 1, since keys and marks only count chains of
+threats. Each indented line is a defense and its answer.
 
 Defenses to one move share a line if they get the same reply and the same moves after it, as in
 `O d6 or b3` or `O c4, c3 or b3`. If the moves after the reply differ, each keeps its own line. So does

@@ -32,6 +32,8 @@ test "a position is read from a file or from standard input" with scenarios {
     expect run_command("easy") == CommandResult {
       stdout: """
         O to play and win in 1 move. A line of 3 wins.
+        Every move before the last must leave a threat: to make a line, or to play a fork.
+        A fork is a move that leaves two squares to make a line on.
 
            a b c
          1 O * .
@@ -54,6 +56,8 @@ test "defenses with the same reply share a line, but a counter-threat and `elsew
     expect run_command("first.txt") == CommandResult {
       stdout: """
         X to play and win in 5 moves. A line of 5 wins.
+        Every move before the last must leave a threat: to make a line, or to play a fork.
+        A fork is a move that leaves two squares to make a line on.
 
            a b c d e f g
          1 . . O . . . .
@@ -88,6 +92,8 @@ test "what follows a shared line is printed once" with scenarios {
     expect run_command("", input: input) == CommandResult {
       stdout: """
         X to play and win in 4 moves. A line of 5 wins.
+        Every move before the last must leave a threat: to make a line, or to play a fork.
+        A fork is a move that leaves two squares to make a line on.
 
            a b c d e f
          1 X O . O . X
@@ -118,6 +124,8 @@ test "three defenses are listed with a comma, for either player" with scenarios 
     expect run_command("", input: input) == CommandResult {
       stdout: """
         O to play and win in 3 moves. A line of 4 wins.
+        Every move before the last must leave a threat: to make a line, or to play a fork.
+        A fork is a move that leaves two squares to make a line on.
 
            a b c d e f
          1 . # . . . .
@@ -145,6 +153,8 @@ test "a shared line goes where its first defense would" with scenarios {
     expect run_command("", input: input) == CommandResult {
       stdout: """
         O to play and win in 3 moves. A line of 4 wins.
+        Every move before the last must leave a threat: to make a line, or to play a fork.
+        A fork is a move that leaves two squares to make a line on.
 
            a b c d e f
          1 * . . . . .
@@ -173,6 +183,8 @@ test "lines are shared at every depth" with scenarios {
     expect run_command("", input: input) == CommandResult {
       stdout: """
         X to play and win in 4 moves. A line of 4 wins.
+        Every move before the last must leave a threat: to make a line, or to play a fork.
+        A fork is a move that leaves two squares to make a line on.
 
            a b c d e f
          1 O . . . . O
@@ -203,6 +215,8 @@ test "defenses with different replies keep their own lines" with scenarios {
     expect run_command("", input: input) == CommandResult {
       stdout: """
         O to play and win in 4 moves. A line of 4 wins.
+        Every move before the last must leave a threat: to make a line, or to play a fork.
+        A fork is a move that leaves two squares to make a line on.
 
            a b c d e f
          1 . . . . . .
@@ -236,6 +250,8 @@ test "the labels of a solution with shared lines count from 1" with scenarios {
     expect run_command("", input: input) == CommandResult {
       stdout: """
         O to play and win in 5 moves. A line of 4 wins.
+        Every move before the last must leave a threat: to make a line, or to play a fork.
+        A fork is a move that leaves two squares to make a line on.
 
            a b c d e f g
          1 . . # * . . .
@@ -278,8 +294,16 @@ test "the labels of a solution with shared lines count from 1" with scenarios {
 
 test "--hide-solution prints only the exercise, but still says why there's none" with scenarios {
   with_tool(() => {
-    expect run_command("easy --hide-solution").stdout
-      == "O to play and win in 1 move. A line of 3 wins.\n\n   a b c\n 1 O * .\n"
+    expect run_command("easy --hide-solution").stdout == """
+      O to play and win in 1 move. A line of 3 wins.
+      Every move before the last must leave a threat: to make a line, or to play a fork.
+      A fork is a move that leaves two squares to make a line on.
+
+         a b c
+       1 O * .
+
+      """
+
     expect run_command("harder --hide-solution --within 1") == run_command("harder --within 1")
   })
 }
@@ -342,6 +366,8 @@ const expected_warning = "forcewin: the budget ran out, so there may be a shorte
 fn first_handout(moves: Int) -> Text {
   """
     X to play and win in {moves} moves. A line of 5 wins.
+    Every move before the last must leave a threat: to make a line, or to play a fork.
+    A fork is a move that leaves two squares to make a line on.
 
        a b c d e f g
      1 . . O . . . .
@@ -372,6 +398,8 @@ test "the warning is also given for O, with --within and from standard input" wi
     expect run_command("--hide-solution --within 6 --budget 100", input: input) == CommandResult {
       stdout: """
         O to play and win in 6 moves. A line of 5 wins.
+        Every move before the last must leave a threat: to make a line, or to play a fork.
+        A fork is a move that leaves two squares to make a line on.
 
            a b c d e f g
          1 . . X . . . .

@@ -69,7 +69,13 @@ pub fn move_count(count: Int) -> Text {
 // Returns the task and the board, with nothing that gives the answer away.
 pub fn exercise(puzzle: Puzzle, found: Solution) -> Text {
   goal = "{puzzle.attacker.symbol} to play and win in {move_count(found.moves())}."
-  "{goal} A line of {puzzle.position.length} wins.\n\n{puzzle.diagram()}"
+  """
+    {goal} A line of {puzzle.position.length} wins.
+    Every move before the last must leave a threat: to make a line, or to play a fork.
+    A fork is a move that leaves two squares to make a line on.
+
+    {puzzle.diagram()}
+    """
 }
 
 // A tree can run to many megabytes, so it's written in place.

@@ -12,6 +12,8 @@ fn report_on(drawing: Str, budget: Int = 1000) -> Text {
 test "an exercise shows its board, and its solution answers blocks and counter-threats" {
   expect report_on("{double_three}\n#######\n#OOO..#").starts_with("""
     X to play and win in 4 moves. A line of 5 wins.
+    Every move before the last must leave a threat: to make a line, or to play a fork.
+    A fork is a move that leaves two squares to make a line on.
 
        a b c d e f g
      1 . . . # . . .

@@ -47,7 +47,9 @@ expect_text err 'the output is incomplete'
 # The default budget runs out on this board, which has a win in 9.
 warning='forcewin: the budget ran out, so there may be a shorter chain. To search further, raise --budget.'
 expect_exit 0 "$PROGRAM" "$examples/scattered.txt" --hide-solution
-expect_lines out 'X to play and win in 18 moves. A line of 6 wins.' '' \
+expect_lines out 'X to play and win in 18 moves. A line of 6 wins.' \
+  'Every move before the last must leave a threat: to make a line, or to play a fork.' \
+  'A fork is a move that leaves two squares to make a line on.' '' \
   '   a b c d e f g h i j k l m n o p q r s t u v w x y z' \
   "$(tail -n 26 "$examples/scattered.txt" | nl -w 2 -s ' ')"
 expect_lines err "$warning"

@@ -485,6 +485,44 @@ test "bad input is refused with a reason" with scenarios {
   })
 }
 
+test "two exercises in one file aren't solved as one board" with scenarios {
+  with_tool(() => {
+    (input, line_number) = each(
+      ("length: 3\nX.O\nX#.\n\n// Exercise 2\n.O#\n#.X\n", 6),
+      ("length: 3\nX.O\nX#.\nturn: O\n.O#.\n#.X.\n", 5),
+    )
+
+    expect run_command(each("--key", "", "--hide-solution", "--mark a3"), input: input)
+      == CommandResult {
+        exit_code: 2,
+        stderr: "forcewin: line {line_number}: this row is apart from the rows above it, so give one board, with no gaps\n",
+      }
+  })
+}
+
+test "blank lines, comments and settings can come before and after a board" with scenarios {
+  with_tool(() => {
+    input = "// One exercise\n\nlength: 3\n\nO * .  // the top row\nX # .\n\n// The settings may follow.\nturn: O\n\n"
+    expect run_command("", input: input) == CommandResult {
+      stdout: """
+        O to play and win in 1 move. A line of 3 wins.
+        Every move before the last must leave a threat: to make a line, or to play a fork.
+        A fork is a move that leaves two squares to make a line on.
+
+           a b c
+         1 O * .
+         2 X # .
+
+        Solution
+        1. O c1 wins
+
+        No chain of threats is shorter. Examined 0 moves.
+
+        """,
+    }
+  })
+}
+
 test "--help and -h list the options, and a bad option points to them" with scenarios {
   with_tool(() => {
     expect run_command(each("--help", "-h", "easy --help")) == CommandResult {

@@ -37,9 +37,19 @@ pub fn parse(text: Str) -> Puzzle {
     is_framed(result.position) and position.is_unfinished(result.position)
   }
 
+  // The board's rows are one unbroken run of lines, and no other line is a row.
+  claim if succeeds {
+    last Draft.finish(draft) returned _
+      and has_rows_at(tidy(text).split_in(line_ends), draft.first_index(), result.position.height)
+  }
+
   var draft = Draft {}
-  tidied = text.trim_prefix("\u{feff}").replace("\r\n", "\n")
-  for index, line in tidied.split_in(line_ends) {
+  tidied = tidy(text)
+  lines = tidied.split_in(line_ends)
+  for index, line in lines {
+    invariant draft.first_index() + draft.rows.size <= index
+    invariant has_rows_at(lines[..index], draft.first_index(), draft.rows.size)
+
     (uncommented, _) = line.cut_text("//")
     if uncommented.is_blank() { continue }
     match uncommented.cut(':') {
@@ -51,6 +61,22 @@ pub fn parse(text: Str) -> Puzzle {
   }
 
   draft.finish()
+}
+
+fn tidy(text: Str) -> Text { text.trim_prefix("\u{feff}").replace("\r\n", "\n") }
+
+spec fn has_rows_at(lines: [Str], first: Int, count: Int) -> Bool {
+  every index, line in lines { is_row(line) == (first <= index < first + count) }
+}
+
+// It isn't blank, a comment or a setting.
+spec fn is_row(line: Str) -> Bool {
+  uncommented = line.cut_text("//").0
+  not uncommented.is_blank() and not uncommented.has(':')
+}
+
+spec fn Draft.first_index(self) -> Int {
+  if @rows.is_empty() { 0 } else { @rows[0].line_number - 1 }
 }
 
 fn Draft.set(edit self, name: Str, value: Str) {

@@ -97,6 +97,21 @@ test "a board reads as it was drawn, whatever its spaces, comments and line endi
     == BadPuzzle { line_number: lines.size + 1, problem: :unknown_symbol }
 }
 
+const fillers: List<Text> = ["", " \t", "\u{a0}", "// X.O", "  // A comment: here"]
+
+test "a row that's apart from the rest is refused, whatever the gap is or else is wrong with it" (
+  seed: u32,
+  height: Side,
+) {
+  var rng = random.new(seed), lines = List.filled_by(rng.below(3), _ => fillers[rng.below(5)])
+  lines.append(List.filled(height, "X.O"))
+  gap = rng.sample(fillers + ["length: 3", "turn: O"], rng.between(1, 4))
+  lines.append(gap)
+  lines.push(each("X.O", "X.O // Exercise 2", "X.", "?", ".".repeat(27)))
+  expect refusal(lines.join(each("\n", "\r\n", "\r")))?.message()
+    == "line {lines.size}: this row is apart from the rows above it, so give one board, with no gaps"
+}
+
 test "only a space or a tab is passed over between two squares of a row" {
   for code in 0..=0xffff {
     between = Char.of(u32(code)) else continue

@@ -30,6 +30,7 @@
 11. Sharing lines never gives a solution more lines than it would have with one for each defense.
 12. Labels count from 1 in the order they're printed, and each is cited further down.
 13. Every task, in a handout or a report of a win, gives the rule that pupils are marked by.
+14. Rows with a gap between them are never solved as one board.
 
 ## Other rules
 - A threat is a move after which the attacker could make a line at once, or play a fork, which is a
@@ -49,8 +50,10 @@
   down to which later defenses are marked `threatening`. One that's marked itself never shares a line.
 - A shared line is written out, or says `as in`, as its first defense's line would. A label on it or
   below it stands for the position after any of its defenses.
-- In a drawing, spaces, tabs and blank lines are ignored, x and o may be in lower case, and `//`
-  begins a comment. A line ends with LF, CR LF or CR.
+- In a row, spaces and tabs are ignored, and x and o may be in lower case. A line ends with LF, CR LF
+  or CR.
+- Only the first line that has a mistake is named. A gap comes before any other complaint about the row
+  after it, but a bad or repeated setting in the gap is on an earlier line, so that's named instead.
 - A handout's warning is given even if its number of moves happens to be the least. It's left out if
   the handout couldn't be written. If only the warning can't be written, the exit code is still 0.
 - If the output's reader stops early, as `head` does, the exit code is 4 and there's no message. Any other

@@ -60,6 +60,15 @@ Where branches reach the same position, it's written out once with a label such 
 say `as in [1]`. A shared line is written out or cites a label as its first defense would, and a label on
 it or below it holds for each of its defenses.
 
+A file has one board, whose rows are on consecutive lines. Blank lines, settings and comments, which begin
+with `//`, can come before and after it, and a row can end with a comment. If one comes between two rows,
+the file is refused:
+
+    forcewin: line 6: this row is apart from the rows above it, so give one board, with no gaps
+
+Boards with nothing between them are read as one, and a file that's cut off after a row is read as a
+smaller board.
+
 | Option | What it does |
 |-|-|
 | `--within N` | Only looks for wins in at most N of the attacker's moves |
@@ -137,6 +146,8 @@ as is all else in the next section. These rules don't cover a run that panics or
 - **Lines.** A move makes a line exactly when it completes `length` squares in a straight line, all with
   the player's own or neutral stones. No line crosses a hole or an edge. A board that already has a line
   is refused.
+- **One board.** A file is only accepted if its rows are on consecutive lines, and the board has as many
+  rows as the file. Where a line ends is only tested.
 - **Wins.** A solution's moves are legal, and win within the stated number of moves and any `--within`.
   They beat every legal defense, counter-threats included. A move that's listed in a key, marked as winning
   or offered as better wins in the same way. This is checked on every run, by a check that's proved right,

@@ -12,6 +12,7 @@ pub table Problem  | message: Str {
   repeated_setting | "this setting was already given"
   bad_length       | "the length has to be from 3 to 9"
   bad_turn         | "the turn has to be X or O"
+  row_apart        | "this row is apart from the rows above it, so give one board, with no gaps"
   unknown_symbol   | "draw each square as X, O, . (empty), * (neutral) or # (a hole)"
   too_large        | "a board can have at most 26 rows and 26 columns"
   uneven_rows      | "this row isn't as long as the first"
@@ -96,6 +97,10 @@ fn Draft.set(edit self, name: Str, value: Str) {
 }
 
 fn Draft.add_row(edit self, line_number: Int, drawing: Str) {
+  if @rows.first() is some(first) and line_number != first.line_number + @rows.size {
+    fail Problem.row_apart
+  }
+
   var contents = List<Content>()
   for symbol in drawing.bytes {
     if symbol is ' ' | '\t' { continue }

@@ -31,7 +31,13 @@ test "each mistake is reported with its line" {
 
   expect parse("turn: *") fails BadPuzzle { line_number: 1, problem: :bad_turn }
   expect parse("..\n.é") fails BadPuzzle { line_number: 2, problem: :unknown_symbol }
-  expect parse("..\n\n.") fails BadPuzzle { line_number: 3, problem: :uneven_rows }
+  expect parse("\n..\n.") fails BadPuzzle { line_number: 3, problem: :uneven_rows }
+  expect parse("..\n\n.") fails BadPuzzle { line_number: 3, problem: :row_apart }
+  expect parse("turn: X\n..\nturn: X\n..") fails BadPuzzle {
+    line_number: 3,
+    problem: :repeated_setting,
+  }
+
   expect parse("length: 4\n") fails BadPuzzle { line_number: none, problem: :no_board }
 }
 
@@ -77,6 +83,8 @@ test "a diagram has each square under its letter and beside its number, and read
   expect parse(drawing).position == board
 }
 
+const fillers: List<Text> = ["", " \t", "\u{a0}", "// X.O", "  // A comment: here"]
+
 test "a board reads as it was drawn, whatever its spaces, comments and line endings" (
   seed: u32,
   side: Side,
@@ -85,19 +93,19 @@ test "a board reads as it was drawn, whatever its spaces, comments and line endi
   board = scattered(edit rng, 4, side, side * side / 2)
   ending = each("\n", "\r\n", "\r")
   var lines: List<Text> = ["length: 4"]
+  lines.append(rng.sample(fillers, rng.below(4)))
   for row in 0..side {
-    if rng.below(3) == 0 { lines.push(["", " \t", "// X.O"][rng.below(3)]) }
     symbols = List.filled_by(side, column => board.at(square_at(row, column)).symbol)
     lines.push(symbols.join(["", " ", "\t"][rng.below(3)]) + ["", " // X"][rng.below(2)])
   }
 
   drawing = lines.join(ending)
   expect parse(drawing).position == board and parse(drawing + ending).position == board
+  after = rng.sample(fillers + ["turn: O"], rng.between(1, 4)).join(ending)
+  expect parse("{drawing}{ending}{after}").position == board
   expect refusal("{drawing}{ending}?")
     == BadPuzzle { line_number: lines.size + 1, problem: :unknown_symbol }
 }
-
-const fillers: List<Text> = ["", " \t", "\u{a0}", "// X.O", "  // A comment: here"]
 
 test "a row that's apart from the rest is refused, whatever the gap is or else is wrong with it" (
   seed: u32,

@@ -95,3 +95,31 @@ for options in --key '--key --within 4' '--mark d4' '--mark a1' '--mark d4 --bud
   expect_exit 4 sh -c "\"\$PROGRAM\" first $options >&4"
   expect_lines err
 done
+
+# This board was built so that two sets of six defenses had the same hash, when hashes were fixed.
+cat > built <<'END'
+length: 7
+################
+.######.##.#####
+#X######XX##.###
+##X#####XX#X####
+###.###X##.#####
+####X#.##X#X.###
+####..##.###.##.
+###..X.XX..#..X#
+###.X#X.####XX.#
+####X.######.###
+####.######.X###
+####X#####X#X###
+###..XX.X..#.###
+####.###.#######
+END
+expect_exit 0 "$PROGRAM" built --key
+expect_lines out 'X wins in 10 moves, starting at k5 only.'
+expect_exit 0 "$PROGRAM" built --mark k5
+expect_lines out '1. X k5 wins in 10 moves.'
+expect_exit 0 "$PROGRAM" built --hide-solution
+expect_text out 'X to play and win in 10 moves.'
+expect_exit 0 "$PROGRAM" built
+expect_text out '1. X k5, threatening'
+expect_text out 'No chain of threats is shorter.'

@@ -1,5 +1,6 @@
 import random
 import ./groups { max_group }
+import ./lines { Part }
 import ./model { has_chain, has_threat, line_squares }
 import ./plain/solver as plain
 import ./puzzle
@@ -98,6 +99,77 @@ test "it finds a chain exactly when the plain version does" {
   }
 
   expect wins >= 20
+}
+
+// Returns two different sets of the mover's stones that have the same hash. Hashes are combined by
+// xor, so elimination finds such sets among any 65 squares.
+fn colliding_stones(mover: Role, squares: [Square]) -> (List<Square>, List<Square>) {
+  var basis = Map<Int, (u64, Set<Square>)>()
+  for square in squares {
+    var hash = key_of(mover, [square]).hash() ^ start_key.hash(), stones = Set.of([square])
+    while basis.get(hash.bit_width()) is some((other_hash, others)) {
+      hash ^= other_hash
+      stones = stones.union(others).difference(stones.intersection(others))
+    }
+
+    if hash == 0 {
+      var one = stones.keys()
+      other = one.split_off(one.size / 2)
+      return (one, other)
+    }
+
+    basis[hash.bit_width()] = (hash, stones)
+  }
+
+  panic("there are more squares than bits")
+}
+
+fn key_of(mover: Role, stones: [Square]) -> Key {
+  var key = start_key
+  for square in stones { key = key.after(mover, square) }
+  key
+}
+
+// Stores that one position is lost, and returns whether the table then says so of the other.
+fn confuses(take table: Table, mover: Role, one: [Square], other: [Square]) -> Bool {
+  var group = table.open_group(start_key, mover, 1)
+  table.put(edit group, key_of(mover, one), nowhere, settled(mover.opponent(), 0))
+  table.recall(key_of(mover, other), table.find_group(start_key, mover), 99).1 is not none
+}
+
+test "positions that are built to collide in one search are told apart in the next" (
+  seed: u32,
+  mover: Role,
+) {
+  var rng = random.new(seed)
+  start = scattered(edit rng, 4, rng.between(10, 26), 20)
+  (studied, next) = (Search.new(start, :x, plenty), Search.new(start, :x, plenty))
+  (one, other) = colliding_stones(mover, rng.sample(empty_squares(start), 65))
+  expect confuses(studied.table, mover, one, other)
+  expect not confuses(next.table, mover, one, other)
+}
+
+// Fingerprints are sums, so whoever knew what each move adds could find moves that cancel.
+test "no move adds the same to a fingerprint in two searches, unless it adds nothing" (
+  seed: u32,
+  mover: Role,
+) {
+  var rng = random.new(seed)
+  start = scattered(edit rng, 4, 8, 20)
+  var studied = Search.new(start, :x, plenty), next = Search.new(start, :x, plenty)
+  for square in empty_squares(start) {
+    for part in [Part.forks, :counter_threats, :new_threats] {
+      added = studied.added_to(part, mover, square)
+      expect (next.added_to(part, mover, square) == added) == (added == 0)
+    }
+  }
+}
+
+fn Search.added_to(edit self, part: Part, mover: Role, square: Square) -> u64 {
+  undo = @board.play(mover, square)
+  after = @board.fingerprint(part)
+  @board.take_back(undo)
+  after -% @board.fingerprint(part)
 }
 
 // The tests below reach the parts of the search that ordinary positions don't. Each checks that it

@@ -15,7 +15,9 @@
    reported as having found that there's no chain of threats.
 3. The threat counts after taking back a move equal those before it.
 4. A neutral stone counts for both players, and no line crosses a hole or the edge of the board.
-5. If there's a winning chain of threats, a search with enough budget finds it.
+5. If there's a winning chain of threats, a search with enough budget finds it, unless two of its
+   hashes collide by chance. So any position could still have its win missed, but none can be built to
+   collide, since each search draws new hashes. Such a run could also panic, or break rule 9 or 10.
 6. Whenever a win is printed with exit code 0, the user is told that a shorter chain may exist exactly
    when the budget cut the search short, with or without `--hide-solution`, so long as standard error
    can be written.

@@ -97,6 +97,12 @@ counter-threat that the defender can throw in: 8 of them make 3 MB of text, and 
     python3 bench/make_load.py tmp/load
     python3 bench/time_load.py tmp/load ./forcewin
 
+The search tells positions apart by hashes, so **any position could have its win missed** if two of them
+collide by chance. That run could also miss a shorter chain or a move of the key, mark a winning move as
+wrong, or panic. It never prints a false win. Each search draws its hashes at random, so a board can't be
+built to collide, and a second run won't repeat the mistake. It's very unlikely: with collisions made 4,096
+times as likely, 160 runs of examples/large.txt and examples/scattered.txt all gave their usual answers.
+
 ## Keys and marks
 Here X is the player to move, and "first" means by row and then by column. A move wins in N if that's the
 length of the shortest chain of threats that goes on with it, counted from the exercise's first move. With
@@ -194,8 +200,9 @@ as is all else in the next section. These rules don't cover a run that panics or
   - Positions with known verdicts make a search fill a group of the table, list hundreds of moves,
     store costs that are too large for an entry, and reach the limit of a sum. Others are won in 9
     moves, at every length.
-  - The search tells positions apart by 48 bits of hash within a small group, and finds cached lists of
-    moves by 64 bits. So a collision could hide a win or fail the check, though that's very unlikely.
+  - The search tells positions apart by 48 bits of hash within a small group, and finds what a line offers
+    and cached lists of moves by 64 bits. Positions that are built to collide in one search are told apart
+    in the next, and the 64-bit hashes change too. Nothing rules out a collision by chance.
 - That a key has all the quickest moves in order, that a mark's number is the least, and that the first
   reply or better move is named and none is missed. Also that a move which is marked as leaving no threat,
   as too slow or as failing to a reply really is so, and that the budget never changes a mark.

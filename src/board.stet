@@ -18,8 +18,9 @@ pub type Undo { role: Role, square: Square, readings: [ReadingId; 4], tally: Tal
 // A set of squares on the four lines through a center, with 16 bits for each direction.
 pub type Star = u64
 
-pub fn Board.new(start: Position, attacker: Player) -> Board {
-  var catalog = Catalog.new(start, attacker)
+// The seed decides its fingerprints.
+pub fn Board.new(start: Position, attacker: Player, seed: u64) -> Board {
+  var catalog = Catalog.new(start, attacker, seed)
   var state = State { lines: [0; line_count], readings: [0; line_count], tally: [0; tally_size] }
 
   // A fingerprint can't start at 0, since that marks an unused slot in a Memo.

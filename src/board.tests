@@ -18,7 +18,7 @@ fn Board.meaning(self) -> (List<Reading>, Tally) {
 }
 
 test "a neutral stone adds to both players' counts, and a move to one's and against the other's" {
-  var board = Board.new(puzzle.parse("length: 4\n..**..").position, :x)
+  var board = Board.new(puzzle.parse("length: 4\n..**..").position, :x, 0)
   expect board.counts() == [0, 4, 0, 4]
   _ = board.play(:attacker, 1)
   expect board.squares_with(:attacker_line).map(square => square_name(square)) == ["a1", "e1"]
@@ -31,7 +31,7 @@ test "two diagonals that share a word don't make a line together" {
     start.squares[square] = :x
   }
 
-  expect Board.new(start, :x).squares_with(:attacker_line) == [position.square_at(2, 23)]
+  expect Board.new(start, :x, 0).squares_with(:attacker_line) == [position.square_at(2, 23)]
 }
 
 type ShortLength = Length where it <= 7
@@ -44,14 +44,14 @@ test "after each move of a game, the board is the same as one built afresh" (
 ) {
   var rng = random.new(seed)
   var plain = scattered(edit rng, length, side, rng.below(side * side))
-  var board = Board.new(plain, attacker)
+  var board = Board.new(plain, attacker, seed)
   defender = attacker.opponent()
   for _ in 0..8 {
     square = rng.choice(empty_squares(plain)) else break
     role = Role.all[rng.below(2)]
     _ = board.play(role, square)
     plain = plain.after(if role is :attacker { attacker } else { defender }, square)
-    expect board.meaning() == Board.new(plain, attacker).meaning()
+    expect board.meaning() == Board.new(plain, attacker, seed).meaning()
     for (chance, player) in [(Chance.attacker_line, attacker), (Chance.defender_line, defender)] {
       expect board.squares_with(chance)
         == empty_squares(plain).filter(each => plain.makes_line(player, each))
@@ -71,7 +71,7 @@ test "the threat counts after taking back each move of a game equal those before
 ) {
   var rng = random.new(seed)
   start = scattered(edit rng, length, side, side)
-  var board = Board.new(start, :x), squares = empty_squares(start)
+  var board = Board.new(start, :x, seed), squares = empty_squares(start)
   var history = List<(Undo, List<Int>)>()
   rng.shuffle(edit squares)
   for turn, square in squares {
@@ -84,5 +84,5 @@ test "the threat counts after taking back each move of a game equal those before
     expect board.counts() == counts
   }
 
-  expect board.meaning() == Board.new(start, :x).meaning()
+  expect board.meaning() == Board.new(start, :x, seed).meaning()
 }

@@ -74,6 +74,7 @@ data View { friends: u64 = 0, blocked: u64 = u64.max_value() }
 pub type Catalog {
   patterns: Patterns,
   starts: [[View; 2]; line_count],
+  seed: u64,  // For the fingerprints.
 
   // A hash table with open addressing, of which at least half is unused.
   slots: List<Slot> = List.filled(512, unused),
@@ -91,7 +92,7 @@ data Slot { packed: Packed, reading: ReadingId }
 
 const unused = Slot { packed: 0, reading: 0 }
 
-pub fn Catalog.new(start: Position, attacker: Player) -> Catalog {
+pub fn Catalog.new(start: Position, attacker: Player, seed: u64) -> Catalog {
   var starts = [[View {}; 2]; line_count]
   for square, content in start.squares {
     if content is :hole { continue }
@@ -107,7 +108,7 @@ pub fn Catalog.new(start: Position, attacker: Player) -> Catalog {
     }
   }
 
-  Catalog { patterns: Patterns.new(start.length), starts }
+  Catalog { patterns: Patterns.new(start.length), starts, seed }
 }
 
 pub fn packed_start(index: LineIndex) -> Packed { u64(line_count + index) << (2 * max_side) }
@@ -188,7 +189,7 @@ fn Catalog.classify(edit self, packed: Packed) -> ReadingId {
     other = @patterns.look_up(defender.friends, defender.blocked, place)
     if own.shapes != 0 or own.helpers != 0 or other.has(:line) or other.has(:four) {
       reading.add(place, own, other)
-      for k, part in reading.parts(index, place) { parts[k] = parts[k] +% part }
+      for k, part in reading.parts(index, place, @seed) { parts[k] = parts[k] +% part }
     }
   })
 
@@ -237,7 +238,7 @@ fn without_center(set: Nearby) -> u16 {
 }
 
 // Returns one place's share of each Part.
-fn Reading.parts(self, index: LineIndex, place: Place) -> [u64; 4] {
+fn Reading.parts(self, index: LineIndex, place: Place, seed: u64) -> [u64; 4] {
   var chances: u64 = 0, counts: u64 = 0
   for chance, places in @places {
     is_there = u64((places >> place) & 1)
@@ -255,17 +256,17 @@ fn Reading.parts(self, index: LineIndex, place: Place) -> [u64; 4] {
   threats = (((fours << 16) | @helpers[place]) << 8) | (chances & ~defender_chances)
   [
     counts,
-    fingerprint(site, fours),
-    fingerprint(site, chances & defender_chances),
-    fingerprint(site, threats),
+    fingerprint(seed, site, fours),
+    fingerprint(seed, site, chances & defender_chances),
+    fingerprint(seed, site, threats),
   ]
 }
 
 const line_chances: u64 = (1 << Int(Chance.attacker_line)) | (1 << Int(Chance.defender_line))
 const defender_chances: u64 = (1 << Int(Chance.defender_line)) | (1 << Int(Chance.defender_four))
 
-fn fingerprint(site: u64, features: u64) -> u64 {
-  if features == 0 { 0 } else { scramble((features << 12) | site) }
+fn fingerprint(seed: u64, site: u64, features: u64) -> u64 {
+  if features == 0 { 0 } else { scramble(seed ^ ((features << 12) | site)) }
 }
 
 // This is the finisher of SplitMix64.

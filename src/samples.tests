@@ -52,7 +52,7 @@ pub fn named(name: Str) -> Square {
 // Adds many stones for the attacker, leaving out any that would make a threat.
 pub fn promising(edit rng: random.Rng, length: Length, side: Side, attacker: Player) -> Puzzle {
   var plain = scattered(edit rng, length, side, side * side / 10)
-  var packed = Board.new(plain, attacker)
+  var packed = Board.new(plain, attacker, 0)
   squares = empty_squares(plain)
   for square in rng.sample(squares, squares.size * (length - 2) / 12) {
     undo = packed.play(:attacker, square)

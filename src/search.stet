@@ -10,7 +10,7 @@ import ./lines { Role }
 import ./position { Player, Position, Square, square_count }
 import ./solution { Solution, Threat }
 import ./threats { Lister, list_size, merit_of, square_of }
-import ./transpositions { Costs, Key, Table, impossible, max_cost, nowhere, start_key }
+import ./transpositions { Costs, Hashes, Key, Table, impossible, max_cost, nowhere, start_key }
 import ./tree
 
 // A limit that only an impossible cost reaches.
@@ -35,7 +35,7 @@ pub type Opening =
 pub type Search {
   board: Board,
   lister: Lister = Lister.new(),
-  pub readonly table: Table = Table.new(),
+  pub readonly table: Table,
   pub readonly budget: Int,
   max_moves: Int = Int.max_value(),
   pub readonly examined: Int = 0,
@@ -43,7 +43,12 @@ pub type Search {
 
 // The search may play `budget` moves in all.
 pub fn Search.new(start: Position, attacker: Player, budget: Int) -> Search {
-  Search { board: Board.new(start, attacker), budget }
+  claim result.budget == budget and result.examined == 0
+
+  // A board could be built to collide under any hashes that were known beforehand. The choice of
+  // moves doesn't depend on them, so the answer is the same each time.
+  seed = Random.bytes(8).load_le64(0)
+  Search { board: Board.new(start, attacker, seed), table: Table.new(seed), budget }
 }
 
 // Looks for a win in at most this many of the attacker's moves. A later run builds on an earlier
@@ -78,11 +83,11 @@ fn Search.decide(edit self, root: Node, opening: Opening) -> Costs {
   :attack(attack) | :exchange(attack, _) = opening else return @attack(root, unlimited)
   if root.moves_left == 1 { return settled(:attacker, 0) }
 
-  attacked = root.after(:attacker, attack)
+  attacked = root.after(@table.hashes, :attacker, attack)
   undo_attack = @board.play(:attacker, attack)
   costs = if opening is :exchange(_, defense) {
     undo_defense = @board.play(:defender, defense)
-    defended = @attack(attacked.after(:defender, defense), unlimited)
+    defended = @attack(attacked.after(@table.hashes, :defender, defense), unlimited)
     @board.take_back(undo_defense)
     defended
   } else {
@@ -206,7 +211,7 @@ inline fn Search.follow(edit self, mover: Role, node: Node, limits: Limits, grou
   claim @is_restored(old self) and @is_fair_result(result, node, limits)
 
   move = @lister.list[0]
-  child = node.after(mover, square_of(move))
+  child = node.after(@table.hashes, mover, square_of(move))
   @table.prefetch(child.key, mover.opponent())
   (place, known) = @table.recall(child.key, group, child.moves_left)
   var costs = copy known else guess(mover, merit_of(move))
@@ -275,10 +280,13 @@ inline fn Search.explore_moves<n>(
     if reach(costs, limits) or costs.to_succeed == 0 or @is_stopped() { break }
 
     index = index_in(best)
-    child = node.after(mover, moves.square(index))
+    child = node.after(@table.hashes, mover, moves.square(index))
     @table.prefetch(child.key, mover.opponent())
     runner_up = moves.least(skipped: index)
-    @table.prefetch(node.key.after(mover, moves.square(index_in(runner_up))), mover.opponent())
+    @table.prefetch(
+      node.key.after(@table.hashes, mover, moves.square(index_in(runner_up))),
+      mover.opponent(),
+    )
 
     before = moves.costs(index)
     after = @examine(
@@ -299,7 +307,7 @@ inline fn Search.explore_moves<n>(
     moves.each_explored(index => {
       @table.put(
         edit opened,
-        node.key.after(mover, moves.square(index)),
+        node.key.after(@table.hashes, mover, moves.square(index)),
         moves.place(index),
         moves.costs(index),
       )
@@ -368,7 +376,8 @@ inline fn Search.recall_moves<n>(
       is_found(@table, old moves, moves, index, mover, node, group)
     }
 
-    prove square >= square_count or @table.is_tagged(node.key.after(mover, square), group, place)
+    prove square >= square_count
+      or @table.is_tagged(node.key.after(@table.hashes, mover, square), group, place)
 
     moves.note(square, place, costs)
   })
@@ -378,8 +387,12 @@ inline fn Search.recall_moves<n>(
   for index, move in @lister.moves() {
     invariant moves.is_padded() and moves.are_valid_up_to(index, moves_left)
 
-    known =
-      @table.confirm(node.key.after(mover, square_of(move)), group, moves.place(index), moves_left)
+    known = @table.confirm(
+      node.key.after(@table.hashes, mover, square_of(move)),
+      group,
+      moves.place(index),
+      moves_left,
+    )
     moves.set_costs(index, known else guess(mover, merit_of(move)))
   }
 }
@@ -394,7 +407,7 @@ spec fn is_recalled<n>(
   node: Node,
   group: Group,
 ) -> Bool {
-  child = node.after(mover, guesses.square(index))
+  child = node.after(table.hashes, mover, guesses.square(index))
   guesses.square(index) >= square_count
     or (is_found(table, guesses, moves, index, mover, node, group)
       and moves.costs(index)
@@ -415,7 +428,11 @@ spec fn is_found<n>(
   moves.square(index) == guesses.square(index)
     and (guesses.square(index) >= square_count
       or moves.place(index) == nowhere
-      or table.is_tagged(node.key.after(mover, guesses.square(index)), group, moves.place(index)))
+      or table.is_tagged(
+        node.key.after(table.hashes, mover, guesses.square(index)),
+        group,
+        moves.place(index),
+      ))
 }
 
 // The chosen move is followed until it looks somewhat dearer than the runner-up. Without that
@@ -444,8 +461,8 @@ inline fn win_moves<n>(moves: Choices<n>, mover: Role, moves_left: Int) -> Int {
   if mover is :attacker { shortest } else { longest }
 }
 
-inline fn Node.after(self, mover: Role, square: Int) -> Node {
-  Node { key: @key.after(mover, square), moves_left: @moves_left - Int(mover is :attacker) }
+inline fn Node.after(self, hashes: Hashes, mover: Role, square: Int) -> Node {
+  Node { key: @key.after(hashes, mover, square), moves_left: @moves_left - Int(mover is :attacker) }
 }
 
 inline fn reach(costs: Costs, limits: Limits) -> Bool {

@@ -86,6 +86,7 @@ test "it finds a chain exactly when the plain version does" {
     start = small_position(edit rng)
     max_moves = rng.between(3, 5)
     var search = Search.new(start, :x, plenty)
+    fresh = search.board.state
     match search.run(max_moves) {
       :proved(moves) => {
         expect moves <= max_moves and has_chain(start, moves)
@@ -95,7 +96,7 @@ test "it finds a chain exactly when the plain version does" {
       :out_of_budget => panic("the budget is enough for a small board")
     }
 
-    expect search.board.state == Board.new(start, :x).state
+    expect search.board.state == fresh
   }
 
   expect wins >= 20
@@ -103,10 +104,10 @@ test "it finds a chain exactly when the plain version does" {
 
 // Returns two different sets of the mover's stones that have the same hash. Hashes are combined by
 // xor, so elimination finds such sets among any 65 squares.
-fn colliding_stones(mover: Role, squares: [Square]) -> (List<Square>, List<Square>) {
+fn colliding_stones(table: Table, mover: Role, squares: [Square]) -> (List<Square>, List<Square>) {
   var basis = Map<Int, (u64, Set<Square>)>()
   for square in squares {
-    var hash = key_of(mover, [square]).hash() ^ start_key.hash(), stones = Set.of([square])
+    var hash = key_of(table, mover, [square]).hash() ^ start_key.hash(), stones = Set.of([square])
     while basis.get(hash.bit_width()) is some((other_hash, others)) {
       hash ^= other_hash
       stones = stones.union(others).difference(stones.intersection(others))
@@ -124,17 +125,17 @@ fn colliding_stones(mover: Role, squares: [Square]) -> (List<Square>, List<Squar
   panic("there are more squares than bits")
 }
 
-fn key_of(mover: Role, stones: [Square]) -> Key {
+fn key_of(table: Table, mover: Role, stones: [Square]) -> Key {
   var key = start_key
-  for square in stones { key = key.after(mover, square) }
+  for square in stones { key = key.after(table.hashes, mover, square) }
   key
 }
 
 // Stores that one position is lost, and returns whether the table then says so of the other.
 fn confuses(take table: Table, mover: Role, one: [Square], other: [Square]) -> Bool {
   var group = table.open_group(start_key, mover, 1)
-  table.put(edit group, key_of(mover, one), nowhere, settled(mover.opponent(), 0))
-  table.recall(key_of(mover, other), table.find_group(start_key, mover), 99).1 is not none
+  table.put(edit group, key_of(table, mover, one), nowhere, settled(mover.opponent(), 0))
+  table.recall(key_of(table, mover, other), table.find_group(start_key, mover), 99).1 is not none
 }
 
 test "positions that are built to collide in one search are told apart in the next" (
@@ -144,7 +145,7 @@ test "positions that are built to collide in one search are told apart in the ne
   var rng = random.new(seed)
   start = scattered(edit rng, 4, rng.between(10, 26), 20)
   (studied, next) = (Search.new(start, :x, plenty), Search.new(start, :x, plenty))
-  (one, other) = colliding_stones(mover, rng.sample(empty_squares(start), 65))
+  (one, other) = colliding_stones(studied.table, mover, rng.sample(empty_squares(start), 65))
   expect confuses(studied.table, mover, one, other)
   expect not confuses(next.table, mover, one, other)
 }
@@ -205,7 +206,7 @@ test "the one winning attack is found after hundreds of others have filled its g
   (search, found) = searched(drawing)
   expect search.table.find_group(start_key, :attacker).size == max_group
   expect found == if has_way_out { :proved(4) } else { :disproved }
-  winner = start_key.after(:attacker, named("e24"))
+  winner = start_key.after(search.table.hashes, :attacker, named("e24"))
   expect search.table.spilled.has(winner.hash()) == has_way_out
   expect agrees_with_plain(drawing)
 }
@@ -227,7 +228,7 @@ test "lists of defenses on either side of the short row's size, and far beyond i
   fours = each(14, 15, 48)
   rows = List.filled(fours, "OOO..#").chunks(4).map(row => row.join("").pad_end(24, '#'))
   drawing = (["..XX..".pad_end(24, '#')] + rows).join("\n{"#".repeat(24)}\n")
-  var board = Board.new(puzzle.parse(drawing).position, :x), lister = Lister.new()
+  var board = Board.new(puzzle.parse(drawing).position, :x, 0), lister = Lister.new()
   _ = board.play(:attacker, named("b1"))
   expect lister.defenses(board, 99) == :open and lister.count == 3 + 2 * fours
   expect finding(drawing) == :disproved and agrees_with_plain(drawing)

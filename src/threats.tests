@@ -15,7 +15,7 @@ fn Lister.squares(self) -> List<Square> { @moves().map(move => square_of(move)) 
 // Returns the outlook, and the moves to try or else the one that wins.
 fn attacks_on(plain: Position, moves_left: Int) -> (Outlook, List<Square>) {
   var lister = Lister.new()
-  board = Board.new(plain, :x)
+  board = Board.new(plain, :x, 0)
   outlook = lister.attacks(board, moves_left)
   match outlook {
     :open => (outlook, lister.squares())
@@ -26,7 +26,7 @@ fn attacks_on(plain: Position, moves_left: Int) -> (Outlook, List<Square>) {
 
 fn defenses_on(plain: Position, moves_left: Int) -> (Outlook, List<Square>) {
   var lister = Lister.new()
-  outlook = lister.defenses(Board.new(plain, :x), moves_left)
+  outlook = lister.defenses(Board.new(plain, :x, 0), moves_left)
   (outlook, if outlook is :open { lister.squares() } else { [] })
 }
 
@@ -105,7 +105,7 @@ test "the defenses are exactly the moves that stop every fork or make a counter-
 test "a list is in the plain version's order, whether it's cached or not" (seed: u32) {
   var rng = random.new(seed), lister = Lister.new(), expected = List<Square>()
   start = promising(edit rng, rng.between(4, 6), rng.between(7, 26), :x).position
-  var board = Board.new(start, :x), model = plain_board.Board.new(start)
+  var board = Board.new(start, :x, seed), model = plain_board.Board.new(start)
   squares = empty_squares(start)
   for square in rng.sample(squares, min(squares.size, 40)) {
     player = Player.all[rng.below(2)]

@@ -14,8 +14,8 @@ pub data Key { attacks: u64, defenses: u64 }
 
 pub const start_key = Key { attacks: 0, defenses: 1 << 63 }
 
-pub inline fn Key.after(self, mover: Role, square: Int) -> Key {
-  stone = stone_hashes[Int(mover)][square]
+pub inline fn Key.after(self, hashes: Hashes, mover: Role, square: Int) -> Key {
+  stone = hashes[Int(mover)][square]
   if mover is :attacker {
     Key { ..self, attacks: @attacks ^ stone }
   } else {
@@ -31,12 +31,14 @@ inline fn Key.group(self, mover: Role) -> GroupKey {
   u32((if mover is :attacker { @defenses } else { @attacks }) >> 32) | 1
 }
 
-// The low bits of a stone's hash are its square, so two hashes show which move is between them.
-const square_mask = 1023
-const stone_hashes = random_hashes()
+// A hash for each player's stone on each square. Its low bits are the square, so two positions'
+// hashes show which move is between them.
+pub type Hashes = [[u64; square_mask + 1]; 2]
 
-fn random_hashes() -> [[u64; square_mask + 1]; 2] {
-  var rng = random.new(1), hashes = [[u64(0); square_mask + 1]; 2]
+const square_mask = 1023
+
+fn random_hashes(seed: u64) -> Hashes {
+  var rng = random.new(seed), hashes = [[u64(0); square_mask + 1]; 2]
   for edit row in hashes {
     for square in 0..=square_mask { row[square] = (rng.next() & ~square_mask) | u64(square) }
   }
@@ -108,6 +110,7 @@ inline fn is_same_position(a: u64, b: u64) -> Bool {
 pub const nowhere: u8 = max_group
 
 pub type Table {
+  pub readonly hashes: Hashes,  // Its keys have to be made with these.
   groups: Groups = Groups.new(),
 
   // For costs that are too large, or whose group is full.
@@ -139,7 +142,7 @@ pub spec fn Table.usable(self, key: Key, group: Group, place: u8, moves_left: In
   if costs.win_moves() <= moves_left { costs } else { none }
 }
 
-pub fn Table.new() -> Table { Table {} }
+pub fn Table.new(seed: u64) -> Table { Table { hashes: random_hashes(seed) } }
 
 pub inline fn Table.prefetch(self, key: Key, mover: Role) { @groups.prefetch(key.group(mover)) }
 
@@ -168,10 +171,10 @@ pub inline fn Table.each_entry(
 
     difference = entry.head() ^ key.hash()
     square = Int(difference & square_mask)
-    is_move = is_same_position(difference, stone_hashes[Int(mover)][square])
+    is_move = is_same_position(difference, @hashes[Int(mover)][square])
     costs = unpack(entry.tail())
-    prove if is_move { @is_tagged(key.after(mover, square), group, place) } by {
-      move_is_difference(entry.head(), key.attacks, key.defenses, stone_hashes[Int(mover)][square])
+    prove if is_move { @is_tagged(key.after(@hashes, mover, square), group, place) } by {
+      move_is_difference(entry.head(), key.attacks, key.defenses, @hashes[Int(mover)][square])
     }
 
     visit(if is_move { u16(square) } else { square_mask }, u8(place), costs)
@@ -321,7 +324,7 @@ fn Table.spill(edit self, key: Key, costs: Costs) {
 
 // Returns the length of the last win that was found after this attack, or 0 if none was.
 pub fn Table.win_moves_after(self, before: Key, attack: Square) -> Int {
-  key = before.after(:attacker, attack)
+  key = before.after(@hashes, :attacker, attack)
   group = @find_group(before, :attacker)
   moves = @costs_at(key, group, @place_of(key, group))?.win_moves() else 0
   if moves > 0 { moves } else { @longer_wins.get(key.hash()) else 0 }

@@ -3,10 +3,13 @@ import ./position { square_count }
 test "the same stones give the same key in any order, and a stone's owner matters" (
   a: Square,
   b: Square,
+  seed: u64,
 ) {
-  key = start_key.after(:attacker, a).after(:defender, b)
-  expect key == start_key.after(:defender, b).after(:attacker, a)
-  expect start_key.after(:attacker, a).hash() != start_key.after(:defender, a).hash()
+  hashes = random_hashes(seed)
+  key = start_key.after(hashes, :attacker, a).after(hashes, :defender, b)
+  expect key == start_key.after(hashes, :defender, b).after(hashes, :attacker, a)
+  expect start_key.after(hashes, :attacker, a).hash()
+    != start_key.after(hashes, :defender, a).hash()
 }
 
 const any_guess = Costs { to_succeed: 1, to_refute: 7 }
@@ -26,7 +29,7 @@ fn Table.visit(
   })
 
   for (square, _) in changes {
-    (place, costs) = @recall(key.after(mover, square), found, moves_left)
+    (place, costs) = @recall(key.after(@hashes, mover, square), found, moves_left)
     recalled.push((place, costs else any_guess))
     expect place == (visited.get(square)?.0 else nowhere)
     expect is_rough or costs == visited.get(square)?.1
@@ -34,7 +37,7 @@ fn Table.visit(
 
   var group = @open_group(key, mover, recalled.count(((place, _)) => place == nowhere))
   for index, (square, costs) in changes {
-    @put(edit group, key.after(mover, square), recalled[index].0, costs)
+    @put(edit group, key.after(@hashes, mover, square), recalled[index].0, costs)
   }
 
   recalled.map(((_, costs)) => costs)
@@ -44,25 +47,28 @@ fn won_in(moves: Int) -> Costs { Costs { to_succeed: impossible + u32(moves), to
 
 // With few of the other player's stones to choose from, groups fill up and overflow.
 test "it agrees with a Map as it grows, with costs of every size" (seed: u32) {
-  var rng = random.new(seed), table = Table.new(), model = Map<Key, Costs>()
+  var rng = random.new(seed), table = Table.new(seed), model = Map<Key, Costs>()
   (others, squares) = (rng.between(1, 60), List.filled_by(40, index => 20 * index))
   for _ in 0..300 {
     mover = Role.all[rng.below(2)]
     own = rng.sample(squares, 13)
-    key = start_key.after(mover.opponent(), rng.below(others)).after(mover, own[0])
+    key = start_key
+      .after(table.hashes, mover.opponent(), rng.below(others))
+      .after(table.hashes, mover, own[0])
     changes = own[1..].map(square => {
       large = Costs { to_succeed: u32(1) << rng.below(27), to_refute: u32(rng.between(1, 40_000)) }
       (square, if rng.below(4) == 0 { won_in(rng.below(99)) } else { large })
     })
 
-    expected = own[1..].map(square => model.get(key.after(mover, square)) else any_guess)
+    expected =
+      own[1..].map(square => model.get(key.after(table.hashes, mover, square)) else any_guess)
     expect table.visit(key, mover, changes) == expected
-    for (square, costs) in changes { model[key.after(mover, square)] = costs }
+    for (square, costs) in changes { model[key.after(table.hashes, mover, square)] = costs }
   }
 }
 
 test "a group that's full still keeps every position" {
-  var table = Table.new()
+  var table = Table.new(1)
   changes = List.filled_by(square_count, square => (square, won_in(square % 90 + 1)))
   _ = table.visit(start_key, :attacker, changes)
   expect table.find_group(start_key, :attacker).size == max_group
@@ -71,7 +77,7 @@ test "a group that's full still keeps every position" {
 }
 
 test "a win that's too long isn't recalled, but is kept until a new one replaces it" {
-  var table = Table.new()
+  var table = Table.new(1)
   _ = table.visit(start_key, :attacker, [(5, won_in(7))])
   expect table.visit(start_key, :attacker, [(5, won_in(0))], moves_left: 6) == [any_guess]
   expect table.win_moves_after(start_key, 5) == 7 and table.win_moves_after(start_key, 6) == 0
@@ -87,7 +93,7 @@ test "costs at each limit of an entry come back as they were put" {
   }
 
   // Each replaces every other, so one that was spilled can't outlast one that fits.
-  var table = Table.new()
+  var table = Table.new(1)
   for first in all {
     for second in all {
       _ = table.visit(start_key, :attacker, [(5, first)], square_count)

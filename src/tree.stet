@@ -48,7 +48,7 @@ fn Builder.best_attack(edit self, key: Key) -> Square {
 fn Builder.stage_after(edit self, before_key: Key, before: Position, attack: Square) -> Size {
   claim @board.is_back_at(old @board)
 
-  key = before_key.after(:attacker, attack)
+  key = before_key.after(@table.hashes, :attacker, attack)
   if @stage_by_key.get(key) is some(index) { return index }
 
   undo = @board.play(:attacker, attack)
@@ -71,7 +71,7 @@ fn Builder.answer(edit self, before_key: Key, before: Position, defense: Square)
   claim @board.is_back_at(old @board)
 
   defender = @attacker.opponent()
-  key = before_key.after(:defender, defense)
+  key = before_key.after(@table.hashes, :defender, defense)
   undo = @board.play(:defender, defense)
   reply = @best_attack(key)
   next = @stage_after(key, before.after(defender, defense), reply)

@@ -677,6 +677,45 @@ test "if the budget runs out, the marks that are certain come before the notice"
   })
 }
 
+const open_board = """
+  length: 5
+  ...............
+  ...............
+  ...............
+  .........O.....
+  ........O......
+  .......XXO.....
+  ....OO..XX.....
+  .....X...O.....
+  .....#.X#O.....
+  .....OOX.......
+  ...............
+  ...............
+  ...............
+  ...............
+  ...............
+  """
+
+test "the notice suggests --within, which marks a wrong move in a short exercise at once"
+    with scenarios {
+  set_time_limit(120s)
+  with_tool(() => {
+    expect run_command("--mark h11 --budget 100000", input: open_board) == CommandResult {
+      exit_code: 3,
+      stdout: "The budget ran out, so this answer is unfinished. Raise --budget, or look fewer moves ahead with --within.\n",
+    }
+
+    expect run_command("--mark h11 --budget 100 --within 3", input: open_board) == CommandResult {
+      exit_code: 1,
+      stdout: """
+        1. X h11 breaks the chain: after O h8, no chain of threats wins within 3 moves.
+          Better is h7, which wins in 3 moves.
+
+        """,
+    }
+  })
+}
+
 test "a list that can't be played is refused whole, even past a move that breaks the chain"
     with scenarios {
   with_tool(() => {

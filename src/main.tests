@@ -716,6 +716,17 @@ test "the notice suggests --within, which marks a wrong move in a short exercise
   })
 }
 
+test "every unfinished key or marking ends by naming both ways to finish it" (budget: SmallBudget)
+    with scenarios {
+  with_tool(() => {
+    option = each("--key", "--mark a1", "--mark d4,c5,c4", "--mark d4 --within 6")
+    run = run_command("first.txt {option} --budget {budget}")
+    advice = run.stdout.lines().last() else panic("something is printed")
+    expect advice.contains("--budget") == (run.exit_code == 3)
+    expect advice.contains("--within") == (run.exit_code == 3)
+  })
+}
+
 test "a list that can't be played is refused whole, even past a move that breaks the chain"
     with scenarios {
   with_tool(() => {

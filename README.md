@@ -141,7 +141,7 @@ follows a line, the message names the first such item and the exit code is 2.
 One `--budget` covers the whole run. If it runs out, the lines that are certain are followed by this one,
 and the exit code is 3:
 
-    The budget ran out, so this answer is unfinished. To search further, raise --budget.
+    The budget ran out, so this answer is unfinished. Raise --budget, or look fewer moves ahead with --within.
 
 A key or a mark has to rule out every quicker win, so it can need more budget than a solution does.
 

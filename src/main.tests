@@ -545,8 +545,7 @@ test "--help and -h list the options, and a bad option points to them" with scen
   })
 }
 
-const notice =
-  "The budget ran out, so this answer is unfinished. To search further, raise --budget.\n"
+const notice = "The budget ran out, so this answer is unfinished. Raise --budget, or look fewer moves ahead with --within.\n"
 
 test "--key lists every first move that wins in the fewest moves" with scenarios {
   set_time_limit(120s)

@@ -4,8 +4,7 @@ import ./marks { Ending, Marking }
 import ./position { Player, square_name }
 import ./report { move_count }
 
-pub const notice =
-  "The budget ran out, so this answer is unfinished. To search further, raise --budget.\n"
+pub const notice = "The budget ran out, so this answer is unfinished. Raise --budget, or look fewer moves ahead with --within.\n"
 
 pub fn key_line(attacker: Player, quickest: Quickest) -> Text {
   names = quickest.moves.map(move => square_name(move))

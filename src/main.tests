@@ -676,6 +676,19 @@ test "if the budget runs out, the marks that are certain come before the notice"
   })
 }
 
+test "a marking or a key finishes on just the budget that it needs" with scenarios {
+  with_tool(() => {
+    marked = "1. X d4 wins in 5 moves.\n"
+    expect run_command("first.txt --mark d4 --budget 389") == CommandResult { stdout: marked }
+    expect run_command("first.txt --mark d4 --budget 388")
+      == CommandResult { exit_code: 3, stdout: marked + notice }
+    expect run_command("first.txt --key --budget 1876")
+      == CommandResult { stdout: "X wins in 5 moves, starting at e2, a3, c4, d4, d5 or e6.\n" }
+    expect run_command("first.txt --key --budget 1875")
+      == CommandResult { exit_code: 3, stdout: notice }
+  })
+}
+
 const open_board = """
   length: 5
   ...............

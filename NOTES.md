@@ -33,6 +33,7 @@
 12. Labels count from 1 in the order they're printed, and each is cited further down.
 13. Every task, in a handout or a report of a win, gives the rule that pupils are marked by.
 14. Rows with a gap between them are never solved as one board.
+15. A key or a marking is only unfinished once the whole budget is spent.
 
 ## Other rules
 - A threat is a move after which the attacker could make a line at once, or play a fork, which is a

@@ -181,6 +181,8 @@ as is all else in the next section. These rules don't cover a run that panics or
     unfinished key lists no moves.
   - When a position is solved, the count of moves examined never passes `--budget`, and the search is
     only cut short once the count has reached it.
+  - The searches for a key or a marking together count no more moves than `--budget`, and the answer is
+    only unfinished once they've counted all of it.
 - **The command.** The position that was read is the one that's solved, given a key or marked, whichever
   was asked for. A win's solution is only left out with `--hide-solution`, `--key` or `--mark`. A list of
   moves that's refused gets no marks.
@@ -212,8 +214,8 @@ as is all else in the next section. These rules don't cover a run that panics or
 - That `--hide-solution` keeps the solution out of a handout.
 - Which lines get a label, that each label is cited, and that sharing lines never makes a solution longer.
   Hundreds of printed solutions are compared with a slow model, and played against every legal defense.
-- That each move which a search examines is counted against the budget. That the searches for a key or a
-  marking share the whole of one `--budget`, and that a marking looks as far ahead as `--within` allows.
+- That each move which a search examines is counted against the budget, and that a marking looks as far
+  ahead as `--within` allows.
 - That tuning changed no answer. The untuned solver is kept in src/plain/, and on real, generated and
   contrived positions the two give the same tree and examine the same number of moves.
 - That the packed lines, the lookup tables, the threat counts and the lists of moves are right, by

@@ -2,7 +2,7 @@
 import ./game { is_winning_move }
 import ./position { Square, square_count }
 import ./puzzle { Puzzle }
-import ./search { Search, was_cut_short }
+import ./search { Search, moves_examined, was_cut_short }
 import ./solver { Limits, Outcome, was_ruled_out }
 
 // The moves are in reading order, and there's at least one.
@@ -40,6 +40,7 @@ pub fn find(puzzle: Puzzle, within: Int?, wanted: Wanted, edit budget: Int) -> K
   }
 
   claim (result is :unfinished) == was_cut_short()
+  claim budget == old budget - moves_examined()
   claim if old budget >= 0 {
     0 <= budget <= old budget and (budget == 0 or not was_cut_short())
   }

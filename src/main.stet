@@ -12,7 +12,7 @@ import ./marks
 import ./marksheet
 import ./puzzle { Puzzle }
 import ./report
-import ./search { was_cut_short }
+import ./search { had_whole_budget, was_cut_short }
 import ./solver { Limits }
 
 // Looks for a win by an unbroken chain of threats, in a game of making lines.
@@ -131,6 +131,7 @@ fn give_key(given: Puzzle, limits: Limits) -> u8 {
   }
 
   claim result == 4 or (result == 3) == was_cut_short()
+  claim if succeeds { had_whole_budget(limits.budget, result == 3) }
 
   var budget = limits.budget
   (text, exit) = match key.find(given, limits.within, :all, edit budget) {
@@ -165,6 +166,7 @@ fn give_marks(given: Puzzle, limits: Limits, list: Str) -> u8 {
   }
 
   claim result == 4 or (result == 3) == was_cut_short()
+  claim if succeeds { had_whole_budget(limits.budget, result == 3) }
 
   line = attempt.parse(given, list) catch bad { return complain(:bad_input, bad.message()) }
   marking = marks.mark_line(given, line, limits)

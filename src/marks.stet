@@ -4,7 +4,7 @@ import ./game { has_no_line_square, is_winning_move, wins_at }
 import ./key
 import ./position { Player, Position, Square, square_count }
 import ./puzzle { Puzzle }
-import ./search { Search, was_cut_short }
+import ./search { Search, had_whole_budget, moves_examined, was_cut_short }
 import ./solver { Limits, was_ruled_out }
 
 // A move gets the first of these that applies. Lengths count from the exercise's first move.
@@ -45,6 +45,9 @@ pub fn mark_line(puzzle: Puzzle, line: [Square], limits: Limits) -> Marking {
   }
 
   claim (result.status is :unfinished) == was_cut_short()
+  claim if succeeds {
+    had_whole_budget(limits.budget, result.status is :unfinished)
+  }
 
   // Marking stops at the first move that breaks the chain, and otherwise at the end of the line.
   claim every played, mark in result.marks {
@@ -63,6 +66,7 @@ pub fn mark_line(puzzle: Puzzle, line: [Square], limits: Limits) -> Marking {
   while 2 * turn.played < line.size {
     invariant marks.size == turn.played and turn.puzzle.attacker == puzzle.attacker
     invariant turn.puzzle.position == attempt.position_after(puzzle, line, 2 * turn.played)
+    invariant budget == limits.budget - moves_examined() and (budget >= 0 or limits.budget < 0)
 
     move = line[2 * turn.played]
     ending = turn.judge(move, edit budget) else return Marking { marks, status: :unfinished }
@@ -133,6 +137,7 @@ fn Turn.judge(self, move: Square, edit budget: Int) -> Ending? {
   }
 
   claim (result is none) == was_cut_short()
+  claim budget == old budget - moves_examined()
   claim if old budget >= 0 {
     0 <= budget <= old budget and (budget == 0 or not was_cut_short())
   }

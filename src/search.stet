@@ -3,7 +3,7 @@
 // Each position has two numbers: estimates of the work that it would take to prove a win, and to
 // rule one out. The search always goes on with the move that looks cheapest for the player whose
 // turn it is, and stays below that move until another one looks cheaper.
-import ./board { Board }
+import ./board { Board, Undo }
 import ./choices { Choices, Rank, cost_in, guess, index_in, rank_of }
 import ./groups { Group }
 import ./lines { Role }
@@ -132,12 +132,21 @@ inline fn Search.is_stopped(self) -> Bool { @examined >= @budget }
 // The budget refused a move during the call that's being described.
 pub spec fn was_cut_short() -> Bool { Search.is_stopped returned true }
 
+// How many moves were examined during that call, by all of its searches.
+pub spec fn moves_examined() -> Int { Search.play_counted.calls.size }
+
+// The call examined no more moves than the budget, and no fewer if its answer is unfinished.
+pub spec fn had_whole_budget(budget: Int, is_unfinished: Bool) -> Bool {
+  budget < 0 or if is_unfinished { moves_examined() == budget } else { moves_examined() <= budget }
+}
+
 pub spec fn Search.is_spent(self) -> Bool { @examined >= @budget }
 
-// Every move has been taken back, and none was played beyond the budget.
+// Every move has been counted and taken back, and none was played beyond the budget.
 pub spec fn Search.is_restored(self, earlier: Search) -> Bool {
   @board.is_back_at(earlier.board)
     and @budget == earlier.budget
+    and @examined == earlier.examined + moves_examined()
     and earlier.examined <= @examined <= max(earlier.examined, @budget)
 }
 
@@ -236,11 +245,15 @@ inline fn Search.examine(
   proved require is_sound(child, limits), not @is_spent()
   claim @is_restored(old self) and @is_fair_result(result, child, limits)
 
-  @examined += 1
-  undo = @board.play(mover, square)
+  undo = @play_counted(mover, square)
   costs = if mover is :attacker { @defend(child, limits) } else { @attack(child, limits) }
   @board.take_back(undo)
   costs
+}
+
+inline fn Search.play_counted(edit self, mover: Role, square: Square) -> Undo {
+  @examined += 1
+  @board.play(mover, square)
 }
 
 simd fn Search.explore_many(

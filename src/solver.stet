@@ -2,7 +2,7 @@
 import ./game { is_winning_move }
 import ./position { Square, square_count }
 import ./puzzle { Puzzle }
-import ./search { Opening, Search, was_cut_short }
+import ./search { Opening, Search, moves_examined, was_cut_short }
 import ./solution { Solution }
 
 // There's no case for a loss. A search that only follows threats can't show one.
@@ -44,7 +44,7 @@ pub fn solve(puzzle: Puzzle, limits: Limits) -> Outcome {
       and (not win.is_shortest or was_ruled_out(win.solution.moves() - 1, :free))
   }
 
-  claim result.examined <= max(limits.budget, 0)
+  claim result.examined == moves_examined() and result.examined <= max(limits.budget, 0)
   claim if was_cut_short() { result.examined >= limits.budget }
 
   var search = Search.new(puzzle.position, puzzle.attacker, limits.budget)

@@ -1,13 +1,5 @@
 # Notes
 
-## Open questions
-- Should defenses share a line if they get the same reply, but different moves after it? Today they
-  don't, since one line could then give a win that doesn't work, against rule 1. After
-  `X e4: 2. O e3, and wins at f2 or b6`, the defense f2 also gets e3, but f2 is then taken. About one
-  solution in ten has such a pair. For about a third of the pairs, one defense's moves would also beat
-  the other, though often more slowly. Those are kept apart too, so that each defense gets the answer
-  that the search found for it and that was checked.
-
 ## Rules that must always hold
 1. A claimed win answers every legal defense, including a defender's own counter-threat, and takes
    no more moves than it says.
@@ -47,8 +39,7 @@
 - An attacker who has to block a counter-threat keeps the chain only if a threat of their own is on
   the board after the block.
 - A win's length counts the attacker's moves against the longest defense, including forced blocks and
-  the move that makes the line. Only the whole win is shortened, so a side branch may not be the
-  quickest, and marking one may name a better move.
+  the move that makes the line.
 - Defenses to one move share a line if they get the same reply and all that follows it is the same,
   down to which later defenses are marked `threatening`. One that's marked itself never shares a line.
 - A shared line is written out, or says `as in`, as its first defense's line would. A label on it or

@@ -53,8 +53,10 @@ Every task gives that rule about threats, even for a win in 1, since keys and ma
 threats. Each indented line is a defense and its answer.
 
 Defenses to one move share a line if they get the same reply and the same moves after it, as in
-`O d6 or b3` or `O c4, c3 or b3`. If the moves after the reply differ, each keeps its own line. So does
-a defense that's marked `threatening`, and so does `elsewhere`.
+`O d6 or b3` or `O c4, c3 or b3`. Defenses with the same reply but different later moves keep their own
+lines. So does a defense that's marked `threatening`, and so does `elsewhere`.
+
+Only the whole win is shortened. Side branches aren't, so marking one may name a better move.
 
 Where branches reach the same position, it's written out once with a label such as `[1]`, and the others
 say `as in [1]`. A shared line is written out or cites a label as its first defense would, and a label on
@@ -92,7 +94,8 @@ exits with 101, and running out of memory with 102.
 It examines about four million moves a second. The default budget takes about 2.5 seconds and 90 MB on
 examples/large.txt, and memory grows with the budget. A solution triples in size with each separate
 counter-threat that the defender can throw in: 8 of them make 3 MB of text, and 12 make 380 MB and need
-2.6 GB of memory. To time it on a collection of 300 positions, run
+2.6 GB of memory. A handout, a key or a mark may need as much memory as the solution would, since its win
+is checked in the same way. To time it on a collection of 300 positions, run
 
     python3 bench/make_load.py tmp/load
     python3 bench/time_load.py tmp/load ./forcewin

@@ -51,7 +51,7 @@ grep -q '^  O b3, a2 or f7: 2\. X e4, threatening a fork at e5' out
 grep -v 'as in' out | grep -o '\[[0-9]*' | tr -d '[' > labels
 grep -o 'as in \[[0-9]*' out | tr -dc '0-9\n' | sort -nu | diff labels -
 seq "$(wc -l < labels)" | diff labels -
-[ "$(wc -l < out)" -eq 96259 ]
+[ "$(wc -l < out)" -eq 96261 ]
 
 # The longest line to mark. X puts off making a line until the largest board is almost full, and
 # the stones go in pairs so that they make no other.

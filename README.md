@@ -103,8 +103,8 @@ is checked in the same way. To time it on a collection of 300 positions, run
 The search tells positions apart by hashes, so **any position could have its win missed** if two of them
 collide by chance. That run could also miss a shorter chain or a move of the key, mark a winning move as
 wrong, or panic. It never prints a false win. Each search draws its hashes at random, so a board can't be
-built to collide, and a second run won't repeat the mistake. It's very unlikely: with collisions made 4,096
-times as likely, 160 runs of examples/large.txt and examples/scattered.txt all gave their usual answers.
+built to collide, and a second run is an independent check. A collision is very unlikely: with them made
+4,096 times as likely, 160 runs of examples/large.txt and examples/scattered.txt all gave their usual answers.
 
 ## Keys and marks
 Here X is the player to move, and "first" means by row and then by column. A move wins in N if that's the
@@ -156,7 +156,7 @@ as is all else in the next section. These rules don't cover a run that panics or
   the player's own or neutral stones. No line crosses a hole or an edge. A board that already has a line
   is refused.
 - **One board.** A file is only accepted if its rows are on consecutive lines, and the board has as many
-  rows as the file. Where a line ends is only tested.
+  rows as the file. Splitting the file at its line endings is only tested.
 - **Wins.** A solution's moves are legal, and win within the stated number of moves and any `--within`.
   They beat every legal defense, counter-threats included. A move that's listed in a key, marked as winning
   or offered as better wins in the same way. This is checked on every run, by a check that's proved right,

@@ -1,9 +1,10 @@
 // Finds the first moves that win in the fewest moves.
 import ./game { is_winning_move }
-import ./position { Square, square_count }
+import ./limits { Limits }
+import ./position { Square }
 import ./puzzle { Puzzle }
-import ./search { Search, moves_examined, was_cut_short }
-import ./solver { Limits, Outcome, was_ruled_out }
+import ./search { Search, was_cut_short }
+import ./solver { Outcome, was_ruled_out }
 
 // The moves are in reading order, and there's at least one.
 pub data Quickest { length: Int, moves: List<Square> }
@@ -17,11 +18,11 @@ pub type Key =
 pub type Wanted = all | first
 
 // Takes the moves that it examines out of the budget.
-pub fn find(puzzle: Puzzle, within: Int?, wanted: Wanted, edit budget: Int) -> Key {
+pub fn find(puzzle: Puzzle, edit limits: Limits, wanted: Wanted) -> Key {
   claim if result is :wins(quickest) {
     all_win(puzzle, quickest.moves, quickest.length)
       and quickest.moves.size > 0
-      and quickest.length <= (within else square_count)
+      and quickest.length <= limits.max_moves()
   }
 
   // Only a search that finished leaves a move out, or says that nothing wins or wins sooner.
@@ -32,7 +33,7 @@ pub fn find(puzzle: Puzzle, within: Int?, wanted: Wanted, edit budget: Int) -> K
   }
 
   claim if result is :no_chain(outcome) {
-    outcome.verdict is :no_chain and was_ruled_out(within else square_count, :free)
+    outcome.verdict is :no_chain and was_ruled_out(limits.max_moves(), :free)
   }
 
   claim before Search.new(start, attacker, _) {
@@ -40,13 +41,10 @@ pub fn find(puzzle: Puzzle, within: Int?, wanted: Wanted, edit budget: Int) -> K
   }
 
   claim (result is :unfinished) == was_cut_short()
-  claim budget == old budget - moves_examined()
-  claim if old budget >= 0 {
-    0 <= budget <= old budget and (budget == 0 or not was_cut_short())
-  }
+  claim if succeeds { limits.is_left_of(old limits) }
 
-  outcome = solver.solve(puzzle, Limits { budget, within })
-  budget -= outcome.examined
+  outcome = solver.solve(puzzle, limits)
+  limits.spend(outcome.examined)
   length = match outcome.verdict {
     :win(win) if win.is_shortest => win.solution.moves()
     :win(_) | :undecided => return :unfinished
@@ -54,9 +52,9 @@ pub fn find(puzzle: Puzzle, within: Int?, wanted: Wanted, edit budget: Int) -> K
   }
 
   // This takes a new search, since the solver's ended by ruling out wins of one move fewer.
-  var search = Search.new(puzzle.position, puzzle.attacker, budget)
+  var search = Search.new(puzzle.position, puzzle.attacker, limits.budget)
   found = list_wins(edit search, puzzle, length, wanted)
-  budget -= search.examined
+  limits.spend(search.examined)
   moves = found else return :unfinished
   if moves.is_empty() { panic("the solver's win has a first move") }
   :wins(Quickest { length, moves })
@@ -71,7 +69,7 @@ fn list_wins(edit search: Search, puzzle: Puzzle, length: Int, wanted: Wanted) -
   }
 
   claim (result is none) == was_cut_short()
-  claim search.is_restored(old search) and (result is not none or search.is_spent())
+  claim if succeeds { search.is_restored(old search) }
 
   var moves = List<Square>()
   candidates = puzzle.position.empty_squares()

@@ -2,12 +2,11 @@ import ./position { square_name }
 import ./puzzle as puzzles
 import ./samples { double_three }
 
-const plenty = 1_000_000
+const plenty = Limits { budget: 1_000_000 }
 
 fn key_of(drawing: Str, wanted: Wanted = :all) -> (Int, Text) {
-  var budget = plenty
-  :wins(quickest) =
-    find(puzzles.parse(drawing), none, wanted, edit budget) else panic("no win was found")
+  var limits = plenty
+  :wins(quickest) = find(puzzles.parse(drawing), edit limits, wanted) else panic("no win was found")
   (quickest.length, quickest.moves.map(move => square_name(move)).join(" "))
 }
 
@@ -24,13 +23,12 @@ test "a fork isn't listed if a line has to be blocked first" {
 test "both searches come out of one budget, and the key needs just what they examine" {
   given = puzzles.parse("{double_three}\n#######\n#OOO..#")
   var left = plenty
-  full = find(given, none, :all, edit left)
-  needed = plenty - left
-  expect full is :wins(_) and needed > solver.solve(given, Limits { budget: plenty }).examined
+  full = find(given, edit left, :all)
+  needed = plenty.budget - left.budget
+  expect full is :wins(_) and needed > solver.solve(given, plenty).examined
   for allowed in 0..=needed {
-    var budget = allowed
-    expect find(given, none, :all, edit budget)
-      == if allowed == needed { full } else { :unfinished }
-    expect budget == 0
+    var limits = Limits { budget: allowed }
+    expect find(given, edit limits, :all) == if allowed == needed { full } else { :unfinished }
+    expect limits.budget == 0
   }
 }

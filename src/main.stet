@@ -8,12 +8,13 @@ import system
 import tasks
 import ./attempt
 import ./key
+import ./limits { Limits }
 import ./marks
 import ./marksheet
 import ./puzzle { Puzzle }
 import ./report
-import ./search { had_whole_budget, was_cut_short }
-import ./solver { Limits }
+import ./search { Budget, had_whole_budget, was_cut_short }
+import ./solver
 
 // Looks for a win by an unbroken chain of threats, in a game of making lines.
 data Options {
@@ -27,7 +28,6 @@ data Options {
   where Int(key) + Int(mark is not none) + Int(hide_solution) <= 1,
     "give only one of --key, --mark and --hide-solution"
 
-type Budget = Int where it >= 0, "can't be negative"
 type Within = Int where it >= 1, "has to be at least 1"
 
 Options is cli.Cli { file as "FILE", mark as "--mark MOVES" }
@@ -117,8 +117,8 @@ fn give_solution(given: Puzzle, limits: Limits, hides_solution: Bool) -> u8 {
 
 fn give_key(given: Puzzle, limits: Limits) -> u8 {
   claim key.find.calls.size == 1
-  claim before key.find(puzzle, within, wanted, budget) {
-    puzzle == given and wanted is :all and limits == Limits { budget, within }
+  claim before key.find(puzzle, used, wanted) {
+    puzzle == given and used == limits and wanted is :all
   }
 
   claim every key.find returned found {
@@ -131,10 +131,10 @@ fn give_key(given: Puzzle, limits: Limits) -> u8 {
   }
 
   claim result == 4 or (result == 3) == was_cut_short()
-  claim if succeeds { had_whole_budget(limits.budget, result == 3) }
+  claim if succeeds { had_whole_budget(limits.budget) }
 
-  var budget = limits.budget
-  (text, exit) = match key.find(given, limits.within, :all, edit budget) {
+  var left = limits
+  (text, exit) = match key.find(given, edit left, :all) {
     :wins(quickest) => (marksheet.key_line(given.attacker, quickest), Exit.win)
     :no_chain(outcome) => (report.describe(given, limits, outcome), Exit.no_chain)
     :unfinished => (marksheet.notice, Exit.undecided)
@@ -166,7 +166,7 @@ fn give_marks(given: Puzzle, limits: Limits, list: Str) -> u8 {
   }
 
   claim result == 4 or (result == 3) == was_cut_short()
-  claim if succeeds { had_whole_budget(limits.budget, result == 3) }
+  claim if succeeds { had_whole_budget(limits.budget) }
 
   line = attempt.parse(given, list) catch bad { return complain(:bad_input, bad.message()) }
   marking = marks.mark_line(given, line, limits)

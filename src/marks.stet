@@ -2,10 +2,11 @@
 import ./attempt
 import ./game { has_no_line_square, is_winning_move, wins_at }
 import ./key
-import ./position { Player, Position, Square, square_count }
+import ./limits { Limits }
+import ./position { Player, Position, Square }
 import ./puzzle { Puzzle }
 import ./search { Search, had_whole_budget, moves_examined, was_cut_short }
-import ./solver { Limits, was_ruled_out }
+import ./solver { was_ruled_out }
 
 // A move gets the first of these that applies. Lengths count from the exercise's first move.
 pub type Ending =
@@ -26,9 +27,8 @@ pub type Status = unbroken | broken | unfinished
 
 pub data Marking { marks: List<Mark>, status: Status }
 
-// The position before one of the attacker's moves. They've made `played`, and may make
-// `moves_left`.
-data Turn { puzzle: Puzzle, played: Size, moves_left: Int }
+// The position before one of the attacker's moves, when they've made `played`.
+data Turn { puzzle: Puzzle, played: Size }
 
 // The line has both players' moves, as `attempt.parse` returns them.
 pub fn mark_line(puzzle: Puzzle, line: [Square], limits: Limits) -> Marking {
@@ -40,14 +40,12 @@ pub fn mark_line(puzzle: Puzzle, line: [Square], limits: Limits) -> Marking {
         attempt.position_after(puzzle, line, 2 * played),
         puzzle.attacker,
         played,
-        limits.within else square_count,
+        limits.max_moves(),
       )
   }
 
   claim (result.status is :unfinished) == was_cut_short()
-  claim if succeeds {
-    had_whole_budget(limits.budget, result.status is :unfinished)
-  }
+  claim if succeeds { had_whole_budget(limits.budget) }
 
   // Marking stops at the first move that breaks the chain, and otherwise at the end of the line.
   claim every played, mark in result.marks {
@@ -61,20 +59,21 @@ pub fn mark_line(puzzle: Puzzle, line: [Square], limits: Limits) -> Marking {
     :unfinished => true
   }
 
-  var turn = Turn { puzzle, played: 0, moves_left: limits.within else square_count }
-  var marks = List<Mark>(), budget = limits.budget
+  var turn = Turn { puzzle, played: 0 }, marks = List<Mark>(), left = limits
   while 2 * turn.played < line.size {
     invariant marks.size == turn.played and turn.puzzle.attacker == puzzle.attacker
     invariant turn.puzzle.position == attempt.position_after(puzzle, line, 2 * turn.played)
-    invariant budget == limits.budget - moves_examined() and (budget >= 0 or limits.budget < 0)
+    invariant left.budget == limits.budget - moves_examined()
 
     move = line[2 * turn.played]
-    ending = turn.judge(move, edit budget) else return Marking { marks, status: :unfinished }
+    left.within = limits.max_moves() - turn.played
+    ending = turn.judge(move, edit left) else return Marking { marks, status: :unfinished }
     marks.push(Mark { move, ending })
     if ending is :makes_line { break }
 
-    to_beat = if ending is :wins(length) { length - turn.played - 1 } else { turn.moves_left }
-    match key.find(turn.puzzle, to_beat, :first, edit budget) {
+    // If this move wins, a better one has to win sooner.
+    if ending is :wins(length) { left.within = length - turn.played - 1 }
+    match key.find(turn.puzzle, edit left, :first) {
       :wins(quickest) => marks[turn.played].better = Better {
         move: quickest.moves[0],
         length: turn.played + quickest.length,
@@ -121,15 +120,16 @@ spec fn Ending.is_true(
 fn Turn.after(self, move: Square, reply: Square) -> Turn {
   attacker = @puzzle.attacker
   position = @puzzle.position.after(attacker, move).after(attacker.opponent(), reply)
-  Turn { puzzle: Puzzle { position, attacker }, played: @played + 1, moves_left: @moves_left - 1 }
+  Turn { puzzle: Puzzle { position, attacker }, played: @played + 1 }
 }
 
-// Returns none if the budget ran out.
-fn Turn.judge(self, move: Square, edit budget: Int) -> Ending? {
+// The limits are what's left at this turn. It takes the moves that it examines out of the budget,
+// and returns none if that ran out.
+fn Turn.judge(self, move: Square, edit limits: Limits) -> Ending? {
   proved require @puzzle.position.is_empty(move)
   claim if result is some(ending) {
-    ending.is_true(@puzzle.position, @puzzle.attacker, move, @played, @played + @moves_left)
-      and @was_searched(move, ending)
+    ending.is_true(@puzzle.position, @puzzle.attacker, move, @played, @played + limits.max_moves())
+      and @was_searched(move, ending, limits.max_moves())
   }
 
   claim before Search.new(start, attacker, _) {
@@ -137,10 +137,7 @@ fn Turn.judge(self, move: Square, edit budget: Int) -> Ending? {
   }
 
   claim (result is none) == was_cut_short()
-  claim budget == old budget - moves_examined()
-  claim if old budget >= 0 {
-    0 <= budget <= old budget and (budget == 0 or not was_cut_short())
-  }
+  claim if succeeds { limits.is_left_of(old limits) }
 
   if @puzzle.position.makes_line(@puzzle.attacker, move) { return :makes_line }
   attacked = @puzzle.position.after(@puzzle.attacker, move)
@@ -149,33 +146,39 @@ fn Turn.judge(self, move: Square, edit budget: Int) -> Ending? {
     if attacked.makes_line(@puzzle.attacker.opponent(), defense) { return :allows_line(defense) }
   }
 
-  var search = Search.new(@puzzle.position, @puzzle.attacker, budget)
+  var search = Search.new(@puzzle.position, @puzzle.attacker, limits.budget)
   threat = search.threat_after(move) else return :no_threat
-  if 1 + threat.moves() > @moves_left { return :too_slow }
+  if 1 + threat.moves() > limits.max_moves() { return :too_slow }
 
-  ending = @try_defenses(edit search, move, defenses)
-  budget -= search.examined
+  ending = @try_defenses(edit search, move, defenses, limits.max_moves())
+  limits.spend(search.examined)
   ending
 }
 
 // The search would go to the most promising defense, so they're put to it one by one to find the
 // first that holds. A win has to be proved against all of them anyway.
-fn Turn.try_defenses(self, edit search: Search, move: Square, defenses: [Square]) -> Ending? {
-  proved require @moves_left >= 1
+fn Turn.try_defenses(
+  self,
+  edit search: Search,
+  move: Square,
+  defenses: [Square],
+  moves_left: Int,
+) -> Ending? {
+  proved require moves_left >= 1
   claim if result is some(ending) {
-    @was_searched(move, ending)
+    @was_searched(move, ending, moves_left)
       and (ending is :refuted(_)
         or (ending is :wins(length)
           and is_winning_move(@puzzle.position, @puzzle.attacker, move, length - @played)
-          and length - @played <= @moves_left))
+          and length - @played <= moves_left))
   }
 
   claim (result is none) == was_cut_short()
-  claim search.is_restored(old search) and (result is not none or search.is_spent())
+  claim if succeeds { search.is_restored(old search) }
 
   var longest = 1
   for defense in defenses {
-    match search.run(@moves_left, :exchange(move, defense)) {
+    match search.run(moves_left, :exchange(move, defense)) {
       :proved(moves) => longest = max(longest, moves)
       :disproved => return :refuted(defense)
       :out_of_budget => return none
@@ -188,9 +191,9 @@ fn Turn.try_defenses(self, edit search: Search, move: Square, defenses: [Square]
 }
 
 // Only a search that finished says that a defense holds, or that a move wins no sooner.
-spec fn Turn.was_searched(self, move: Square, ending: Ending) -> Bool {
+spec fn Turn.was_searched(self, move: Square, ending: Ending, moves_left: Int) -> Bool {
   match ending {
-    :refuted(defense) => was_ruled_out(@moves_left, :exchange(move, defense))
+    :refuted(defense) => was_ruled_out(moves_left, :exchange(move, defense))
     :wins(length) => was_ruled_out(length - @played - 1, :attack(move))
     :makes_line | :allows_line(_) | :no_threat | :too_slow => true
   }

@@ -1,10 +1,11 @@
 // Words a search's outcome: a win as an exercise and its solution, or else why there's none.
 import ./labels { Citations, citations }
+import ./limits { Limits }
 import ./position { Player, Square, square_count, square_name }
 import ./puzzle { Puzzle }
 import ./sharing { Matcher }
 import ./solution { Solution, Stage, Threat }
-import ./solver { Limits, Outcome, Win }
+import ./solver { Outcome, Win }
 import ./transcript { Due, Phrase, Progress, Transcript, progress_after, wording }
 
 pub fn describe(puzzle: Puzzle, limits: Limits, outcome: Outcome) -> Text {

@@ -32,17 +32,21 @@ pub type Opening =
   | attack(Square)
   | exchange(Square, Square)  // An attack, and the defense to it.
 
+// How many moves may be examined.
+pub type Budget = Int where it >= 0, "can't be negative"
+
 pub type Search {
   board: Board,
   lister: Lister = Lister.new(),
   pub readonly table: Table,
-  pub readonly budget: Int,
+  pub readonly budget: Budget,
   max_moves: Int = Int.max_value(),
   pub readonly examined: Int = 0,
 }
+  claim 0 <= @examined <= @budget
 
 // The search may play `budget` moves in all.
-pub fn Search.new(start: Position, attacker: Player, budget: Int) -> Search {
+pub fn Search.new(start: Position, attacker: Player, budget: Budget) -> Search {
   claim result.budget == budget and result.examined == 0
 
   // A board could be built to collide under any hashes that were known beforehand. The choice of
@@ -58,7 +62,6 @@ pub fn Search.run(edit self, max_moves: Int, opening: Opening = :free) -> Findin
   claim @is_restored(old self)
   claim if result is :proved(moves) { moves <= max_moves }
   claim (result is :out_of_budget) == was_cut_short()
-  claim if was_cut_short() { @is_spent() }
 
   @max_moves = max_moves
 
@@ -77,7 +80,6 @@ fn Search.decide(edit self, root: Node, opening: Opening) -> Costs {
   proved require 1 <= root.moves_left <= square_count
   claim @is_restored(old self) and result.is_valid(root.moves_left - Int(opening is not :free))
   claim result.is_open() == was_cut_short()
-  claim if was_cut_short() { @is_spent() }
 
   unlimited = Costs { to_succeed: no_limit, to_refute: no_limit }
   :attack(attack) | :exchange(attack, _) = opening else return @attack(root, unlimited)
@@ -126,8 +128,18 @@ pub fn Search.solution_after(
   tree.read_solution(@table, @board, Lister.new(), start, attacker, first_move)
 }
 
-// This is the only test of the budget. It's made just when the search wants to play another move.
+// This is the only test of the budget. It's made just when the search wants to play another move,
+// so `was_cut_short` can go by its answers.
 inline fn Search.is_stopped(self) -> Bool { @examined >= @budget }
+
+// This is the only place where a move is counted, so `moves_examined` can count its calls. It has
+// to stay apart from `examine`, since the prover can't count calls that are nested in each other.
+inline fn Search.play_counted(edit self, mover: Role, square: Square) -> Undo {
+  proved require @examined < @budget
+
+  @examined += 1
+  @board.play(mover, square)
+}
 
 // The budget refused a move during the call that's being described.
 pub spec fn was_cut_short() -> Bool { Search.is_stopped returned true }
@@ -135,29 +147,23 @@ pub spec fn was_cut_short() -> Bool { Search.is_stopped returned true }
 // How many moves were examined during that call, by all of its searches.
 pub spec fn moves_examined() -> Int { Search.play_counted.calls.size }
 
-// The call examined no more moves than the budget, and no fewer if its answer is unfinished.
-pub spec fn had_whole_budget(budget: Int, is_unfinished: Bool) -> Bool {
-  budget < 0 or if is_unfinished { moves_examined() == budget } else { moves_examined() <= budget }
+// The call examined no more moves than the budget, and no fewer if it was cut short.
+pub spec fn had_whole_budget(budget: Int) -> Bool {
+  if was_cut_short() { moves_examined() == budget } else { moves_examined() <= budget }
 }
 
-pub spec fn Search.is_spent(self) -> Bool { @examined >= @budget }
-
-// Every move has been counted and taken back, and none was played beyond the budget.
+// Every move has been counted and taken back, and the call had all the budget that was left.
 pub spec fn Search.is_restored(self, earlier: Search) -> Bool {
   @board.is_back_at(earlier.board)
     and @budget == earlier.budget
     and @examined == earlier.examined + moves_examined()
-    and earlier.examined <= @examined <= max(earlier.examined, @budget)
+    and had_whole_budget(earlier.budget - earlier.examined)
 }
 
 // A step that was cut short decides nothing. Any other goes on until it's decided or at a limit.
-spec fn Search.is_fair_result(self, costs: Costs, node: Node, limits: Limits) -> Bool {
+spec fn is_fair_result(costs: Costs, node: Node, limits: Limits) -> Bool {
   costs.is_valid(node.moves_left)
-    and if was_cut_short() {
-      costs.is_open() and @is_spent()
-    } else {
-      not costs.is_open() or reach(costs, limits)
-    }
+    and if was_cut_short() { costs.is_open() } else { not costs.is_open() or reach(costs, limits) }
 }
 
 // What each step of the search needs.
@@ -168,14 +174,14 @@ spec fn is_sound(node: Node, limits: Limits) -> Bool {
 // Each player gets a copy of `explore` with no tests of whose turn it is.
 simd fn Search.attack(edit self, node: Node, limits: Limits) -> Costs {
   proved require is_sound(node, limits)
-  claim @is_restored(old self) and @is_fair_result(result, node, limits)
+  claim @is_restored(old self) and is_fair_result(result, node, limits)
 
   @explore(:attacker, node, limits)
 }
 
 simd fn Search.defend(edit self, node: Node, limits: Limits) -> Costs {
   proved require is_sound(node, limits)
-  claim @is_restored(old self) and @is_fair_result(result, node, limits)
+  claim @is_restored(old self) and is_fair_result(result, node, limits)
 
   @explore(:defender, node, limits)
 }
@@ -186,7 +192,7 @@ const few = 32
 // Works on a position until one of its costs reaches its limit.
 inline fn Search.explore(edit self, mover: Role, node: Node, limits: Limits) -> Costs {
   proved require is_sound(node, limits)
-  claim @is_restored(old self) and @is_fair_result(result, node, limits)
+  claim @is_restored(old self) and is_fair_result(result, node, limits)
 
   outlook = if mover is :attacker {
     @lister.attacks(@board, node.moves_left)
@@ -217,7 +223,7 @@ inline fn Search.explore(edit self, mover: Role, node: Node, limits: Limits) -> 
 // Explores a position with only one move, whose costs are that move's the other way around.
 inline fn Search.follow(edit self, mover: Role, node: Node, limits: Limits, group: Group) -> Costs {
   proved require is_sound(node, limits), node.moves_left >= 2
-  claim @is_restored(old self) and @is_fair_result(result, node, limits)
+  claim @is_restored(old self) and is_fair_result(result, node, limits)
 
   move = @lister.list[0]
   child = node.after(@table.hashes, mover, square_of(move))
@@ -242,18 +248,13 @@ inline fn Search.examine(
   child: Node,
   limits: Limits,
 ) -> Costs {
-  proved require is_sound(child, limits), not @is_spent()
-  claim @is_restored(old self) and @is_fair_result(result, child, limits)
+  proved require is_sound(child, limits), @examined < @budget
+  claim @is_restored(old self) and is_fair_result(result, child, limits)
 
   undo = @play_counted(mover, square)
   costs = if mover is :attacker { @defend(child, limits) } else { @attack(child, limits) }
   @board.take_back(undo)
   costs
-}
-
-inline fn Search.play_counted(edit self, mover: Role, square: Square) -> Undo {
-  @examined += 1
-  @board.play(mover, square)
 }
 
 simd fn Search.explore_many(
@@ -264,7 +265,7 @@ simd fn Search.explore_many(
   group: Group,
 ) -> Costs {
   proved require is_sound(node, limits), node.moves_left >= 2
-  claim @is_restored(old self) and @is_fair_result(result, node, limits)
+  claim @is_restored(old self) and is_fair_result(result, node, limits)
 
   @explore_moves<list_size>(mover, node, limits, group)
 }
@@ -278,14 +279,14 @@ inline fn Search.explore_moves<n>(
   group: Group,
 ) -> Costs {
   proved require is_sound(node, limits), node.moves_left >= 2
-  claim @is_restored(old self) and @is_fair_result(result, node, limits)
+  claim @is_restored(old self) and is_fair_result(result, node, limits)
 
   var moves: Choices<n> = Choices.new(mover, @lister.list, @lister.count)
   @recall_moves(edit moves, mover, node, group)
   var best = moves.least(), total = moves.total(), has_explored = false
   loop {
     invariant @is_restored(old self)
-    invariant if was_cut_short() { @is_spent() and 1 <= cost_in(best) <= max_cost }
+    invariant if was_cut_short() { 1 <= cost_in(best) <= max_cost }
     invariant moves.are_valid(node.moves_left - Int(mover is :attacker))
     invariant is_summary(moves, best, total)
 

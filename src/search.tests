@@ -1,5 +1,6 @@
 import random
 import ./groups { max_group }
+import ./limits { Limits }
 import ./lines { Part }
 import ./model { has_chain, has_threat, line_squares }
 import ./plain/solver as plain
@@ -184,7 +185,7 @@ fn searched(drawing: Str) -> (Search, Finding) {
 }
 
 fn agrees_with_plain(drawing: Str, budget: Int = plenty) -> Bool {
-  (given, limits) = (puzzle.parse(drawing), solver.Limits { budget })
+  (given, limits) = (puzzle.parse(drawing), Limits { budget })
   solver.solve(given, limits) == plain.solve(given, limits)
 }
 
@@ -217,7 +218,7 @@ test "a win is shortened in a search that has both full groups and large costs" 
   (search, found) = searched(drawing)
   expect search.table.find_group(start_key, :attacker).size == max_group
   expect search.has_spilled_large_cost()
-  limits = solver.Limits { budget: 25_000 }
+  limits = Limits { budget: 25_000 }
   :win(win) = solver.solve(puzzle.parse(drawing), limits).verdict else panic("no win was found")
   expect found is :proved(first_length) and win.solution.moves() < first_length
   expect agrees_with_plain(drawing, limits.budget)

@@ -1,7 +1,8 @@
+import ./limits { Limits }
 import ./position { square_name }
 import ./puzzle
 import ./samples { double_three }
-import ./solver { Limits }
+import ./solver
 
 // Returns the defenses to the first move, with a slash between those that don't share a line.
 fn lines_of(drawing: Str) -> Text {

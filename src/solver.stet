@@ -1,8 +1,9 @@
 // Runs the search, and lets no win out until its tree has been checked.
 import ./game { is_winning_move }
-import ./position { Square, square_count }
+import ./limits { Limits }
+import ./position { Square }
 import ./puzzle { Puzzle }
-import ./search { Opening, Search, moves_examined, was_cut_short }
+import ./search { Opening, Search, had_whole_budget, moves_examined, was_cut_short }
 import ./solution { Solution }
 
 // There's no case for a loss. A search that only follows threats can't show one.
@@ -13,9 +14,6 @@ pub type Verdict =
 
 // `is_shortest` is false if the budget ran out before every shorter chain had been ruled out.
 pub data Win { solution: Solution, is_shortest: Bool }
-
-// `budget` is how many moves the search may play, and `within` is how many the attacker may take.
-pub data Limits { budget: Int, within: Int? = none }
 
 pub data Outcome { verdict: Verdict, examined: Int }
 
@@ -38,17 +36,16 @@ pub fn solve(puzzle: Puzzle, limits: Limits) -> Outcome {
     start == puzzle.position and attacker == puzzle.attacker
   }
 
-  claim if result.verdict is :no_chain { was_ruled_out(limits.within else square_count, :free) }
+  claim if result.verdict is :no_chain { was_ruled_out(limits.max_moves(), :free) }
   claim if result.verdict is :win(win) {
-    win.solution.moves() <= (limits.within else square_count)
+    win.solution.moves() <= limits.max_moves()
       and (not win.is_shortest or was_ruled_out(win.solution.moves() - 1, :free))
   }
 
-  claim result.examined == moves_examined() and result.examined <= max(limits.budget, 0)
-  claim if was_cut_short() { result.examined >= limits.budget }
+  claim result.examined == moves_examined() and had_whole_budget(limits.budget)
 
   var search = Search.new(puzzle.position, puzzle.attacker, limits.budget)
-  match search.run(limits.within else square_count) {
+  match search.run(limits.max_moves()) {
     :proved(moves) => {
       (length, is_shortest) = shorten(edit search, moves, :free)
       examined = search.examined
@@ -73,7 +70,7 @@ pub spec fn was_ruled_out(moves: Int, opening: Opening) -> Bool {
 pub fn shorten(edit search: Search, first_length: Int, opening: Opening) -> (Int, Bool) {
   claim result.0 <= first_length and result.1 == not was_cut_short()
   claim if result.1 { was_ruled_out(result.0 - 1, opening) }
-  claim search.is_restored(old search) and (result.1 or search.is_spent())
+  claim if succeeds { search.is_restored(old search) }
 
   var length = first_length
   while length > 1 {

@@ -4,11 +4,12 @@ import error
 import random
 import /src/attempt
 import /src/key
+import /src/limits { Limits }
 import /src/marks { Marking, Status }
 import /src/marksheet
 import /src/position { Content, Player, Position, Square, square_at, square_count, square_name }
 import /src/puzzle { Puzzle }
-import /src/solver { Limits }
+import /src/solver
 import ./referee { shortest_chain }
 
 const plenty = 1_000_000
@@ -176,8 +177,8 @@ fn mark(given: Puzzle, list: Str, limits: Limits) -> Marking {
 
 // Returns the key's line, which is empty if no chain wins.
 fn compare_key(given: Puzzle, model: Model) -> Text {
-  var budget = plenty
-  found = key.find(given, model.within, :all, edit budget)
+  var limits = Limits { budget: plenty, within: model.within }
+  found = key.find(given, edit limits, :all)
   text = match found {
     :wins(quickest) => marksheet.key_line(given.attacker, quickest)
     :no_chain(_) => ""

@@ -1,9 +1,10 @@
 // Runs searches in which a sum of costs reaches its limit, where it's nearest to passing for a
 // finished search. They take too many moves for a test that isn't optimized.
 import error
+import /src/limits { Limits }
 import /src/puzzle { Puzzle }
 import /src/search { Search }
-import /src/solver { Limits, Verdict }
+import /src/solver { Verdict }
 import /src/transpositions { max_cost }
 
 // It's from a played game, and is won in 16 moves or fewer.

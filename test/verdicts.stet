@@ -2,12 +2,13 @@
 // boards of many shapes. It's a script because those are optimized, as the real program is.
 import error
 import random
+import /src/limits { Limits }
 import /src/position {
   Content, Direction, Length, Player, Position, Square, square_at, square_count,
 }
 import /src/puzzle { Puzzle }
 import /src/solution { Solution }
-import /src/solver { Limits, solve }
+import /src/solver { solve }
 import ./referee { shortest_chain }
 
 // The referee takes hundreds of times as long as the solver, so larger searches are left out.

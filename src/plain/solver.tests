@@ -1,8 +1,9 @@
 // This folder keeps the solver as it was before it was tuned. The real one has to examine the same
 // moves in the same order, and so give the same tree and the same count at every budget.
+import /src/limits { Limits }
 import /src/position { square_count }
 import /src/puzzle { Puzzle }
-import /src/solver { Limits, Outcome, Verdict, Win }
+import /src/solver { Outcome, Verdict, Win }
 import ./search { Search }
 import ./tree
 

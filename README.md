@@ -242,7 +242,7 @@ as is all else in the next section. These rules don't cover a run that panics or
 | transpositions.stet, groups.stet | The search's table, which finds all of a position's moves in one lookup |
 | tree.stet, solver.stet | Reading out the winning tree, and shortening the win |
 | solution.stet, crowding.stet, game.stet | The check of a tree, and the meaning of a forced win that it's proved against |
-| report.stet | The words of a task and of each verdict |
+| report.stet, words.stet | The words of a task and of each verdict, and the phrases that all answers share |
 | writer.stet, transcript.stet | The printed solution, and what it means for that to tell a whole tree |
 | sharing.stet, labels.stet | Which defenses share a line, and which lines need a label |
 | key.stet, marks.stet | The quickest first moves, and the mark for each of a pupil's moves |

@@ -2,14 +2,13 @@
 import ./key { Quickest }
 import ./marks { Ending, Marking }
 import ./position { Player, square_name }
-import ./report { move_count }
+import ./words { move_count, square_list, within_clause }
 
 pub const notice = "The budget ran out, so this answer is unfinished. Raise --budget, or look fewer moves ahead with --within.\n"
 
 pub fn key_line(attacker: Player, quickest: Quickest) -> Text {
-  names = quickest.moves.map(move => square_name(move))
-  (others, last) = (names[..names.size - 1], names[names.size - 1])
-  starts = if others.is_empty() { "{last} only" } else { "{others.join(", ")} or {last}" }
+  squares = square_list(quickest.moves[0], quickest.moves[1..])
+  starts = if quickest.moves.size == 1 { "{squares} only" } else { squares }
   "{attacker.symbol} wins in {move_count(quickest.length)}, starting at {starts}.\n"
 }
 
@@ -30,7 +29,7 @@ pub fn mark_lines(attacker: Player, within: Int?, marking: Marking) -> Text {
 }
 
 fn ending_words(ending: Ending, defender: Player, within: Int?) -> Text {
-  limit = if within is some(moves) { " within {move_count(moves)}" } else { "" }
+  limit = within_clause(within)
   match ending {
     :makes_line => "makes a line"
     :allows_line(square) =>

@@ -4,6 +4,7 @@ import ./puzzle { Puzzle }
 import ./solution { Solution }
 import ./solver { Outcome, Win }
 import ./transcript { Transcript }
+import ./words { move_count, within_clause }
 import ./writer { add_tree, tree_text }
 
 pub fn describe(puzzle: Puzzle, limits: Limits, outcome: Outcome) -> Text {
@@ -29,7 +30,7 @@ pub fn describe(puzzle: Puzzle, limits: Limits, outcome: Outcome) -> Text {
 
   attacker = puzzle.attacker.symbol
   examined = move_count(outcome.examined)
-  within = if limits.within is some(moves) { " within {move_count(moves)}" } else { "" }
+  within = within_clause(limits.within)
   match outcome.verdict {
     :win(win) => {
       var text = exercise(puzzle, win.solution)
@@ -59,10 +60,6 @@ fn shortness(win: Win) -> Str {
   } else {
     "The budget ran out, so there may be a shorter chain."
   }
-}
-
-pub fn move_count(count: Int) -> Text {
-  if count == 1 { "1 move" } else { "{count.with_commas()} moves" }
 }
 
 // Returns the task and the board, with nothing that gives the answer away.

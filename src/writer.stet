@@ -5,6 +5,7 @@ import ./puzzle { Puzzle }
 import ./sharing { Matcher }
 import ./solution { Solution, Stage, Threat }
 import ./transcript { Due, Phrase, Progress, Transcript, progress_after, wording }
+import ./words { square_list }
 
 // A tree can run to many megabytes, so it's written in place.
 pub fn add_tree(edit text: Text, puzzle: Puzzle, found: Solution) {
@@ -122,8 +123,7 @@ fn add_phrase(edit text: Text, phrase: Phrase, attacker: Player) {
     :wins_at(a, b) => text.add(", and wins at {square_name(a)} or {square_name(b)}\n")
     :as_in(label) => text.add(", as in [{label}]\n")
     :answer(number, defense, others, counter, reply) => {
-      text.add("{indent(number)}{defender.symbol} {square_name(defense)}")
-      add_alternatives(edit text, others)
+      text.add("{indent(number)}{defender.symbol} {square_list(defense, others)}")
       if counter is some(square) { text.add(", threatening {square_name(square)}") }
       text.add(": {number + 1}. {attacker.symbol} {square_name(reply)}")
     }
@@ -141,14 +141,6 @@ fn indent(level: Int) -> Str {
   claim result == "  ".repeat(level)
 
   blanks[..2 * level]
-}
-
-fn add_alternatives(edit text: Text, others: [Square]) {
-  claim text.bytes == old text.bytes + transcript.alternatives(others)
-
-  last = others.last() else return
-  for square in others[..others.size - 1] { text.add(", {square_name(square)}") }
-  text.add(" or {square_name(last)}")
 }
 
 fn plan(threat: Threat) -> Text {

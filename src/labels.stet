@@ -49,15 +49,13 @@ fn Citations.reach(edit self, index: Size, edit matcher: Matcher) {
 
   @written_as[index] = index
   answers = matcher.stages[index].answers
-  var left = List.filled_by(answers.size, nth => nth)
+  for line in matcher.lines_of(index) {
+    // A stage with no defenses only ends a line, so it's never cited.
+    next = answers[line.first].next
+    if not matcher.has_defenses(next) { continue }
 
-  // A stage with no defenses only ends a line, so it's never cited.
-  left.retain(nth => not matcher.counters[answers[nth].next].is_empty())
-  while not left.is_empty() {
-    first = left.remove(0)
-    sharers = matcher.take_sharers(index, first, edit left)
-    @reach(answers[first].next, edit matcher)
-    for other in sharers { @stand_in(answers[first].next, answers[other].next, matcher) }
+    @reach(next, edit matcher)
+    for other in line.sharers { @stand_in(next, answers[other].next, matcher) }
   }
 }
 

@@ -15,6 +15,30 @@ pub spec fn share_line(stages: [Stage], defender: Player, stage: Stage, a: Int, 
     and are_alike(stages, defender, one.next, other.next)
 }
 
+// The answers that are printed on one line. Each is given by its place in the stage.
+pub data Line { first: Int, sharers: List<Int> = [] }
+
+pub spec fn Line.is_shared(self, stages: [Stage], defender: Player, stage: Stage) -> Bool {
+  every other in @sharers { share_line(stages, defender, stage, @first, other) }
+}
+
+// The lines for the answers at these places. Each has the first answer that's left, and every other
+// that shares a line with it.
+pub spec fn lines_for(stages: [Stage], defender: Player, stage: Stage, left: [Int]) -> [Line] {
+  decreases left.size
+
+  first = left.first() else return []
+  sharers = left[1..].filter(other => share_line(stages, defender, stage, first, other))
+  [Line { first, sharers }]
+    + lines_for(stages, defender, stage, untold(stages, defender, stage, left))
+}
+
+// Those of the answers that aren't on the line of the first.
+pub spec fn untold(stages: [Stage], defender: Player, stage: Stage, left: [Int]) -> [Int] {
+  first = left.first() else return []
+  left[1..].filter(other => not share_line(stages, defender, stage, first, other))
+}
+
 // The two stages have the same threat, and the same defenses, counter-threats and replies in the
 // same order, and so on all the way down. So what's printed for one is just as true of the other.
 pub spec fn are_alike(stages: [Stage], defender: Player, a: Int, b: Int) -> Bool {
@@ -76,41 +100,103 @@ pub fn Matcher.new(stages: [Stage], defender: Player) -> Matcher {
   Matcher { stages, defender, counters }
 }
 
-// Removes and returns those of the stage's answers that go on the line of `first`. Each is given by
-// its place in the stage.
-pub fn Matcher.take_sharers(edit self, index: Size, first: Int, edit left: List<Int>) -> List<Int> {
+// This doesn't read the stage itself, which is large and so seldom in the cache.
+pub fn Matcher.has_defenses(self, index: Size) -> Bool {
+  claim result == not @stages[index].answers.is_empty()
+
+  not @counters[index].is_empty()
+}
+
+// Returns the lines of a stage's answers, in the order that they're printed.
+pub fn Matcher.lines_of(edit self, index: Size) -> List<Line> {
   claim @is_for(old @stages, old @defender) and index < @stages.size
   claim result
-    == (old left).filter(nth => share_line(@stages, @defender, @stages[index], first, nth))
-  claim left
-    == (old left).filter(nth => not share_line(@stages, @defender, @stages[index], first, nth))
+    == lines_for(@stages, @defender, @stages[index], range_list(0, @stages[index].answers.size))
+  claim every line in result { line.is_shared(@stages, @defender, @stages[index]) }
 
-  var sharers = List<Int>(), at = 0
-  if @counters[index][first] is not none { return sharers }
-
-  answers = @stages[index].answers
-  while at < left.size {
+  count = @stages[index].answers.size
+  var lines = List<Line>()
+  lines.reserve(count)
+  for nth in 0..count {
     invariant @is_for(old @stages, old @defender)
-    invariant 0 <= at <= left.size and left.size + sharers.size == (old left).size
-    invariant left[at..] == (old left)[at + sharers.size..]
-    invariant sharers == (old left)[..at + sharers.size].filter(
-      nth => share_line(@stages, @defender, @stages[index], first, nth)
-    )
-    invariant left[..at] == (old left)[..at + sharers.size].filter(
-      nth => not share_line(@stages, @defender, @stages[index], first, nth)
-    )
+    invariant lines == lines_for(@stages, @defender, @stages[index], range_list(0, nth))
+    invariant every line in lines { line.is_shared(@stages, @defender, @stages[index]) }
 
-    other = left[at]
-    if answers[other].reply == answers[first].reply
-        and @counters[index][other] is none
-        and @are_alike(answers[first].next, answers[other].next) {
-      sharers.push(left.remove(at))
-    } else {
-      at += 1
+    at = @line_to_join(index, lines, nth)
+    proof answer_joins_line(@stages, @defender, @stages[index], range_list(0, nth), nth, at)
+    prove range_list(0, nth + 1) == range_list(0, nth) + [nth]
+    if at < lines.size { lines[at].sharers.push(nth) } else { lines.push(Line { first: nth }) }
+  }
+
+  lines
+}
+
+// Returns the first of the lines that an answer shares, or their number if it needs a new one.
+fn Matcher.line_to_join(edit self, index: Size, lines: [Line], nth: Int) -> Int {
+  claim @is_for(old @stages, old @defender) and index < @stages.size
+  claim is_line_to_join(@stages, @defender, @stages[index], lines, nth, result)
+
+  if @counters[index][nth] is not none { return lines.size }
+  answers = @stages[index].answers
+  for at, line in lines {
+    invariant @is_for(old @stages, old @defender)
+    invariant every earlier in lines[..at] {
+      not share_line(@stages, @defender, @stages[index], earlier.first, nth)
+    }
+
+    if answers[line.first].reply == answers[nth].reply
+        and @counters[index][line.first] is none
+        and @are_alike(answers[line.first].next, answers[nth].next) {
+      return at
     }
   }
 
-  sharers
+  lines.size
+}
+
+spec fn is_line_to_join(
+  stages: [Stage],
+  defender: Player,
+  stage: Stage,
+  lines: [Line],
+  nth: Int,
+  at: Int,
+) -> Bool {
+  0 <= at <= lines.size
+    and (at == lines.size or share_line(stages, defender, stage, lines[at].first, nth))
+    and every earlier in 0..at {
+      not share_line(stages, defender, stage, lines[earlier].first, nth)
+    }
+}
+
+// Placing one answer at a time gives the same lines as filling one line at a time.
+proof fn answer_joins_line(
+  stages: [Stage],
+  defender: Player,
+  stage: Stage,
+  left: [Int],
+  nth: Int,
+  at: Int,
+) {
+  spec lines = lines_for(stages, defender, stage, left)
+
+  require left.size < Size.max_items(), is_line_to_join(stages, defender, stage, lines, nth, at)
+
+  claim lines_for(stages, defender, stage, left + [nth])
+    == if at < lines.size {
+      lines[..at] + [Line { ..lines[at], sharers: lines[at].sharers + [nth] }] + lines[at + 1..]
+    } else {
+      lines + [Line { first: nth }]
+    }
+
+  decreases left.size
+
+  if left.size > 0 {
+    prove (left + [nth])[1..] == left[1..] + [nth]
+    if at > 0 {
+      answer_joins_line(stages, defender, stage, untold(stages, defender, stage, left), nth, at - 1)
+    }
+  }
 }
 
 fn Matcher.are_alike(edit self, a: Size, b: Size) -> Bool {

@@ -10,12 +10,9 @@ fn lines_of(drawing: Str) -> Text {
   :win(win) = solver.solve(given, Limits { budget: 10_000 }).verdict else panic("there's a win")
   root = win.solution.stages.last() else panic("the win takes several moves")
   var matcher = Matcher.new(win.solution.stages, given.attacker.opponent())
-  var left = List.filled_by(root.answers.size, nth => nth), lines = List<Text>()
-  while not left.is_empty() {
-    first = left.remove(0)
-    line = [first] + matcher.take_sharers(win.solution.stages.size - 1, first, edit left)
-    lines.push(line.map(nth => square_name(root.answers[nth].defense)).join(" "))
-  }
+  lines = matcher.lines_of(win.solution.stages.size - 1).map(line => {
+    ([line.first] + line.sharers).map(nth => square_name(root.answers[nth].defense)).join(" ")
+  })
 
   lines.join(" / ")
 }

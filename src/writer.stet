@@ -2,7 +2,7 @@
 import ./labels { Citations, citations }
 import ./position { Player, Square, square_count, square_name }
 import ./puzzle { Puzzle }
-import ./sharing { Matcher }
+import ./sharing { Matcher, lines_for, untold }
 import ./solution { Solution, Stage, Threat }
 import ./transcript { Due, Phrase, Progress, Transcript, progress_after, wording }
 import ./words { square_list }
@@ -86,14 +86,15 @@ fn Writer.add_stage(edit self, index: Size, number: Int, edit matcher: Matcher) 
 
   if @citations.is_cited[index] { @labels[index] = @labels.size + 1 }
   @say(:threatening(stage.threat, @labels.get(index)))
-  var left = List.filled_by(stage.answers.size, nth => nth)
-  prove left == range_list(0, stage.answers.size)
-  while not left.is_empty() {
+  lines = matcher.lines_of(index)
+  spec var left = range_list(0, stage.answers.size)
+  for done, line in lines {
     invariant @is_at(later + [Due { stage: index, number, left }])
+    invariant lines[done..] == lines_for(@stages, @attacker.opponent(), stage, left)
 
-    first = left.remove(0)
-    others = matcher.take_sharers(index, first, edit left).map(nth => stage.answers[nth].defense)
-    (answer, counter) = (stage.answers[first], matcher.counters[index][first])
+    spec left = untold(@stages, @attacker.opponent(), stage, left)
+    (answer, counter) = (stage.answers[line.first], matcher.counters[index][line.first])
+    others = line.sharers.map(nth => stage.answers[nth].defense)
     @say(:answer(number, answer.defense, others, counter, answer.reply))
     @add_stage(answer.next, number + 1, edit matcher)
   }

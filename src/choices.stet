@@ -8,15 +8,22 @@ import ./transpositions { Costs, impossible, max_cost, nowhere }
 // Rows are worked on this many moves at a time.
 const lanes = 16
 
-// It holds fewer than n moves, which is a multiple of 32. The last index takes the writes that are
-// meant for no move, so that they need no branch.
+// A set of moves has a bit for each, in words of this size. It's as many as `bitmask_x32` tests.
+const word_bits = 32
+
+// Nearly every position has fewer than this many moves. They get the smallest Choices, whose sets
+// take one word.
+pub const few = word_bits
+
+// It holds fewer than n moves, which is a multiple of `word_bits`. The last index takes the writes
+// that are meant for no move, so that they need no branch.
 pub type Choices<n> {
   pub readonly count: Size,
   squares: [u16; n] = [no_square; n],
   to_succeed: [u32; n] = [0; n],
   to_refute: [u32; n] = [impossible; n],
-  places: [u8; n] = [nowhere; n],         // In the table.
-  explored: [u32; n / 32] = [0; n / 32],  // A bit for each move.
+  places: [u8; n] = [nowhere; n],                       // In the table.
+  explored: [u32; n / word_bits] = [0; n / word_bits],  // A bit for each move.
 }
 
 const no_square = u16.max_value()
@@ -122,6 +129,12 @@ pub inline fn Choices.set_costs(edit self, index: Int, costs: Costs) {
   (@to_succeed[index], @to_refute[index]) = (costs.to_succeed, costs.to_refute)
 }
 
+// Returns where a loop over the words of a set can stop. `count` would always do, but a constant
+// lets the compiler drop the loop when there's only one word.
+inline fn Choices.words_end(self) -> Int {
+  if n == word_bits { n } else { @count }
+}
+
 // Records what the table has for a square, which needn't be one of the moves. Call `finish_notes`
 // after the last.
 pub inline fn Choices.note(edit self, square: u16, place: u8, costs: Costs) {
@@ -132,9 +145,12 @@ pub inline fn Choices.note(edit self, square: u16, place: u8, costs: Costs) {
   }
 
   var index = n - 1
-  for first in 0..(if n == 32 { n } else { @count }) by 32 {
+  for first in 0..@words_end() by word_bits {
     found = masks.bitmask_x32(k => @squares[first + k] == square)
-    index = min(index, if n == 32 or found != 0 { first + found.trailing_zeros() } else { n })
+
+    // A word with no match has `word_bits` trailing zeros, which is already n if it's the only one.
+    at = if n == word_bits or found != 0 { first + found.trailing_zeros() } else { n }
+    index = min(index, at)
   }
 
   @places[index] = place
@@ -207,14 +223,16 @@ pub inline fn Choices.total(self) -> Int {
 }
 
 pub inline fn Choices.mark_explored(edit self, index: Int) {
-  @explored[if n == 32 { 0 } else { index / 32 }] |= u32(1) << (index % 32)
+  // Naming the only word as a constant saves a test of the index.
+  word = if n == word_bits { 0 } else { index / word_bits }
+  @explored[word] |= u32(1) << (index % word_bits)
 }
 
 // Returns the number of explored moves that the table has no place for yet.
 pub inline fn Choices.count_new(self) -> Int {
   var count = 0
-  for first in 0..(if n == 32 { n } else { @count }) by 32 {
-    explored = @explored[first / 32]
+  for first in 0..@words_end() by word_bits {
+    explored = @explored[first / word_bits]
     count += (explored & masks.bitmask_x32(k => @places[first + k] == nowhere)).count_ones()
   }
 
@@ -222,7 +240,7 @@ pub inline fn Choices.count_new(self) -> Int {
 }
 
 pub inline fn Choices.each_explored(self, visit: fn(Int)) {
-  for first in 0..(if n == 32 { n } else { @count }) by 32 {
-    each_bit(@explored[first / 32], bit => visit(first + bit))
+  for first in 0..@words_end() by word_bits {
+    each_bit(@explored[first / word_bits], bit => visit(first + bit))
   }
 }

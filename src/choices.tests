@@ -32,7 +32,7 @@ fn check_against_plain_lists<n>(seed: u32, edit choices: Choices<n>) {
 }
 
 test "short and long rows agree with plain lists" (seed: u32) {
-  var short: Choices<32> = Choices { count: 0 }, long: Choices<list_size> = Choices { count: 0 }
+  var short: Choices<few> = Choices { count: 0 }, long: Choices<list_size> = Choices { count: 0 }
   check_against_plain_lists(seed, edit short)
   check_against_plain_lists(seed, edit long)
 }

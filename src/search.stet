@@ -4,7 +4,7 @@
 // rule one out. The search always goes on with the move that looks cheapest for the player whose
 // turn it is, and stays below that move until another one looks cheaper.
 import ./board { Board, Undo }
-import ./choices { Choices, Rank, cost_in, guess, index_in, rank_of }
+import ./choices { Choices, Rank, cost_in, few, guess, index_in, rank_of }
 import ./groups { Group }
 import ./lines { Role }
 import ./position { Player, Position, Square, square_count }
@@ -185,9 +185,6 @@ simd fn Search.defend(edit self, node: Node, limits: Limits) -> Costs {
 
   @explore(:defender, node, limits)
 }
-
-// Nearly every position has fewer than this many moves.
-const few = 32
 
 // Works on a position until one of its costs reaches its limit.
 inline fn Search.explore(edit self, mover: Role, node: Node, limits: Limits) -> Costs {

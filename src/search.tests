@@ -108,7 +108,7 @@ test "it finds a chain exactly when the plain version does" {
 fn colliding_stones(table: Table, mover: Role, squares: [Square]) -> (List<Square>, List<Square>) {
   var basis = Map<Int, (u64, Set<Square>)>()
   for square in squares {
-    var hash = key_of(table, mover, [square]).hash() ^ start_key.hash(), stones = Set.of([square])
+    var hash = key_of(table, mover, [square]).hash(), stones = Set.of([square])
     while basis.get(hash.bit_width()) is some((other_hash, others)) {
       hash ^= other_hash
       stones = stones.union(others).difference(stones.intersection(others))

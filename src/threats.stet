@@ -42,7 +42,7 @@ const kept_counters = 32
 pub type Lister {
   pub readonly list: [Move; list_size] = [0; list_size],
   pub readonly count: Size = 0,
-  pub readonly best_merit: u8 = 0,  // If there are several attacks.
+  pub readonly best_merit: u8 = 0,  // If the outlook is open, and there are several attacks.
   is_listed: [Bool; square_count] = [false; square_count],  // All false between calls.
   new_threats: Memo<kept_threats> = Memo.new(2048),  // A note is the best merit, or `fork_note`.
   stoppers: Memo<3> = Memo.new(16_384),  // A note is 0 or `fork_note`.
@@ -50,6 +50,8 @@ pub type Lister {
 }
   claim @count <= list_size
 
+// A slot's note if the attacker has a fork. A slot of new threats has no byte to spare for a flag,
+// so this shares one with the best merit, and has to be higher than any merit.
 const fork_note: u8 = 255
 
 pub fn Lister.new() -> Lister { Lister {} }
@@ -75,14 +77,17 @@ pub inline fn Lister.attacks(edit self, board: Board, moves_left: Int) -> Outloo
   }
 
   slot = @new_threats.slot(board.fingerprint(:new_threats))
-  if slot.key == board.fingerprint(:new_threats) {
+  note = if slot.key == board.fingerprint(:new_threats) {
     @list[..kept_threats].copy_from(slot.moves)
-    (@count, @best_merit) = (slot.count, slot.note)
+    @count = slot.count
+    slot.note
   } else {
     @list_new_threats(board)
   }
 
-  if @best_merit == fork_note { :won(2) } else { :open }
+  if note == fork_note { return :won(2) }
+  @best_merit = note
+  :open
 }
 
 // It's the defender's turn. If the outlook is open, this lists every move that doesn't simply lose
@@ -196,6 +201,10 @@ inline fn Lister.fork_stoppers(edit self, board: Board) -> Slot<3> {
 // Fills the places of a slot of stoppers that aren't in use.
 const no_move: Move = u16.max_value()
 
+// The same for a slot of counter-threats. `overlaps` compares whole slots, so if the two fillers
+// were equal it would find false overlaps. The lists would still be right, but would take longer.
+const no_counter: Move = no_move - 1
+
 // Finds the squares that stop all of the attacker's forks. A fork is stopped on its own square, or
 // on one that it leaves, if it leaves only two.
 simd fn Lister.find_stoppers(edit self, board: Board) {
@@ -229,7 +238,7 @@ simd fn Lister.add_counter_threats(edit self, board: Board, stoppers: [Move; 3])
     var slot = Slot {
       key: board.fingerprint(:counter_threats),
       count: u8(found),
-      moves: [no_move - 1; kept_counters],
+      moves: [no_counter; kept_counters],
     }
 
     slot.moves[..found].copy_from(@list[first..@count])
@@ -246,8 +255,9 @@ simd fn Lister.add_counter_threats(edit self, board: Board, stoppers: [Move; 3])
 }
 
 // Lists each move that makes a threat, unless the attacker has a fork already. It's a four, an open
-// three, or a move that turns a square that made only one four into a fork.
-simd fn Lister.list_new_threats(edit self, board: Board) {
+// three, or a move that turns a square that made only one four into a fork. Returns the note for
+// the list's slot.
+simd fn Lister.list_new_threats(edit self, board: Board) -> u8 {
   @count = 0
   board.each_square(:attacker_four, four => {
     @add(four)
@@ -263,17 +273,19 @@ simd fn Lister.list_new_threats(edit self, board: Board) {
     move |= u16((worth % finish_worth) << square_bits)
   }
 
-  @best_merit = if best_worth >= 2 * finish_worth { fork_note } else { u8(best_merit) }
+  note = if best_worth >= 2 * finish_worth { fork_note } else { u8(best_merit) }
   if @count <= kept_threats {
     var slot: Slot<kept_threats> = Slot {
       key: board.fingerprint(:new_threats),
       count: u8(@count),
-      note: @best_merit,
+      note,
     }
 
     slot.moves.copy_from(@list[..kept_threats])
     @new_threats.put(slot)
   }
+
+  note
 }
 
 // Lists a square if it's new, without a branch.

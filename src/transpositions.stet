@@ -12,7 +12,7 @@ import ./position { Square, square_count }
 // Hashes of the stones that each player has added since the start, in whatever order.
 pub data Key { attacks: u64, defenses: u64 }
 
-pub const start_key = Key { attacks: 0, defenses: 1 << 63 }
+pub const start_key = Key { attacks: 0, defenses: 0 }
 
 pub inline fn Key.after(self, hashes: Hashes, mover: Role, square: Int) -> Key {
   stone = hashes[Int(mover)][square]

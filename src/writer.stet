@@ -135,7 +135,8 @@ fn add_phrase(edit text: Text, phrase: Phrase, attacker: Player) {
   }
 }
 
-// Each level takes two squares of the board, so this is enough for the deepest.
+// Indents are cut from this only for speed, since building each one would allocate for every line.
+// A level takes two blanks, and two squares of the board, so there's enough for the deepest.
 const blanks = " ".repeat(square_count)
 
 fn indent(level: Int) -> Str {

@@ -1,4 +1,8 @@
-"""Writes a collection of positions like the one in TICKET.md.
+"""Writes the load that the solver was tuned on, which stands for a club's collection.
+
+It has 260 positions from the middle of games of five in a row, on boards of 15 by 15 or 19 by 19,
+and 40 scattered ones of six in a row on 26 by 26. All have some holes and neutral stones. Most are
+solved at once, and the hardest take millions of moves or the whole default budget.
 
 usage: python3 bench/make_load.py FOLDER [SEED]
 """

@@ -10,9 +10,9 @@ pub type Entry { bytes: [u8; 10] = [0xff; 10] }
 pub const unset = u32.max_value()
 
 // The tag is in the low 48 bits, and the rest mean nothing.
-pub inline fn Entry.head(self) -> u64 { @bytes.load_le64(0) }
+pub inline fn Entry.tag(self) -> u64 { @bytes.load_le64(0) }
 
-pub inline fn Entry.tail(self) -> u32 { @bytes.load_le32(6) }
+pub inline fn Entry.value(self) -> u32 { @bytes.load_le32(6) }
 
 // It's never 0.
 pub type GroupKey = u32
@@ -58,9 +58,9 @@ pub inline fn Groups.entries_of(self, group: Group) -> [Entry] {
   @entries[group.start..Int(group.start) + group.size]
 }
 
-pub inline fn Groups.set(edit self, group: Group, at: u8, head: u64, tail: u32) {
-  claim @entries.size == old @entries.size and @entries[group.start + at].tail() == tail
-  claim @entries[group.start + at].head() % (1 << 48) == head % (1 << 48)
+pub inline fn Groups.set(edit self, group: Group, at: u8, tag: u64, value: u32) {
+  claim @entries.size == old @entries.size and @entries[group.start + at].value() == value
+  claim @entries[group.start + at].tag() % (1 << 48) == tag % (1 << 48)
   claim every index, entry in @entries {
     index == group.start + at or entry == (old @entries)[index]
   }
@@ -68,8 +68,8 @@ pub inline fn Groups.set(edit self, group: Group, at: u8, head: u64, tail: u32) 
   claim identical(self, Groups { ..old self, entries: @entries })
 
   edit entry = @entries[Int(group.start) + at]
-  entry.bytes.store_le64(0, head)
-  entry.bytes.store_le32(6, tail)
+  entry.bytes.store_le64(0, tag)
+  entry.bytes.store_le32(6, value)
 }
 
 // Adds room for more entries at the end of a group, as far as `max_group` allows, and the caller

@@ -6,7 +6,7 @@ fn Groups.push(edit self, key: GroupKey, values: [u32]) {
 }
 
 fn Groups.values(self, key: GroupKey) -> List<u32> {
-  @entries_of(@find(key)).map(each => each.tail())
+  @entries_of(@find(key)).map(each => each.value())
 }
 
 test "it agrees with a Map as it grows" (seed: u32) {

@@ -33,11 +33,11 @@ pub fn citations(edit matcher: Matcher) -> Citations {
     is_cited: List.filled(count, false),
   }
 
-  found.reach(count - 1, edit matcher)
+  found.visit(count - 1, edit matcher)
   found
 }
 
-fn Citations.reach(edit self, index: Size, edit matcher: Matcher) {
+fn Citations.visit(edit self, index: Size, edit matcher: Matcher) {
   proved require @are_true(matcher.stages, matcher.defender)
   claim matcher.is_for(old matcher.stages, old matcher.defender)
   claim @are_true(matcher.stages, matcher.defender)
@@ -54,7 +54,7 @@ fn Citations.reach(edit self, index: Size, edit matcher: Matcher) {
     next = answers[line.first].next
     if not matcher.has_defenses(next) { continue }
 
-    @reach(next, edit matcher)
+    @visit(next, edit matcher)
     for other in line.sharers { @stand_in(next, answers[other].next, matcher) }
   }
 }

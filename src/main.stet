@@ -34,7 +34,9 @@ Options is cli.Cli { file as "FILE", mark as "--mark MOVES" }
 
 table Exit      | code: u8 {
   win           | 0
+  chain_kept    | 0
   no_chain      | 1
+  chain_broken  | 1
   bad_input     | 2
   undecided     | 3
   output_failed | 4
@@ -174,8 +176,8 @@ fn give_marks(given: Puzzle, limits: Limits, list: Str) -> u8 {
   io.write_stdout(text) catch lost { return report_lost(lost) }
 
   match marking.status {
-    :unbroken => Exit.win.code
-    :broken => Exit.no_chain.code
+    :unbroken => Exit.chain_kept.code
+    :broken => Exit.chain_broken.code
     :unfinished => Exit.undecided.code
   }
 }

@@ -13,11 +13,11 @@ import ./threats { Lister, list_size, merit_of, square_of }
 import ./transpositions { Costs, Hashes, Key, Table, impossible, max_cost, nowhere, start_key }
 import ./tree
 
-// A limit that only an impossible cost reaches.
-const no_limit: u32 = max_cost + 1
+// A threshold that only an impossible cost reaches.
+const no_threshold: u32 = max_cost + 1
 
 // The search leaves a position once either of its costs reaches these.
-type Limits = Costs
+type Thresholds = Costs
 
 // `moves_left` is how many more moves the attacker may make.
 data Node { key: Key, moves_left: Int }
@@ -81,19 +81,19 @@ fn Search.decide(edit self, root: Node, opening: Opening) -> Costs {
   claim @is_restored(old self) and result.is_valid(root.moves_left - Int(opening is not :free))
   claim result.is_open() == was_cut_short()
 
-  unlimited = Costs { to_succeed: no_limit, to_refute: no_limit }
-  :attack(attack) | :exchange(attack, _) = opening else return @attack(root, unlimited)
+  unbounded = Costs { to_succeed: no_threshold, to_refute: no_threshold }
+  :attack(attack) | :exchange(attack, _) = opening else return @attack(root, unbounded)
   if root.moves_left == 1 { return settled(:attacker, 0) }
 
   attacked = root.after(@table.hashes, :attacker, attack)
   undo_attack = @board.play(:attacker, attack)
   costs = if opening is :exchange(_, defense) {
     undo_defense = @board.play(:defender, defense)
-    defended = @attack(attacked.after(@table.hashes, :defender, defense), unlimited)
+    defended = @attack(attacked.after(@table.hashes, :defender, defense), unbounded)
     @board.take_back(undo_defense)
     defended
   } else {
-    @defend(attacked, unlimited).swapped()
+    @defend(attacked, unbounded).swapped()
   }
 
   @board.take_back(undo_attack)
@@ -160,36 +160,42 @@ pub spec fn Search.is_restored(self, earlier: Search) -> Bool {
     and had_whole_budget(earlier.budget - earlier.examined)
 }
 
-// A step that was cut short decides nothing. Any other goes on until it's decided or at a limit.
-spec fn is_fair_result(costs: Costs, node: Node, limits: Limits) -> Bool {
+// A step that was cut short decides nothing. Any other goes on until it's decided or at a
+// threshold.
+spec fn is_fair_result(costs: Costs, node: Node, thresholds: Thresholds) -> Bool {
   costs.is_valid(node.moves_left)
-    and if was_cut_short() { costs.is_open() } else { not costs.is_open() or reach(costs, limits) }
+    and if was_cut_short() {
+      costs.is_open()
+    } else {
+      not costs.is_open() or meets_threshold(costs, thresholds)
+    }
 }
 
 // What each step of the search needs.
-spec fn is_sound(node: Node, limits: Limits) -> Bool {
-  1 <= node.moves_left <= square_count and max(limits.to_succeed, limits.to_refute) <= no_limit
+spec fn is_sound(node: Node, thresholds: Thresholds) -> Bool {
+  1 <= node.moves_left <= square_count
+    and max(thresholds.to_succeed, thresholds.to_refute) <= no_threshold
 }
 
 // Each player gets a copy of `explore` with no tests of whose turn it is.
-simd fn Search.attack(edit self, node: Node, limits: Limits) -> Costs {
-  proved require is_sound(node, limits)
-  claim @is_restored(old self) and is_fair_result(result, node, limits)
+simd fn Search.attack(edit self, node: Node, thresholds: Thresholds) -> Costs {
+  proved require is_sound(node, thresholds)
+  claim @is_restored(old self) and is_fair_result(result, node, thresholds)
 
-  @explore(:attacker, node, limits)
+  @explore(:attacker, node, thresholds)
 }
 
-simd fn Search.defend(edit self, node: Node, limits: Limits) -> Costs {
-  proved require is_sound(node, limits)
-  claim @is_restored(old self) and is_fair_result(result, node, limits)
+simd fn Search.defend(edit self, node: Node, thresholds: Thresholds) -> Costs {
+  proved require is_sound(node, thresholds)
+  claim @is_restored(old self) and is_fair_result(result, node, thresholds)
 
-  @explore(:defender, node, limits)
+  @explore(:defender, node, thresholds)
 }
 
-// Works on a position until one of its costs reaches its limit.
-inline fn Search.explore(edit self, mover: Role, node: Node, limits: Limits) -> Costs {
-  proved require is_sound(node, limits)
-  claim @is_restored(old self) and is_fair_result(result, node, limits)
+// Works on a position until one of its costs reaches its threshold.
+inline fn Search.explore(edit self, mover: Role, node: Node, thresholds: Thresholds) -> Costs {
+  proved require is_sound(node, thresholds)
+  claim @is_restored(old self) and is_fair_result(result, node, thresholds)
 
   outlook = if mover is :attacker {
     @lister.attacks(@board, node.moves_left)
@@ -204,31 +210,37 @@ inline fn Search.explore(edit self, mover: Role, node: Node, limits: Limits) -> 
   }
 
   group = @table.find_group(node.key, mover)
-  if @lister.count == 1 { return @follow(mover, node, limits, group) }
+  if @lister.count == 1 { return @follow(mover, node, thresholds, group) }
   if group.size == 0 {
     // Most positions are new, as are all their moves, and look too dear to go on with for now.
     if @lister.count == 0 { return settled(mover, 0) }
     best = guess(mover, @lister.best_merit)
     costs = Costs { to_succeed: best.to_refute, to_refute: best.to_succeed * u32(@lister.count) }
-    if reach(costs, limits) { return costs }
+    if meets_threshold(costs, thresholds) { return costs }
   }
 
-  if @lister.count >= few { return @explore_many(mover, node, limits, group) }
-  @explore_moves<few>(mover, node, limits, group)
+  if @lister.count >= few { return @explore_many(mover, node, thresholds, group) }
+  @explore_moves<few>(mover, node, thresholds, group)
 }
 
 // Explores a position with only one move, whose costs are that move's the other way around.
-inline fn Search.follow(edit self, mover: Role, node: Node, limits: Limits, group: Group) -> Costs {
-  proved require is_sound(node, limits), node.moves_left >= 2
-  claim @is_restored(old self) and is_fair_result(result, node, limits)
+inline fn Search.follow(
+  edit self,
+  mover: Role,
+  node: Node,
+  thresholds: Thresholds,
+  group: Group,
+) -> Costs {
+  proved require is_sound(node, thresholds), node.moves_left >= 2
+  claim @is_restored(old self) and is_fair_result(result, node, thresholds)
 
   move = @lister.list[0]
   child = node.after(@table.hashes, mover, square_of(move))
   @table.prefetch(child.key, mover.opponent())
   (place, known) = @table.recall(child.key, group, child.moves_left)
   var costs = copy known else guess(mover, merit_of(move))
-  if not reach(costs, limits.swapped()) and not @is_stopped() {
-    costs = @examine(mover, square_of(move), child, limits.swapped())
+  if not meets_threshold(costs, thresholds.swapped()) and not @is_stopped() {
+    costs = @examine(mover, square_of(move), child, thresholds.swapped())
     var opened = @table.open_group(node.key, mover, Int(place == nowhere))
     @table.put(edit opened, child.key, place, costs)
   }
@@ -243,13 +255,13 @@ inline fn Search.examine(
   mover: Role,
   square: Square,
   child: Node,
-  limits: Limits,
+  thresholds: Thresholds,
 ) -> Costs {
-  proved require is_sound(child, limits), @examined < @budget
-  claim @is_restored(old self) and is_fair_result(result, child, limits)
+  proved require is_sound(child, thresholds), @examined < @budget
+  claim @is_restored(old self) and is_fair_result(result, child, thresholds)
 
   undo = @play_counted(mover, square)
-  costs = if mover is :attacker { @defend(child, limits) } else { @attack(child, limits) }
+  costs = if mover is :attacker { @defend(child, thresholds) } else { @attack(child, thresholds) }
   @board.take_back(undo)
   costs
 }
@@ -258,13 +270,13 @@ simd fn Search.explore_many(
   edit self,
   mover: Role,
   node: Node,
-  limits: Limits,
+  thresholds: Thresholds,
   group: Group,
 ) -> Costs {
-  proved require is_sound(node, limits), node.moves_left >= 2
-  claim @is_restored(old self) and is_fair_result(result, node, limits)
+  proved require is_sound(node, thresholds), node.moves_left >= 2
+  claim @is_restored(old self) and is_fair_result(result, node, thresholds)
 
-  @explore_moves<list_size>(mover, node, limits, group)
+  @explore_moves<list_size>(mover, node, thresholds, group)
 }
 
 // To succeed takes one good move, and to be refuted takes a refutation of every move.
@@ -272,11 +284,11 @@ inline fn Search.explore_moves<n>(
   edit self,
   mover: Role,
   node: Node,
-  limits: Limits,
+  thresholds: Thresholds,
   group: Group,
 ) -> Costs {
-  proved require is_sound(node, limits), node.moves_left >= 2
-  claim @is_restored(old self) and is_fair_result(result, node, limits)
+  proved require is_sound(node, thresholds), node.moves_left >= 2
+  claim @is_restored(old self) and is_fair_result(result, node, thresholds)
 
   var moves: Choices<n> = Choices.new(mover, @lister.list, @lister.count)
   @recall_moves(edit moves, mover, node, group)
@@ -288,7 +300,7 @@ inline fn Search.explore_moves<n>(
     invariant is_summary(moves, best, total)
 
     costs = Costs { to_succeed: cost_in(best), to_refute: u32(min(total, max_cost)) }
-    if reach(costs, limits) or costs.to_succeed == 0 or @is_stopped() { break }
+    if meets_threshold(costs, thresholds) or costs.to_succeed == 0 or @is_stopped() { break }
 
     index = index_in(best)
     child = node.after(@table.hashes, mover, moves.square(index))
@@ -304,7 +316,7 @@ inline fn Search.explore_moves<n>(
       mover,
       moves.square(index),
       child,
-      child_limits(limits, costs, before, cost_in(runner_up)),
+      child_thresholds(thresholds, costs, before, cost_in(runner_up)),
     )
     moves.set_costs(index, after)
     moves.mark_explored(index)
@@ -331,7 +343,7 @@ inline fn Search.explore_moves<n>(
 // The total may have wrapped if some move succeeds, but then it isn't needed.
 spec fn is_summary<n>(moves: Choices<n>, best: Rank, total: Int) -> Bool {
   moves.is_least(best, -1)
-    and best / (1 << 32) <= no_limit
+    and best / (1 << 32) <= no_threshold
     and (best / (1 << 32) == 0 or total == moves.exact_total())
 }
 
@@ -448,11 +460,16 @@ spec fn is_found<n>(
 
 // The chosen move is followed until it looks somewhat dearer than the runner-up. Without that
 // margin, the search would spend its time going back and forth between the two.
-inline fn child_limits(limits: Limits, costs: Costs, child: Costs, runner_up: u32) -> Limits {
-  room = limits.to_refute - costs.to_refute + child.to_succeed
+inline fn child_thresholds(
+  thresholds: Thresholds,
+  costs: Costs,
+  child: Costs,
+  runner_up: u32,
+) -> Thresholds {
+  room = thresholds.to_refute - costs.to_refute + child.to_succeed
   Costs {
-    to_succeed: if limits.to_refute == no_limit { no_limit } else { room },
-    to_refute: min(limits.to_succeed, runner_up + runner_up / 4 + 1),
+    to_succeed: if thresholds.to_refute == no_threshold { no_threshold } else { room },
+    to_refute: min(thresholds.to_succeed, runner_up + runner_up / 4 + 1),
   }
 }
 
@@ -476,8 +493,8 @@ inline fn Node.after(self, hashes: Hashes, mover: Role, square: Int) -> Node {
   Node { key: @key.after(hashes, mover, square), moves_left: @moves_left - Int(mover is :attacker) }
 }
 
-inline fn reach(costs: Costs, limits: Limits) -> Bool {
-  costs.to_succeed >= limits.to_succeed or costs.to_refute >= limits.to_refute
+inline fn meets_threshold(costs: Costs, thresholds: Thresholds) -> Bool {
+  costs.to_succeed >= thresholds.to_succeed or costs.to_refute >= thresholds.to_refute
 }
 
 // Returns the costs of a position that the attacker wins in this many moves, or doesn't if it's 0.

@@ -121,7 +121,7 @@ pub type Table {
 }
   // Whatever is found, even for the wrong position, is a valid pair of costs.
   claim every entry in @groups.entries {
-    entry.tail() == spilled_costs or unpack(entry.tail()).is_valid(square_count)
+    entry.value() == spilled_costs or unpack(entry.value()).is_valid(square_count)
   }
 
   claim every _, costs in @spilled { costs.is_valid(square_count) }
@@ -133,7 +133,7 @@ pub spec fn Table.stored(self, key: Key, group: Group, place: u8) -> Costs? {
   }
 
   entry = try @groups.entries.get(group.start + place)
-  if entry.tail() == spilled_costs { @spilled.get(key.hash()) } else { unpack(entry.tail()) }
+  if entry.value() == spilled_costs { @spilled.get(key.hash()) } else { unpack(entry.value()) }
 }
 
 // The same, unless they're of a win that takes more than `moves_left`.
@@ -166,15 +166,15 @@ pub inline fn Table.each_entry(
   var highest: u32 = 0
   for place, entry in @groups.entries_of(group) {
     invariant if 0 <= moves_left <= square_count and highest <= impossible + moves_left {
-      every done in @groups.entries_of(group)[..place] { unpack(done.tail()).is_valid(moves_left) }
+      every done in @groups.entries_of(group)[..place] { unpack(done.value()).is_valid(moves_left) }
     }
 
-    difference = entry.head() ^ key.hash()
+    difference = entry.tag() ^ key.hash()
     square = Int(difference & square_mask)
     is_move = is_same_position(difference, @hashes[Int(mover)][square])
-    costs = unpack(entry.tail())
+    costs = unpack(entry.value())
     prove if is_move { @is_tagged(key.after(@hashes, mover, square), group, place) } by {
-      move_is_difference(entry.head(), key.attacks, key.defenses, @hashes[Int(mover)][square])
+      move_is_difference(entry.tag(), key.attacks, key.defenses, @hashes[Int(mover)][square])
     }
 
     visit(if is_move { u16(square) } else { square_mask }, u8(place), costs)
@@ -193,7 +193,7 @@ proof fn move_is_difference(tag: u64, attacks: u64, defenses: u64, stone: u64) {
 // The group isn't full, and none of its costs is spilled or is a win that's too long.
 pub spec fn Table.is_plain(self, group: Group, moves_left: Int) -> Bool {
   group.size < max_group and every index in Int(group.start)..group.start + group.size {
-    @groups.entries.get(index) is some(entry) and unpack(entry.tail()).is_valid(moves_left)
+    @groups.entries.get(index) is some(entry) and unpack(entry.value()).is_valid(moves_left)
   }
 }
 
@@ -223,7 +223,7 @@ pub inline fn Table.recall(edit self, key: Key, group: Group, moves_left: Int) -
   place = @place_of(key, group)
   if place == nowhere and group.size < max_group { return (place, none) }
   rough =
-    unpack(if place == nowhere { spilled_costs } else { @groups.entries_of(group)[place].tail() })
+    unpack(if place == nowhere { spilled_costs } else { @groups.entries_of(group)[place].value() })
   if not is_doubtful(rough.to_succeed | rough.to_refute, moves_left) { return (place, rough) }
   (place, @confirm(key, group, place, moves_left))
 }
@@ -231,7 +231,7 @@ pub inline fn Table.recall(edit self, key: Key, group: Group, moves_left: Int) -
 // The entry at this place has the position's 48 bits of hash.
 pub spec fn Table.is_tagged(self, key: Key, group: Group, place: Int) -> Bool {
   @groups.entries.get(group.start + place) is some(entry)
-    and entry.head() % (1 << 48) == key.hash() % (1 << 48)
+    and entry.tag() % (1 << 48) == key.hash() % (1 << 48)
 }
 
 pub spec fn Table.has_tag(self, key: Key, group: Group) -> Bool {
@@ -247,7 +247,7 @@ inline fn Table.place_of(self, key: Key, group: Group) -> u8 {
 
   var found = nowhere
   for place, entry in @groups.entries_of(group) {
-    found = if is_same_position(entry.head(), key.hash()) { u8(place) } else { found }
+    found = if is_same_position(entry.tag(), key.hash()) { u8(place) } else { found }
   }
 
   found
@@ -273,7 +273,7 @@ fn Table.costs_at(self, key: Key, group: Group, place: u8) -> Costs? {
     return if group.size == max_group { @spilled.get(key.hash()) } else { none }
   }
 
-  packed = @groups.entries_of(group)[place].tail()
+  packed = @groups.entries_of(group)[place].value()
   if packed == spilled_costs { @spilled.get(key.hash()) } else { unpack(packed) }
 }
 

@@ -1,6 +1,6 @@
 import ./position { square_name }
 import ./puzzle as puzzles
-import ./samples { double_three }
+import ./samples { delayed_double_three }
 
 const plenty = Limits { budget: 1_000_000 }
 
@@ -21,7 +21,7 @@ test "a fork isn't listed if a line has to be blocked first" {
 }
 
 test "both searches come out of one budget, and the key needs just what they examine" {
-  given = puzzles.parse("{double_three}\n#######\n#OOO..#")
+  given = puzzles.parse(delayed_double_three())
   var left = plenty
   full = find(given, edit left, :all)
   needed = plenty.budget - left.budget

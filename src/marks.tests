@@ -1,6 +1,6 @@
 import ./attempt
 import ./puzzle as puzzles
-import ./samples { double_three, named }
+import ./samples { delayed_double_three, double_three, named }
 
 const plenty = 1_000_000
 
@@ -60,8 +60,7 @@ test "a move is marked against the best defense, and not the pupil's" {
     status: :broken,
   }
 
-  delayed = "{double_three}\n#######\n#OOO..#"
-  expect endings(delayed, "e3,a1,d3,a3,f3") == [:wins(4), :wins(3), :makes_line]
+  expect endings(delayed_double_three(), "e3,a1,d3,a3,f3") == [:wins(4), :wins(3), :makes_line]
 }
 
 test "a mark that's certain is kept if the budget runs out on a better move" {
@@ -79,12 +78,9 @@ fn budget_needed(drawing: Str, list: Str) -> Int {
 }
 
 test "one budget covers all of a line's moves" {
-  first = budget_needed("{double_three}\n#######\n#OOO..#\n#######\n#OOO..#", "e3")
-  second = budget_needed(
-    "{double_three.replace(".X*....", ".X*.X..")}\n#######\n#OOOO.#\n#######\n#OOO..#",
-    "f9",
-  )
-
-  whole = budget_needed("{double_three}\n#######\n#OOO..#\n#######\n#OOO..#", "e3,e9,f9")
+  start = delayed_double_three(2)
+  after_e3_e9 = start.replace("\n.X*....", "\n.X*.X..").replace("#OOO..#\n", "#OOOO.#\n")
+  (first, second) = (budget_needed(start, "e3"), budget_needed(after_e3_e9, "f9"))
+  whole = budget_needed(start, "e3,e9,f9")
   expect first > 0 and second > 0 and whole == first + second
 }

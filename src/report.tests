@@ -1,5 +1,5 @@
 import ./puzzle as puzzles
-import ./samples { double_three }
+import ./samples { delayed_double_three }
 
 pub fn report_on(drawing: Str, budget: Int = 1000) -> Text {
   given = puzzles.parse(drawing)
@@ -7,7 +7,7 @@ pub fn report_on(drawing: Str, budget: Int = 1000) -> Text {
 }
 
 test "an exercise shows its board, and its solution answers blocks and counter-threats" {
-  expect report_on("{double_three}\n#######\n#OOO..#").starts_with("""
+  expect report_on(delayed_double_three()).starts_with("""
     X to play and win in 4 moves. A line of 5 wins.
     Every move before the last must leave a threat: to make a line, or to play a fork.
     A fork is a move that leaves two squares to make a line on.
@@ -42,7 +42,7 @@ test "no win is never called a loss, even if it is one" {
 }
 
 test "a search that was cut short says so" {
-  expect report_on("{double_three}\n#######\n#OOO..#", budget: 1) == """
+  expect report_on(delayed_double_three(), budget: 1) == """
     No forcing win found: the search stopped at its budget of 1 move.
     X may still have one. To search further, raise --budget.
 

@@ -1,12 +1,19 @@
 // Positions for the tests of other modules.
 import random
+import /test/boards { empty_board }
 import ./board { Board }
-import ./position { Content, Length, Player, Position, Side, Square, square_at, square_count }
+import ./position { Content, Length, Player, Position, Side, Square, square_at }
 import ./puzzle { Puzzle }
 import ./threats
 
 // X wins by playing e3.
 pub const double_three = "...#...\n...#...\n.X*....\n####X##\n####X##\n####.##\n####.##"
+
+// It's `double_three`, with this many counter-threats that O can throw in. The first is on e9 or
+// f9. Each comes to nothing, but delays the win by a move.
+pub fn delayed_double_three(counter_threats: Int = 1) -> Text {
+  double_three + "\n#######\n#OOO..#".repeat(counter_threats)
+}
 
 pub fn empty_squares(plain: Position) -> List<Square> {
   var squares = List<Square>()
@@ -21,11 +28,7 @@ pub fn empty_squares(plain: Position) -> List<Square> {
 
 // Scatters up to `count` stones, neutral stones and holes, leaving out any that would end the game.
 pub fn scattered(edit rng: random.Rng, length: Length, side: Side, count: Int) -> Position {
-  var plain = Position { length, width: side, height: side, squares: [Content.hole; square_count] }
-  for row in 0..side {
-    for column in 0..side { plain.squares[square_at(row, column)] = :empty }
-  }
-
+  var plain = empty_board(length, side, side)
   kinds = [Content.x, :x, :x, :x, :o, :o, :o, :o, :neutral, :hole]
   for _ in 0..count {
     square = square_at(rng.below(side), rng.below(side))

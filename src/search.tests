@@ -5,7 +5,9 @@ import ./lines { Part }
 import ./model { has_chain, has_threat, line_squares }
 import ./plain/solver as plain
 import ./puzzle
-import ./samples { crowded_field, dead_ends, double_three, empty_squares, named, scattered }
+import ./samples {
+  crowded_field, dead_ends, delayed_double_three, double_three, empty_squares, named, scattered,
+}
 import ./solver
 
 const plenty = 1_000_000
@@ -27,11 +29,11 @@ test "a chain is broken by a counter-threat that takes over" {
 }
 
 test "a counter-threat that comes to nothing only delays the win" {
-  expect finding("{double_three}\n#######\n#OOO..#") == :proved(4)
+  expect finding(delayed_double_three()) == :proved(4)
 }
 
 test "a search stops at its budget, and doesn't call that a disproof" {
-  start = puzzle.parse("{double_three}\n#######\n#OOO..#").position
+  start = puzzle.parse(delayed_double_three()).position
   var full = Search.new(start, :x, plenty)
   _ = full.run(99)
   for budget in 0..full.examined {

@@ -3,7 +3,7 @@ import ./model { has_chain }
 import ./plain/solver as plain
 import ./position { Player }
 import ./puzzle as puzzles
-import ./samples { double_three, named, promising, scattered }
+import ./samples { delayed_double_three, double_three, named, promising, scattered }
 
 const plenty = Limits { budget: 1_000_000 }
 
@@ -17,14 +17,14 @@ test "a win in one has no stages" {
 }
 
 test "a counter-threat gets an answer of its own" {
-  found = solution_of("{double_three}\n#######\n#OOO..#")
+  found = solution_of(delayed_double_three())
   root = found.stages[found.stages.size - 1]
   expect found.first_move == named("e3") and found.moves() == 4
   expect root.answers.any(answer => answer.defense == named("e9") and answer.reply == named("f9"))
 }
 
 test "counter-threats in any order share their stages" {
-  found = solution_of(double_three + "\n#######\n#OOO..#".repeat(6))
+  found = solution_of(delayed_double_three(6))
   expect found.moves() == 9 and found.stages.size < 4 * 3.pow(6) + 10
 }
 

@@ -3,7 +3,7 @@ import ./limits { Limits }
 import ./position { Position }
 import ./puzzle as puzzles
 import ./report { describe, report_on }
-import ./samples { double_three, empty_squares, named, promising, scattered }
+import ./samples { delayed_double_three, empty_squares, named, promising, scattered }
 import ./solution { counter_threat }
 import ./solver
 
@@ -63,7 +63,7 @@ fn reader_wins(given: Puzzle, report: Str) -> Bool {
 }
 
 test "a reader can follow labels to the branches that were printed only once" {
-  drawing = double_three + "\n#######\n#OOO..#".repeat(2)
+  drawing = delayed_double_three(2)
   report = report_on(drawing)
   expect report.contains("as in [4]") and reader_wins(puzzles.parse(drawing), report)
   expect not reader_wins(puzzles.parse(drawing), report.replace("in 5 moves", "in 4 moves"))

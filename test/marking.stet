@@ -10,6 +10,7 @@ import /src/marksheet
 import /src/position { Content, Player, Position, Square, square_at, square_count, square_name }
 import /src/puzzle { Puzzle }
 import /src/solver
+import ./boards { empty_board }
 import ./referee { shortest_chain }
 
 const plenty = 1_000_000
@@ -142,11 +143,7 @@ fn play_pupil(edit rng: random.Rng, start: Model) -> (List<Square>, Text, Status
 fn random_puzzle(edit rng: random.Rng) -> Puzzle {
   length = rng.between(3, 6)
   (width, height) = (rng.between(length, length + 3), rng.between(length - 1, length + 2))
-  var board = Position { length, width, height, squares: [Content.hole; square_count] }
-  for row in 0..height {
-    for column in 0..width { board.squares[square_at(row, column)] = :empty }
-  }
-
+  var board = empty_board(length, width, height)
   attacker = Player.all[rng.below(2)]
   (own, other) = (attacker.stone(), attacker.opponent().stone())
   kinds = [own, own, own, own, own, other, other, other, Content.neutral, Content.hole]

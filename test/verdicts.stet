@@ -3,12 +3,11 @@
 import error
 import random
 import /src/limits { Limits }
-import /src/position {
-  Content, Direction, Length, Player, Position, Square, square_at, square_count,
-}
+import /src/position { Direction, Length, Player, Position, Square, square_at }
 import /src/puzzle { Puzzle }
 import /src/solution { Solution }
 import /src/solver { solve }
+import ./boards { empty_board }
 import ./referee { shortest_chain }
 
 // The referee takes hundreds of times as long as the solver, so larger searches are left out.
@@ -28,16 +27,6 @@ const max_boards = 2000
 
 data Seen { positions: Int = 0, long_wins: Int = 0, hard_failures: Int = 0 }
 
-fn empty_board(edit rng: random.Rng, length: Length) -> Position {
-  (width, height) = (rng.between(length, 26), rng.between(length - 1, 26))
-  var board = Position { length, width, height, squares: [Content.hole; square_count] }
-  for row in 0..height {
-    for column in 0..width { board.squares[square_at(row, column)] = :empty }
-  }
-
-  board
-}
-
 // Stones that are scattered singly seldom make threats in a long line, so these go in runs.
 fn add_run(edit rng: random.Rng, edit board: Position, attacker: Player) {
   owner = if rng.below(4) == 0 { attacker.opponent() } else { attacker }
@@ -54,7 +43,8 @@ fn add_run(edit rng: random.Rng, edit board: Position, attacker: Player) {
 // Adds stones while there's no win, and spoils each win with a hole. So it stays among positions
 // that are only just won or only just not, where a missed move changes the verdict.
 fn walk(edit rng: random.Rng, length: Length, edit seen: Seen) {
-  var given = Puzzle { position: empty_board(edit rng, length), attacker: Player.all[rng.below(2)] }
+  start = empty_board(length, rng.between(length, 26), rng.between(length - 1, 26))
+  var given = Puzzle { position: start, attacker: Player.all[rng.below(2)] }
   for _ in 0..given.position.width * given.position.height * (length - 3) / 100 {
     add_run(edit rng, edit given.position, given.attacker)
   }

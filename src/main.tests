@@ -1,11 +1,14 @@
 // These tests run the real main on a simulated machine.
 import random
 import server/scenarios { CommandResult, run_command }
+import ./command/expected { handout, notice, threat_rule, warning }
 import ./position { Player }
 import ./samples { double_three, drawing_of, scattered }
 
 const first_example: [u8] = embed "../examples/first.txt"
 const played_example: [u8] = embed "../examples/played.txt"
+
+const easy = "length: 3\nturn: O\nO*.\n"
 
 const with_holes = """
   turn: O
@@ -19,11 +22,7 @@ const with_holes = """
   """
 
 fn with_tool(scene: fn()) {
-  files = [
-    ("easy", "length: 3\nturn: O\nO*.\n"),
-    ("harder", double_three),
-    ("first.txt", first_example.utf8_lossy()),
-  ]
+  files = [("easy", easy), ("harder", double_three), ("first.txt", first_example.utf8_lossy())]
   scenarios.run(main, autostart: false, files: files.map(x => (x.0, x.1.bytes)), scene)
 }
 
@@ -32,8 +31,7 @@ test "a position is read from a file or from standard input" with scenarios {
     expect run_command("easy") == CommandResult {
       stdout: """
         O to play and win in 1 move. A line of 3 wins.
-        Every move before the last must leave a threat: to make a line, or to play a fork.
-        A fork is a move that leaves two squares to make a line on.
+        {threat_rule}
 
            a b c
          1 O * .
@@ -56,8 +54,7 @@ test "defenses with the same reply share a line, but a counter-threat and `elsew
     expect run_command("first.txt") == CommandResult {
       stdout: """
         X to play and win in 5 moves. A line of 5 wins.
-        Every move before the last must leave a threat: to make a line, or to play a fork.
-        A fork is a move that leaves two squares to make a line on.
+        {threat_rule}
 
            a b c d e f g
          1 . . O . . . .
@@ -86,223 +83,133 @@ test "defenses with the same reply share a line, but a counter-threat and `elsew
   })
 }
 
+// Checks that a file's report begins with this goal and its own board, and returns the rest.
+fn solution_of(input: Str, goal: Str) -> Text {
+  run = run_command("", input: input)
+  (exercise, solution) = run.stdout.cut_text("\nSolution\n")
+  expect run.exit_code == 0 and run.stderr == "" and exercise == handout(goal, input)
+  solution else panic("the report has a solution")
+}
+
 test "what follows a shared line is printed once" with scenarios {
   with_tool(() => {
     input = "length: 5\nturn: X\nXO.O.X\nX#....\n.XX...\n...X.*\n.X#.O*\n..*X..\n"
-    expect run_command("", input: input) == CommandResult {
-      stdout: """
-        X to play and win in 4 moves. A line of 5 wins.
-        Every move before the last must leave a threat: to make a line, or to play a fork.
-        A fork is a move that leaves two squares to make a line on.
+    expect solution_of(input, "X to play and win in 4 moves. A line of 5 wins.") == """
+      1. X d3, threatening a fork at f3
+        O f3 or e3: 2. X c4, threatening e2
+          O e2: 3. X d5, and wins at d2 or e6
+          O elsewhere: 3. X e2 wins
+        O f2: 2. X e3, and wins at a3 or f3
+        O elsewhere: 2. X f3, and wins at e3 or f2
 
-           a b c d e f
-         1 X O . O . X
-         2 X # . . . .
-         3 . X X . . .
-         4 . . . X . *
-         5 . X # . O *
-         6 . . * X . .
+      No chain of threats is shorter. Examined 70 moves.
 
-        Solution
-        1. X d3, threatening a fork at f3
-          O f3 or e3: 2. X c4, threatening e2
-            O e2: 3. X d5, and wins at d2 or e6
-            O elsewhere: 3. X e2 wins
-          O f2: 2. X e3, and wins at a3 or f3
-          O elsewhere: 2. X f3, and wins at e3 or f2
-
-        No chain of threats is shorter. Examined 70 moves.
-
-        """,
-    }
+      """
   })
 }
 
 test "three defenses are listed with a comma, for either player" with scenarios {
   with_tool(() => {
     input = "length: 4\nturn: O\n.#....\n....*O\n......\n....O.\n....#.\n...O..\n"
-    expect run_command("", input: input) == CommandResult {
-      stdout: """
-        O to play and win in 3 moves. A line of 4 wins.
-        Every move before the last must leave a threat: to make a line, or to play a fork.
-        A fork is a move that leaves two squares to make a line on.
+    expect solution_of(input, "O to play and win in 3 moves. A line of 4 wins.") == """
+      1. O d3, threatening a fork at c4
+        X c4, f1 or b5: 2. O c2, and wins at d2 or f5
+        X elsewhere: 2. O c4, and wins at f1 or b5
 
-           a b c d e f
-         1 . # . . . .
-         2 . . . . * O
-         3 . . . . . .
-         4 . . . . O .
-         5 . . . . # .
-         6 . . . O . .
+      No chain of threats is shorter. Examined 1 move.
 
-        Solution
-        1. O d3, threatening a fork at c4
-          X c4, f1 or b5: 2. O c2, and wins at d2 or f5
-          X elsewhere: 2. O c4, and wins at f1 or b5
-
-        No chain of threats is shorter. Examined 1 move.
-
-        """,
-    }
+      """
   })
 }
 
 test "a shared line goes where its first defense would" with scenarios {
   with_tool(() => {
     input = "length: 4\nturn: O\n*.....\n.O..O.\n......\n.....X\n....O.\n.*#..O\n"
-    expect run_command("", input: input) == CommandResult {
-      stdout: """
-        O to play and win in 3 moves. A line of 4 wins.
-        Every move before the last must leave a threat: to make a line, or to play a fork.
-        A fork is a move that leaves two squares to make a line on.
+    expect solution_of(input, "O to play and win in 3 moves. A line of 4 wins.") == """
+      1. O c5, threatening a fork at d4
+        X d4 or e3: 2. O d5, and wins at b5 or f5
+        X c3: 2. O e3, and wins at e4 or d4
+        X elsewhere: 2. O d4, and wins at c3 or e3
 
-           a b c d e f
-         1 * . . . . .
-         2 . O . . O .
-         3 . . . . . .
-         4 . . . . . X
-         5 . . . . O .
-         6 . * # . . O
+      No chain of threats is shorter. Examined 1 move.
 
-        Solution
-        1. O c5, threatening a fork at d4
-          X d4 or e3: 2. O d5, and wins at b5 or f5
-          X c3: 2. O e3, and wins at e4 or d4
-          X elsewhere: 2. O d4, and wins at c3 or e3
-
-        No chain of threats is shorter. Examined 1 move.
-
-        """,
-    }
+      """
   })
 }
 
 test "lines are shared at every depth" with scenarios {
   with_tool(() => {
     input = "length: 4\nturn: X\nO....O\nX.....\n......\n....##\nO..X..\n...X..\n"
-    expect run_command("", input: input) == CommandResult {
-      stdout: """
-        X to play and win in 4 moves. A line of 4 wins.
-        Every move before the last must leave a threat: to make a line, or to play a fork.
-        A fork is a move that leaves two squares to make a line on.
+    expect solution_of(input, "X to play and win in 4 moves. A line of 4 wins.") == """
+      1. X c6, threatening a fork at e6
+        O e6 or b6: 2. X c5, threatening a fork at c4
+          O c4, c3 or b3: 3. X e5, and wins at b5 or f5
+          O elsewhere: 3. X c4, and wins at c3 or b3
+        O f6: 2. X b6, and wins at a6 or e6
+        O elsewhere: 2. X e6, and wins at b6 or f6
 
-           a b c d e f
-         1 O . . . . O
-         2 X . . . . .
-         3 . . . . . .
-         4 . . . . # #
-         5 O . . X . .
-         6 . . . X . .
+      No chain of threats is shorter. Examined 28 moves.
 
-        Solution
-        1. X c6, threatening a fork at e6
-          O e6 or b6: 2. X c5, threatening a fork at c4
-            O c4, c3 or b3: 3. X e5, and wins at b5 or f5
-            O elsewhere: 3. X c4, and wins at c3 or b3
-          O f6: 2. X b6, and wins at a6 or e6
-          O elsewhere: 2. X e6, and wins at b6 or f6
-
-        No chain of threats is shorter. Examined 28 moves.
-
-        """,
-    }
+      """
   })
 }
 
 test "defenses with different replies keep their own lines" with scenarios {
   with_tool(() => {
     input = "length: 4\nturn: O\n......\n.....X\n...XO#\n...O..\n.X....\n......\n"
-    expect run_command("", input: input) == CommandResult {
-      stdout: """
-        O to play and win in 4 moves. A line of 4 wins.
-        Every move before the last must leave a threat: to make a line, or to play a fork.
-        A fork is a move that leaves two squares to make a line on.
+    expect solution_of(input, "O to play and win in 4 moves. A line of 4 wins.") == """
+      1. O c4, threatening a fork at e4
+        X e4: 2. O c5, threatening b6
+          X b6: 3. O c3, and wins at c2 or c6
+          X elsewhere: 3. O b6 wins
+        X b4: 2. O e4, threatening f4
+          X f4: 3. O e5, and wins at e2 or e6
+          X elsewhere: 3. O f4 wins
+        X f4: 2. O b4, and wins at a4 or e4
+        X elsewhere: 2. O e4, and wins at b4 or f4
 
-           a b c d e f
-         1 . . . . . .
-         2 . . . . . X
-         3 . . . X O #
-         4 . . . O . .
-         5 . X . . . .
-         6 . . . . . .
+      No chain of threats is shorter. Examined 40 moves.
 
-        Solution
-        1. O c4, threatening a fork at e4
-          X e4: 2. O c5, threatening b6
-            X b6: 3. O c3, and wins at c2 or c6
-            X elsewhere: 3. O b6 wins
-          X b4: 2. O e4, threatening f4
-            X f4: 3. O e5, and wins at e2 or e6
-            X elsewhere: 3. O f4 wins
-          X f4: 2. O b4, and wins at a4 or e4
-          X elsewhere: 2. O e4, and wins at b4 or f4
-
-        No chain of threats is shorter. Examined 40 moves.
-
-        """,
-    }
+      """
   })
 }
 
 test "the labels of a solution with shared lines count from 1" with scenarios {
   with_tool(() => {
     input = "length: 4\nturn: O\n..#*...\n.......\n.......\n....O..\n...#...\n..X..*.\n.....X.\n"
-    expect run_command("", input: input) == CommandResult {
-      stdout: """
-        O to play and win in 5 moves. A line of 4 wins.
-        Every move before the last must leave a threat: to make a line, or to play a fork.
-        A fork is a move that leaves two squares to make a line on.
+    expect solution_of(input, "O to play and win in 5 moves. A line of 4 wins.") == """
+      1. O e5, threatening a fork at d4
+        X d4, c3 or g7: 2. O e6, and wins at e3 or e7
+        X d6, threatening e6: 2. O e6, and wins at e3 or e7
+        X e6, threatening d6: 2. O d6, threatening a fork at f4
+          X f4, threatening f5: 3. O f5, threatening a fork at d3 [1]
+            X d3, c2 or g6: 4. O d4, and wins at c3 or g7
+            X elsewhere: 4. O d3, and wins at c2 or g6
+          X g3 or c7: 3. O d4, and wins at c3 or g7
+          X f5, threatening f4: 3. O f4, and wins at g3 or c7
+          X elsewhere: 3. O f4, and wins at g3 or c7
+        X f4, threatening f5: 2. O f5, threatening a fork at d3
+          X d3, c2 or g6: 3. O d4, and wins at c3 or g7
+          X d6, threatening e6: 3. O e6, and wins at e3 or e7
+          X e6, threatening d6: 3. O d6, as in [1]
+          X elsewhere: 3. O d3, and wins at c2 or g6
+        X f5, threatening f4: 2. O f4, threatening a fork at d6
+          X d6, threatening e6: 3. O e6, and wins at e3 or e7
+          X g3 or c7: 3. O d4, and wins at c4 or g4
+          X e6, threatening d6: 3. O d6, and wins at g3 or c7
+          X elsewhere: 3. O d6, and wins at g3 or c7
+        X elsewhere: 2. O d4, and wins at c3 or g7
 
-           a b c d e f g
-         1 . . # * . . .
-         2 . . . . . . .
-         3 . . . . . . .
-         4 . . . . O . .
-         5 . . . # . . .
-         6 . . X . . * .
-         7 . . . . . X .
+      No chain of threats is shorter. Examined 137 moves.
 
-        Solution
-        1. O e5, threatening a fork at d4
-          X d4, c3 or g7: 2. O e6, and wins at e3 or e7
-          X d6, threatening e6: 2. O e6, and wins at e3 or e7
-          X e6, threatening d6: 2. O d6, threatening a fork at f4
-            X f4, threatening f5: 3. O f5, threatening a fork at d3 [1]
-              X d3, c2 or g6: 4. O d4, and wins at c3 or g7
-              X elsewhere: 4. O d3, and wins at c2 or g6
-            X g3 or c7: 3. O d4, and wins at c3 or g7
-            X f5, threatening f4: 3. O f4, and wins at g3 or c7
-            X elsewhere: 3. O f4, and wins at g3 or c7
-          X f4, threatening f5: 2. O f5, threatening a fork at d3
-            X d3, c2 or g6: 3. O d4, and wins at c3 or g7
-            X d6, threatening e6: 3. O e6, and wins at e3 or e7
-            X e6, threatening d6: 3. O d6, as in [1]
-            X elsewhere: 3. O d3, and wins at c2 or g6
-          X f5, threatening f4: 2. O f4, threatening a fork at d6
-            X d6, threatening e6: 3. O e6, and wins at e3 or e7
-            X g3 or c7: 3. O d4, and wins at c4 or g4
-            X e6, threatening d6: 3. O d6, and wins at g3 or c7
-            X elsewhere: 3. O d6, and wins at g3 or c7
-          X elsewhere: 2. O d4, and wins at c3 or g7
-
-        No chain of threats is shorter. Examined 137 moves.
-
-        """,
-    }
+      """
   })
 }
 
 test "--hide-solution prints only the exercise, but still says why there's none" with scenarios {
   with_tool(() => {
-    expect run_command("easy --hide-solution").stdout == """
-      O to play and win in 1 move. A line of 3 wins.
-      Every move before the last must leave a threat: to make a line, or to play a fork.
-      A fork is a move that leaves two squares to make a line on.
-
-         a b c
-       1 O * .
-
-      """
+    expect run_command("easy --hide-solution").stdout
+      == handout("O to play and win in 1 move. A line of 3 wins.", easy)
 
     expect run_command("harder --hide-solution --within 1") == run_command("harder --within 1")
   })
@@ -312,22 +219,8 @@ test "--hide-solution prints only the exercise, but still says why there's none"
 test "a handout gives the rule that its pupils are marked by" with scenarios {
   with_tool(() => {
     input = "length: 4\n......\n......\n......\n.....X\n..O...\nX.X...\n"
-    expect run_command("--hide-solution", input: input) == CommandResult {
-      stdout: """
-        X to play and win in 6 moves. A line of 4 wins.
-        Every move before the last must leave a threat: to make a line, or to play a fork.
-        A fork is a move that leaves two squares to make a line on.
-
-           a b c d e f
-         1 . . . . . .
-         2 . . . . . .
-         3 . . . . . .
-         4 . . . . . X
-         5 . . O . . .
-         6 X . X . . .
-
-        """,
-    }
+    expect run_command("--hide-solution", input: input)
+      == CommandResult { stdout: handout("X to play and win in 6 moves. A line of 4 wins.", input) }
 
     expect run_command("--mark d5", input: input) == CommandResult {
       exit_code: 1,
@@ -335,11 +228,6 @@ test "a handout gives the rule that its pupils are marked by" with scenarios {
     }
   })
 }
-
-const marking_rule: List<Text> = [
-  "Every move before the last must leave a threat: to make a line, or to play a fork.",
-  "A fork is a move that leaves two squares to make a line on.",
-]
 
 test "whenever a task is set, the rule follows its first line, and nothing else gives the rule" (
   seed: u32,
@@ -353,40 +241,22 @@ test "whenever a task is set, the rule follows its first line, and nothing else 
     for option in ["", "--hide-solution", "--key"] {
       run = run_command("--budget {budget} {option}", input: input)
       is_task = run.exit_code == 0 and option != "--key"
-      expect marking_rule.map(line => run.stdout.count(line)) == [Int(is_task), Int(is_task)]
-      if is_task {
-        expect run.stdout.lines()[1..3].join("\n") == marking_rule.join("\n")
-      }
+      expect threat_rule.lines().map(line => run.stdout.count(line)) == [Int(is_task), Int(is_task)]
+      if is_task { expect run.stdout.lines()[1..3].join("\n") == threat_rule }
     }
   })
 }
 
-const expected_warning = "forcewin: the budget ran out, so there may be a shorter chain. To search further, raise --budget.\n"
-
 fn first_handout(moves: Int) -> Text {
-  """
-    X to play and win in {moves} moves. A line of 5 wins.
-    Every move before the last must leave a threat: to make a line, or to play a fork.
-    A fork is a move that leaves two squares to make a line on.
-
-       a b c d e f g
-     1 . . O . . . .
-     2 X . . . . X .
-     3 . . . X X O O
-     4 * O . . X X .
-     5 . O . . . O X
-     6 . X . . . O .
-     7 . O . X . . #
-
-    """
+  handout("X to play and win in {moves} moves. A line of 5 wins.", first_example.utf8_lossy())
 }
 
 test "a handout comes with a warning until every shorter chain has been ruled out" with scenarios {
   with_tool(() => {
     expect run_command("first.txt --budget 100 --hide-solution")
-      == CommandResult { stdout: first_handout(6), stderr: expected_warning }
+      == CommandResult { stdout: first_handout(6), stderr: warning }
     expect run_command("first.txt --budget 386 --hide-solution")
-      == CommandResult { stdout: first_handout(5), stderr: expected_warning }
+      == CommandResult { stdout: first_handout(5), stderr: warning }
     expect run_command("first.txt --budget 387 --hide-solution")
       == CommandResult { stdout: first_handout(5) }
   })
@@ -396,22 +266,8 @@ test "the warning is also given for O, with --within and from standard input" wi
   with_tool(() => {
     input = "length: 5\nturn: O\n..X....\nO....O.\n...OOXX\n*X..OO.\n.X...XO\n.O...X.\n.X.O..#\n"
     expect run_command("--hide-solution --within 6 --budget 100", input: input) == CommandResult {
-      stdout: """
-        O to play and win in 6 moves. A line of 5 wins.
-        Every move before the last must leave a threat: to make a line, or to play a fork.
-        A fork is a move that leaves two squares to make a line on.
-
-           a b c d e f g
-         1 . . X . . . .
-         2 O . . . . O .
-         3 . . . O O X X
-         4 * X . . O O .
-         5 . X . . . X O
-         6 . O . . . X .
-         7 . X . O . . #
-
-        """,
-      stderr: expected_warning,
+      stdout: handout("O to play and win in 6 moves. A line of 5 wins.", input),
+      stderr: warning,
     }
   })
 }
@@ -449,7 +305,7 @@ test "a shorter chain is mentioned once if a win needed more budget, and otherwi
     is_unsure_win = full.exit_code == 0 and budget < needed
 
     expect full.stdout.contains("may be a shorter chain") == is_unsure_win and full.stderr == ""
-    expect hidden.stderr == if is_unsure_win { expected_warning } else { "" }
+    expect hidden.stderr == if is_unsure_win { warning } else { "" }
     expect hidden.exit_code == full.exit_code
     expect hidden.stdout == full.stdout.cut_text("\nSolution\n").0
   })
@@ -503,23 +359,12 @@ test "two exercises in one file aren't solved as one board" with scenarios {
 test "blank lines, comments and settings can come before and after a board" with scenarios {
   with_tool(() => {
     input = "// One exercise\n\nlength: 3\n\nO * .  // the top row\nX # .\n\n// The settings may follow.\nturn: O\n\n"
-    expect run_command("", input: input) == CommandResult {
-      stdout: """
-        O to play and win in 1 move. A line of 3 wins.
-        Every move before the last must leave a threat: to make a line, or to play a fork.
-        A fork is a move that leaves two squares to make a line on.
+    expect solution_of(input, "O to play and win in 1 move. A line of 3 wins.") == """
+      1. O c1 wins
 
-           a b c
-         1 O * .
-         2 X # .
+      No chain of threats is shorter. Examined 0 moves.
 
-        Solution
-        1. O c1 wins
-
-        No chain of threats is shorter. Examined 0 moves.
-
-        """,
-    }
+      """
   })
 }
 
@@ -544,8 +389,6 @@ test "--help and -h list the options, and a bad option points to them" with scen
       == CommandResult { exit_code: 2, stderr: "forcewin: unknown option --bad (see --help)\n" }
   })
 }
-
-const notice = "The budget ran out, so this answer is unfinished. Raise --budget, or look fewer moves ahead with --within.\n"
 
 test "--key lists every first move that wins in the fewest moves" with scenarios {
   set_time_limit(120s)
@@ -712,10 +555,8 @@ test "the notice suggests --within, which marks a wrong move in a short exercise
     with scenarios {
   set_time_limit(120s)
   with_tool(() => {
-    expect run_command("--mark h11 --budget 100000", input: open_board) == CommandResult {
-      exit_code: 3,
-      stdout: "The budget ran out, so this answer is unfinished. Raise --budget, or look fewer moves ahead with --within.\n",
-    }
+    expect run_command("--mark h11 --budget 100000", input: open_board)
+      == CommandResult { exit_code: 3, stdout: notice }
 
     expect run_command("--mark h11 --budget 100 --within 3", input: open_board) == CommandResult {
       exit_code: 1,

@@ -1,3 +1,4 @@
+import ./command/expected { threat_rule }
 import ./puzzle as puzzles
 import ./samples { delayed_double_three }
 
@@ -9,8 +10,7 @@ pub fn report_on(drawing: Str, budget: Int = 1000) -> Text {
 test "an exercise shows its board, and its solution answers blocks and counter-threats" {
   expect report_on(delayed_double_three()).starts_with("""
     X to play and win in 4 moves. A line of 5 wins.
-    Every move before the last must leave a threat: to make a line, or to play a fork.
-    A fork is a move that leaves two squares to make a line on.
+    {threat_rule}
 
        a b c d e f g
      1 . . . # . . .

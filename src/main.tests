@@ -19,8 +19,8 @@ pub fn with_tool(scene: fn()) {
 }
 
 // Checks that a file's report begins with this goal and its own board, and returns the rest.
-pub fn solution_of(input: Str, goal: Str) -> Text {
-  run = run_command("", input: input)
+pub fn solution_of(input: Str, goal: Str, options: Str = "") -> Text {
+  run = run_command(options, input: input)
   (exercise, solution) = run.stdout.cut_text("\nSolution\n")
   expect run.exit_code == 0 and run.stderr == "" and exercise == handout(goal, input)
   solution else panic("the report has a solution")
@@ -60,6 +60,13 @@ test "blank lines, comments and settings can come before and after a board" with
   })
 }
 
+test "a file may have lower case, tabs and lines that end in CR" with scenarios {
+  with_tool(() => {
+    expect run_command("--key --budget 0", input: "length: 4\rturn: o\ro\to * . o o\rx # . . x .\r")
+      == CommandResult { stdout: "O wins in 1 move, starting at d1 only.\n" }
+  })
+}
+
 test "bad input is refused with a reason" with scenarios {
   with_tool(() => {
     expect run_command("x")
@@ -70,6 +77,15 @@ test "bad input is refused with a reason" with scenarios {
       == CommandResult { exit_code: 2, stderr: "forcewin: line 2: the turn has to be X or O\n" }
     expect run_command("easy --budget=-1").exit_code == 2
     expect run_command("easy --within 0").exit_code == 2
+  })
+}
+
+test "a line of only neutral stones has already ended the game" with scenarios {
+  with_tool(() => {
+    expect run_command("", input: "length: 3\nX.O\n***\n") == CommandResult {
+      exit_code: 2,
+      stderr: "forcewin: line 3: the game is over, since this row has part of a winning line\n",
+    }
   })
 }
 
@@ -84,6 +100,16 @@ test "two exercises in one file aren't solved as one board" with scenarios {
       == CommandResult {
         exit_code: 2,
         stderr: "forcewin: line {line_number}: this row is apart from the rows above it, so give one board, with no gaps\n",
+      }
+  })
+}
+
+test "a repeated setting in a gap is named before the row after it" with scenarios {
+  with_tool(() => {
+    expect run_command("--key", input: "length: 3\nX.O\nX#.\nlength: 3\n.O#\n#.X\n")
+      == CommandResult {
+        exit_code: 2,
+        stderr: "forcewin: line 4: this setting was already given\n",
       }
   })
 }

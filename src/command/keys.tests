@@ -25,3 +25,16 @@ test "if no chain wins, --key gives the usual report" with scenarios {
     expect run_command("{command} --key").exit_code == 1
   })
 }
+
+test "that report counts only the moves that solving the position examined" with scenarios {
+  with_tool(() => {
+    expect run_command("first.txt --key --within 4") == CommandResult {
+      exit_code: 1,
+      stdout: """
+        No forcing win found: X has no chain of threats that wins within 4 moves.
+        This says nothing about who wins, since only threats were searched. Examined 266 moves.
+
+        """,
+    }
+  })
+}

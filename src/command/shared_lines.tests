@@ -121,6 +121,23 @@ test "defenses with different replies keep their own lines" with scenarios {
   })
 }
 
+test "defenses with the same reply keep their own lines if it wins on different squares"
+    with scenarios {
+  with_tool(() => {
+    input = "length: 4\nturn: O\n......\n..O...\nO.X...\n...O..\n....O.\n....O.\n"
+    expect solution_of(input, "O to play and win in 3 moves. A line of 4 wins.") == """
+      1. O c5, threatening a fork at e3
+        X e3: 2. O d5, and wins at b5 or f5
+        X e4: 2. O e3, and wins at f2 or b6
+        X f2: 2. O e3, and wins at e4 or b6
+        X elsewhere: 2. O e3, and wins at e4 or f2
+
+      No chain of threats is shorter. Examined 1 move.
+
+      """
+  })
+}
+
 test "the labels of a solution with shared lines count from 1" with scenarios {
   with_tool(() => {
     input = "length: 4\nturn: O\n..#*...\n.......\n.......\n....O..\n...#...\n..X..*.\n.....X.\n"

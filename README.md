@@ -1,12 +1,22 @@
 # forcewin
-Finds forcing wins in invented games of making lines, and prints each as an exercise with every
-defense answered. It also gives an answer key, and marks a pupil's moves. A board can have holes, and
-neutral stones that count for both players.
+forcewin makes exercises for a club's own game, in which two players take turns to place stones and the
+first to make a line wins. A board can have holes, and neutral stones that count for both players. Given a
+position, the program finds a forcing win and prints it with every defense answered. It can also print a
+handout, give an answer key and mark a pupil's moves.
+
+The player to move is the attacker, and a forcing win is an unbroken chain of their threats. A move leaves
+a **threat** if the attacker, given another move, could make a line or play a fork. A **fork** is a move that
+leaves two squares to make a line on. The defender has to stop each threat, or put it off with a
+**counter-threat** to make a line of their own. Slower threats aren't followed, so finding no forcing win
+says nothing about who wins the game.
+
+## Solve a position
+Build the program, and give it a file that has a position.
 
     stet build -o forcewin
     ./forcewin examples/first.txt
 
-That file is
+This is examples/first.txt:
 
     // X wins in five moves, through O's counter-threats.
     length: 5
@@ -20,8 +30,8 @@ That file is
     . X . . . O .
     . O . X . . #
 
-`.` is an empty square, `*` a neutral stone and `#` a hole. `length` is how many in a line win, from 3
-to 9, and a board is at most 26 by 26. Both settings may be left out, and then are as above. It prints
+`.` is an empty square, `*` is a neutral stone and `#` is a hole. `length` is how many stones make a
+line, and `turn` is the player to move. The program prints the task, the board and the solution.
 
     X to play and win in 5 moves. A line of 5 wins.
     Every move before the last must leave a threat: to make a line, or to play a fork.
@@ -49,18 +59,59 @@ to 9, and a board is at most 26 by 26. Both settings may be left out, and then a
 
     No chain of threats is shorter. Examined 387 moves.
 
-Every task gives that rule about threats, even for a win in 1, since keys and marks only count chains of
-threats. Each indented line is a defense and its answer.
+Each indented line is a defense and its answer, and `elsewhere` stands for every defense that isn't listed.
 
-Defenses to one move share a line if they get the same reply and the same moves after it, as in
-`O d6 or b3` or `O c4, c3 or b3`. Defenses with the same reply but different later moves keep their own
-lines. So does a defense that's marked `threatening`, and so does `elsewhere`.
+## Hand it out
+This prints just the task and the board, without the solution.
 
-Only the whole win is shortened. Side branches aren't, so marking one may name a better move.
+    ./forcewin examples/first.txt --hide-solution
 
-Where branches reach the same position, it's written out once with a label such as `[1]`, and the others
-say `as in [1]`. A shared line is written out or cites a label as its first defense would, and a label on
-it or below it holds for each of its defenses.
+Every task gives the rule about threats, even for a win in 1, since keys and marks only count chains of
+threats.
+
+## Print the key
+The key lists every first move that wins in the fewest moves.
+
+    $ ./forcewin examples/first.txt --key
+    X wins in 5 moves, starting at e2, a3, c4, d4, d5 or e6.
+
+If no chain wins, `--key` gives the usual report and exits with 1.
+
+## Mark a pupil's line
+Give `--mark` the pupil's first move, the reply to it and so on, in either letter case. The line may stop
+anywhere.
+
+    $ ./forcewin examples/first.txt --mark d4,c5,c4,g4,e6,d5,d6,e5
+    1. X d4 wins in 5 moves.
+    2. X c4 wins in 5 moves.
+    3. X e6 wins in 5 moves.
+    4. X d6 breaks the chain: it lets O make a line at e5.
+      Better is e5, which wins in 5 moves.
+
+## Options and exit codes
+| Option | What it does |
+|-|-|
+| `--within N` | Only looks for wins in at most N of the attacker's moves |
+| `--budget N` | Examines at most N moves, 10,000,000 by default. What's left after a win goes to finding a shorter one |
+| `--hide-solution` | Prints just the task and the board, to hand out |
+| `--key` | Lists every first move that wins in the fewest moves |
+| `--mark d4,c5,c4` | Marks each of the attacker's moves in a pupil's line |
+
+Only one of the last three can be given. With no file, the program reads standard input.
+
+| Exit code | What it means |
+|-|-|
+| 0 | A win was found, the pupil kept the chain, or the help was printed |
+| 1 | No chain of threats wins, or the pupil's move broke the chain or was too slow |
+| 2 | The input or an option was refused |
+| 3 | The budget ran out before there was an answer |
+| 4 | The output couldn't be written |
+| 101 | The program panicked |
+| 102 | It ran out of memory |
+
+## Writing a position
+The length is from 3 to 9, and a board is at most 26 by 26. Both settings may be left out, and then the
+length is 5 and it's X's turn.
 
 A file has one board, whose rows are on consecutive lines. Blank lines, settings and comments, which begin
 with `//`, can come before and after it, and a row can end with a comment. If one comes between two rows,
@@ -71,59 +122,21 @@ the file is refused:
 Boards with nothing between them are read as one, and a file that's cut off after a row is read as a
 smaller board.
 
-| Option | What it does |
-|-|-|
-| `--within N` | Only looks for wins in at most N of the attacker's moves |
-| `--budget N` | Examines at most N moves, 10,000,000 by default. What's left after a win goes to finding a shorter one |
-| `--hide-solution` | Prints just the task and the board, to hand out |
-| `--key` | Lists every first move that wins in the fewest moves |
-| `--mark d4,c5,c4` | Marks each of the attacker's moves in a pupil's line |
+## Reading a solution
+Defenses to one move share a line if they get the same reply and the same moves after it, as in
+`O d6 or b3` or `O c4, c3 or b3`. Defenses with the same reply but different later moves keep their own
+lines. So does a defense that's marked `threatening`, and so does `elsewhere`.
 
-Only one of the last three can be given.
+Where branches reach the same position, it's written out once with a label such as `[1]`, and the others
+say `as in [1]`. A shared line is written out or cites a label as its first defense would, and a label on
+it or below it holds for each of its defenses.
 
-If the budget runs out before every shorter chain is ruled out, a win may take fewer moves than it says.
-The full report then ends by saying so. With `--hide-solution`, the handout stays as it is, the exit code
-is still 0, and this line follows on standard error:
+Only the whole win is shortened. Side branches aren't, so marking one may name a better move.
 
-    forcewin: the budget ran out, so there may be a shorter chain. To search further, raise --budget.
-
-With no file, it reads standard input. It exits with 0 for a win or for `--help`, 1 if no chain of threats
-wins, 2 for bad input, 3 if the budget ran out first, and 4 if the output couldn't be written. A panic
-exits with 101, and running out of memory with 102.
-
-It examines about four million moves a second. The default budget takes about 2.5 seconds and 90 MB on
-examples/large.txt, and memory grows with the budget. A solution triples in size with each separate
-counter-threat that the defender can throw in: 8 of them make 3 MB of text, and 12 make 380 MB and need
-2.6 GB of memory. A handout, a key or a mark may need as much memory as the solution would, since its win
-is checked in the same way. To time it on a collection of 300 positions, run
-
-    python3 bench/make_load.py tmp/load
-    python3 bench/time_load.py tmp/load ./forcewin
-
-The search tells positions apart by hashes, so **any position could have its win missed** if two of them
-collide by chance. That run could also miss a shorter chain or a move of the key, mark a winning move as
-wrong, or panic. It never prints a false win. Each search draws its hashes at random, so a board can't be
-built to collide, and a second run is an independent check. A collision is very unlikely: with them made
-4,096 times as likely, 160 runs of examples/large.txt and examples/scattered.txt all gave their usual answers.
-
-## Keys and marks
+## Reading keys and marks
 Here X is the player to move, and "first" means by row and then by column. A move wins in N if that's the
 length of the shortest chain of threats that goes on with it, counted from the exercise's first move. With
 `--within N`, only chains that end by X's Nth move count.
-
-    $ ./forcewin examples/first.txt --key
-    X wins in 5 moves, starting at e2, a3, c4, d4, d5 or e6.
-
-If no chain wins, `--key` gives the usual report and exits with 1.
-
-`--mark` takes X's move, O's reply and so on, in either letter case, and the line may stop anywhere.
-
-    $ ./forcewin examples/first.txt --mark d4,c5,c4,g4,e6,d5,d6,e5
-    1. X d4 wins in 5 moves.
-    2. X c4 wins in 5 moves.
-    3. X e6 wins in 5 moves.
-    4. X d6 breaks the chain: it lets O make a line at e5.
-      Better is e5, which wins in 5 moves.
 
 Each of X's moves gets the first of these endings that applies.
 
@@ -141,12 +154,38 @@ Marking stops with exit code 1 at a move that breaks the chain or is too slow, a
 The whole list is checked first. If it's empty, or an item isn't a square, isn't empty when it's played or
 follows a line, the message names the first such item and the exit code is 2.
 
-One `--budget` covers the whole run. If it runs out, the lines that are certain are followed by this one,
-and the exit code is 3:
+## When the budget runs out
+If a solution or a handout runs out of budget before any win is found, the report suggests raising
+`--budget`, and the exit code is 3.
+
+If the budget runs out before every shorter chain is ruled out, a win may take fewer moves than it says.
+The full report then ends by saying so. With `--hide-solution`, the handout stays as it is, the exit code
+is still 0, and this line follows on standard error:
+
+    forcewin: the budget ran out, so there may be a shorter chain. To search further, raise --budget.
+
+For a key or a marking, one `--budget` covers the whole run. If it runs out, the lines that are certain are
+followed by this one, and the exit code is 3:
 
     The budget ran out, so this answer is unfinished. Raise --budget, or look fewer moves ahead with --within.
 
 A key or a mark has to rule out every quicker win, so it can need more budget than a solution does.
+
+## Time, memory and a rare way to miss a win
+The search examines about four million moves a second. The default budget takes about 2.5 seconds and 90 MB
+on examples/large.txt, and memory grows with the budget. A solution triples in size with each separate
+counter-threat that the defender can throw in: 8 of them make 3 MB of text, and 12 make 380 MB and need
+2.6 GB of memory. A handout, a key or a mark may need as much memory as the solution would, since its win
+is checked in the same way. To time it on a collection of 300 positions, run
+
+    python3 bench/make_load.py tmp/load
+    python3 bench/time_load.py tmp/load ./forcewin
+
+The search tells positions apart by hashes, so **any position could have its win missed** if two of them
+collide by chance. That run could also miss a shorter chain or a move of the key, mark a winning move as
+wrong, or panic. It never prints a false win. Each search draws its hashes at random, so a board can't be
+built to collide, and a second run is an independent check. A collision is very unlikely: with them made
+4,096 times as likely, 160 runs of examples/large.txt and examples/scattered.txt all gave their usual answers.
 
 ## What's proved
 In short, a win that's printed is a real win. That the search misses no chain of threats is only tested,
@@ -248,3 +287,10 @@ as is all else in the next section. These rules don't cover a run that panics or
 | key.stet, marks.stet | The quickest first moves, and the mark for each of a pupil's moves |
 | attempt.stet, marksheet.stet | Reading a pupil's line, and the words of a key or a mark |
 | main.stet, limits.stet | The command line, and the limits that it puts on a run |
+
+A module's tests are beside it, in a .tests file. The tests of the whole command are in src/main.tests and
+src/command/, and the scripts in test/ run the built program or compare the solver with slower versions.
+These two commands prove the claims and run all the tests.
+
+    stet prove --thorough
+    stet test --thorough --scripts

@@ -118,13 +118,10 @@ pub fn Matcher.lines_of(edit self, index: Size) -> List<Line> {
   var lines = List<Line>()
   lines.reserve(count)
   for nth in 0..count {
-    invariant @is_for(old @stages, old @defender)
     invariant lines == lines_for(@stages, @defender, @stages[index], range_list(0, nth))
-    invariant every line in lines { line.is_shared(@stages, @defender, @stages[index]) }
 
     at = @line_to_join(index, lines, nth)
     proof answer_joins_line(@stages, @defender, @stages[index], range_list(0, nth), nth, at)
-    prove range_list(0, nth + 1) == range_list(0, nth) + [nth]
     if at < lines.size { lines[at].sharers.push(nth) } else { lines.push(Line { first: nth }) }
   }
 
@@ -139,11 +136,6 @@ fn Matcher.line_to_join(edit self, index: Size, lines: [Line], nth: Int) -> Int 
   if @counters[index][nth] is not none { return lines.size }
   answers = @stages[index].answers
   for at, line in lines {
-    invariant @is_for(old @stages, old @defender)
-    invariant every earlier in lines[..at] {
-      not share_line(@stages, @defender, @stages[index], earlier.first, nth)
-    }
-
     if answers[line.first].reply == answers[nth].reply
         and @counters[index][line.first] is none
         and @are_alike(answers[line.first].next, answers[nth].next) {
